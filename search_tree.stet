@@ -1,0 +1,90 @@
+// A balanced search tree (AVL) that keeps entries in outline order: each comes after the ones
+// around it, and before the ones inside it.
+//
+// That order decides the whole nesting, so no entry stores its parent or its children. Adopting a
+// million children, or handing them on, costs nothing.
+
+import ./geometry { Span }
+
+// A stored span. A later insertion has a greater arrival.
+pub data Entry<K: Key + Copy + Owned, P: Ordered + Copy + Owned> {
+  key: K,
+  span: Span<P>,
+  arrival: Int,
+}
+
+// Outline order: by start, then longest first, and then by arrival.
+internal fn Entry.precedes(self, other: Entry<K, P>) -> Bool {
+  if @span.start != other.span.start { return @span.start < other.span.start }
+  if @span.end != other.span.end { return other.span.end < @span.end }
+  @arrival < other.arrival
+}
+
+pub type Tree<K: Key + Copy + Owned, P: Ordered + Copy + Owned> = empty | node(Node<K, P>)
+
+type Node<K: Key + Copy + Owned, P: Ordered + Copy + Owned> {
+  entry: Entry<K, P>,
+  left: Tree<K, P>,
+  right: Tree<K, P>,
+  height: Int,
+}
+
+// Adds the tree's entries to found, in order.
+pub fn Tree.collect(self, edit found: List<Entry<K, P>>) {
+  :node(node) = self else return
+  node.left.collect(edit found)
+  found.push(node.entry)
+  node.right.collect(edit found)
+}
+
+pub fn Tree.insert(edit self, take entry: Entry<K, P>) {
+  :node(node) = edit self else {
+    self = :node(Node { entry, left: :empty, right: :empty, height: 1 })
+    return
+  }
+
+  if entry.precedes(node.entry) { node.left.insert(entry) } else { node.right.insert(entry) }
+  node.rebalance()
+}
+
+fn Tree.height(self) -> Int {
+  if self is :node(node) { node.height } else { 0 }
+}
+
+// How much taller the right side is than the left.
+fn Node.lean(self) -> Int { @right.height() - @left.height() }
+
+// Restores a node after one of its sides has gained or lost an entry.
+fn Node.rebalance(edit self) {
+  lean = @lean()
+  if lean < -1 {
+    if edit @left is :node(left) and left.lean() > 0 { left.rotate_left() }
+    @rotate_right()
+  } else if lean > 1 {
+    if edit @right is :node(right) and right.lean() < 0 { right.rotate_right() }
+    @rotate_left()
+  } else {
+    @refresh()
+  }
+}
+
+fn Node.rotate_left(edit self) {
+  :node(raised) = replace(edit @right, :empty) else panic("the taller side has a node")
+  var lowered = replace(edit self, raised)
+  lowered.right = replace(edit @left, :empty)
+  lowered.refresh()
+  @left = :node(lowered)
+  @refresh()
+}
+
+fn Node.rotate_right(edit self) {
+  :node(raised) = replace(edit @left, :empty) else panic("the taller side has a node")
+  var lowered = replace(edit self, raised)
+  lowered.left = replace(edit @right, :empty)
+  lowered.refresh()
+  @right = :node(lowered)
+  @refresh()
+}
+
+// Works out again what a node records about the entries below it.
+fn Node.refresh(edit self) { @height = max(@left.height(), @right.height()) + 1 }

@@ -1,0 +1,42 @@
+// With so few positions, generated spans often share an end or are identical.
+type Position = Int where 0 <= it <= 9
+
+fn entries_for(ends: [(Position, Position)]) -> List<Entry<Int, Int>> {
+  List.filled_by(ends.size, n => {
+    (a, b) = ends[n]
+    Entry<Int, Int> { key: n, span: Span<Int>.new(min(a, b), max(a, b)), arrival: n }
+  })
+}
+
+fn tree_of(entries: [Entry<Int, Int>]) -> Tree<Int, Int> {
+  var tree: Tree<Int, Int> = :empty
+  for entry in entries {
+    tree.insert(entry)
+    expect_sound(tree)
+  }
+
+  tree
+}
+
+fn listed(tree: Tree<Int, Int>) -> List<Entry<Int, Int>> {
+  var found = List<Entry<Int, Int>>()
+  tree.collect(edit found)
+  found
+}
+
+fn in_outline_order(entries: [Entry<Int, Int>]) -> List<Entry<Int, Int>> {
+  entries.sorted_by(entry => (entry.span.start, -entry.span.end, entry.arrival))
+}
+
+fn expect_sound(tree: Tree<Int, Int>) {
+  :node(node) = tree else return
+  expect_sound(node.left)
+  expect_sound(node.right)
+  expect node.height == 1 + max(node.left.height(), node.right.height())
+  expect (node.left.height() - node.right.height()).abs() <= 1
+}
+
+test "the tree stays balanced and in outline order" (ends: List<(Position, Position)>) {
+  entries = entries_for(ends)
+  expect listed(tree_of(entries)) == in_outline_order(entries)
+}
