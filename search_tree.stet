@@ -27,6 +27,42 @@ type Node<K: Key + Copy + Owned, P: Ordered + Copy + Owned> {
   left: Tree<K, P>,
   right: Tree<K, P>,
   height: Int,
+  // The span that ends last, here or below. It lets a search skip whole subtrees.
+  furthest: Span<P>,
+}
+
+// Which entries a search is for: those that have a point, those that have it and start before it,
+// or those that enclose a span. The matches all nest, so the last of them is the innermost.
+pub type Query<P: Ordered + Copy + Owned> = at(P) | across(P) | covering(Span<P>)
+
+// If this holds for a span, it holds for all that start no later.
+fn Query.is_early_enough(self, span: Span<P>) -> Bool {
+  match self {
+    :at(point) => span.start <= point
+    :across(point) => span.start < point
+    :covering(inner) => span.start <= inner.start
+  }
+}
+
+// If this holds for a span, it holds for all that end no sooner.
+fn Query.is_reached_by(self, span: Span<P>) -> Bool {
+  match self {
+    :at(point) | :across(point) => point < span.end
+    :covering(inner) => not inner.outlasts(span)
+  }
+}
+
+pub fn Tree.last_match(self, query: Query<P>) -> read Entry<K, P>? {
+  from self
+
+  :node(node) = self else return none
+  if not query.is_reached_by(node.furthest) { return none }
+  if query.is_early_enough(node.entry.span) {
+    if node.right.last_match(query) is some(later) { return later }
+    if query.is_reached_by(node.entry.span) { return node.entry }
+  }
+
+  node.left.last_match(query)
 }
 
 // Adds the tree's entries to found, in order.
@@ -39,7 +75,8 @@ pub fn Tree.collect(self, edit found: List<Entry<K, P>>) {
 
 pub fn Tree.insert(edit self, take entry: Entry<K, P>) {
   :node(node) = edit self else {
-    self = :node(Node { entry, left: :empty, right: :empty, height: 1 })
+    furthest = entry.span
+    self = :node(Node { entry, left: :empty, right: :empty, height: 1, furthest })
     return
   }
 
@@ -87,4 +124,9 @@ fn Node.rotate_right(edit self) {
 }
 
 // Works out again what a node records about the entries below it.
-fn Node.refresh(edit self) { @height = max(@left.height(), @right.height()) + 1 }
+fn Node.refresh(edit self) {
+  @height = max(@left.height(), @right.height()) + 1
+  @furthest = @entry.span
+  if @left is :node(left) and left.furthest.outlasts(@furthest) { @furthest = left.furthest }
+  if @right is :node(right) and right.furthest.outlasts(@furthest) { @furthest = right.furthest }
+}

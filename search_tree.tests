@@ -34,9 +34,26 @@ fn expect_sound(tree: Tree<Int, Int>) {
   expect_sound(node.right)
   expect node.height == 1 + max(node.left.height(), node.right.height())
   expect (node.left.height() - node.right.height()).abs() <= 1
+  spans = listed(tree).map(entry => entry.span)
+  expect spans.has(node.furthest) and not spans.any(span => span.outlasts(node.furthest))
 }
 
 test "the tree stays balanced and in outline order" (ends: List<(Position, Position)>) {
   entries = entries_for(ends)
   expect listed(tree_of(entries)) == in_outline_order(entries)
+}
+
+test "a search finds what a scan does" (
+  ends: List<(Position, Position)>,
+  a: Position,
+  b: Position,
+) {
+  tree = tree_of(entries_for(ends))
+  all = listed(tree)
+  selection = Span<Int>.new(min(a, b), max(a, b))
+  expect tree.last_match(:at(a)) == all.last_where(entry => entry.span.has(a))
+  expect tree.last_match(:across(a))
+    == all.last_where(entry => entry.span.start < a < entry.span.end)
+  expect tree.last_match(:covering(selection))
+    == all.last_where(entry => entry.span.encloses(selection))
 }

@@ -1,8 +1,89 @@
-// A collection of keyed spans that nest or stay apart.
+// A collection of keyed spans that nest or stay apart, such as code regions, document sections or
+// timed phases. They can be inserted in any order. Each goes under the smallest span that encloses
+// it, and adopts those that it encloses.
 
 pub module
 
 import ./geometry
+import ./search_tree { Tree }
 
 pub type Span<P: Ordered + Copy + Owned> = geometry.Span<P>
 pub type OutOfOrder = geometry.OutOfOrder
+pub type Entry<K: Key + Copy + Owned, P: Ordered + Copy + Owned> = search_tree.Entry<K, P>
+
+// Spans over positions of type P, each under its own key of type K.
+pub type Spans<K: Key + Copy + Owned, P: Ordered + Copy + Owned> {
+  by_key: Map<K, Entry<K, P>>,
+  tree: Tree<K, P>,
+  next_arrival: Int,
+}
+
+// Why nothing was inserted. The entry is a stored one that the new span partly overlaps.
+pub type Refusal<K: Key + Copy + Owned, P: Ordered + Copy + Owned> =
+  | key_in_use(K)
+  | crosses(Entry<K, P>)
+
+Refusal<K: Key + Copy + Owned + Shown, P: Ordered + Copy + Owned + Shown> is Shown {
+  fn text(self) -> Text {
+    match self {
+      :key_in_use(key) => "the key {key} is in use"
+      :crosses(entry) => "the span would cross {entry.key} at {entry.span}"
+    }
+  }
+}
+
+pub fn Spans.new() -> Spans<K, P> { Spans { by_key: Map(), tree: :empty, next_arrival: 0 } }
+
+pub fn Spans.size(self) -> Size { @by_key.size }
+
+pub fn Spans.has(self, key: K) -> Bool { @by_key.has(key) }
+
+pub fn Spans.get(self, key: K) -> read Entry<K, P>? {
+  from self
+
+  @by_key.get(key)
+}
+
+// Returns every entry, in order of position, with each parent before its children.
+pub fn Spans.entries(self) -> List<Entry<K, P>> {
+  var found = List<Entry<K, P>>()
+  @tree.collect(edit found)
+  found
+}
+
+// Stores a span, unless its key is in use or it would cross another. If there are identical spans,
+// it goes inside them.
+pub fn Spans.insert(edit self, take key: K, take span: Span<P>) fails Refusal<K, P> {
+  if @has(key) { fail :key_in_use(key) }
+  if @crossed_by(span) is some(entry) { fail :crosses(entry) }
+  @store(key, span)
+}
+
+// Returns a stored span that this one partly overlaps, if there is any.
+pub fn Spans.crossed_by(self, span: Span<P>) -> read Entry<K, P>? {
+  from self
+
+  @crossed_at_start(span) else @crossed_at_end(span)
+}
+
+// The spans that run across a position all nest, so if any ends too soon, the innermost does.
+fn Spans.crossed_at_start(self, span: Span<P>) -> read Entry<K, P>? {
+  from self
+
+  entry = try @tree.last_match(:across(span.start))
+  if entry.span.end < span.end { entry } else { none }
+}
+
+fn Spans.crossed_at_end(self, span: Span<P>) -> read Entry<K, P>? {
+  from self
+
+  entry = try @tree.last_match(:across(span.end))
+  if span.start < entry.span.start { entry } else { none }
+}
+
+fn Spans.store(edit self, take key: K, take span: Span<P>) {
+  entry = Entry { key, span, arrival: @next_arrival }
+  @next_arrival += 1
+  @tree.insert(entry)
+  @by_key[key] = entry
+}
