@@ -65,6 +65,16 @@ pub fn Tree.last_match(self, query: Query<P>) -> read Entry<K, P>? {
   node.left.last_match(query)
 }
 
+// Adds every match to found, in order.
+pub fn Tree.collect_matches(self, query: Query<P>, edit found: List<Entry<K, P>>) {
+  :node(node) = self else return
+  if not query.is_reached_by(node.furthest) { return }
+  node.left.collect_matches(query, edit found)
+  if not query.is_early_enough(node.entry.span) { return }
+  if query.is_reached_by(node.entry.span) { found.push(node.entry) }
+  node.right.collect_matches(query, edit found)
+}
+
 // Adds the tree's entries to found, in order.
 pub fn Tree.collect(self, edit found: List<Entry<K, P>>) {
   :node(node) = self else return

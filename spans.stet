@@ -51,6 +51,27 @@ pub fn Spans.entries(self) -> List<Entry<K, P>> {
   found
 }
 
+// Returns the smallest span that has this point.
+pub fn Spans.innermost_at(self, point: P) -> read Entry<K, P>? {
+  from self
+
+  @tree.last_match(:at(point))
+}
+
+// Returns all the spans that have this point, outermost first.
+pub fn Spans.chain_at(self, point: P) -> List<Entry<K, P>> {
+  var chain = List<Entry<K, P>>()
+  @tree.collect_matches(:at(point), edit chain)
+  chain
+}
+
+// Returns the smallest span that encloses a selection, which may be identical to it.
+pub fn Spans.smallest_covering(self, selection: Span<P>) -> read Entry<K, P>? {
+  from self
+
+  @tree.last_match(:covering(selection))
+}
+
 // Stores a span, unless its key is in use or it would cross another. If there are identical spans,
 // it goes inside them.
 pub fn Spans.insert(edit self, take key: K, take span: Span<P>) fails Refusal<K, P> {
