@@ -31,16 +31,20 @@ type Node<K: Key + Copy + Owned, P: Ordered + Copy + Owned> {
   furthest: Span<P>,
 }
 
-// Which entries a search is for: those that have a point, those that have it and start before it,
-// or those that enclose a span. The matches all nest, so the last of them is the innermost.
-pub type Query<P: Ordered + Copy + Owned> = at(P) | across(P) | covering(Span<P>)
+// Which entries a search is for. The matches all nest, so the last of them is the innermost.
+pub type Query<K: Key + Copy + Owned, P: Ordered + Copy + Owned> =
+  | at(P)               // Those that have this point.
+  | across(P)           // Those that have it, and start before it.
+  | covering(Span<P>)   // Those that enclose this span.
+  | above(Entry<K, P>)  // This entry's ancestors.
 
-// If this holds for a span, it holds for all that start no later.
-fn Query.is_early_enough(self, span: Span<P>) -> Bool {
+// If this holds for an entry, it holds for all that precede it.
+fn Query.is_early_enough(self, entry: Entry<K, P>) -> Bool {
   match self {
-    :at(point) => span.start <= point
-    :across(point) => span.start < point
-    :covering(inner) => span.start <= inner.start
+    :at(point) => entry.span.start <= point
+    :across(point) => entry.span.start < point
+    :covering(inner) => entry.span.start <= inner.start
+    :above(inner) => entry.precedes(inner)
   }
 }
 
@@ -49,15 +53,16 @@ fn Query.is_reached_by(self, span: Span<P>) -> Bool {
   match self {
     :at(point) | :across(point) => point < span.end
     :covering(inner) => not inner.outlasts(span)
+    :above(inner) => not inner.span.outlasts(span)
   }
 }
 
-pub fn Tree.last_match(self, query: Query<P>) -> read Entry<K, P>? {
+pub fn Tree.last_match(self, query: Query<K, P>) -> read Entry<K, P>? {
   from self
 
   :node(node) = self else return none
   if not query.is_reached_by(node.furthest) { return none }
-  if query.is_early_enough(node.entry.span) {
+  if query.is_early_enough(node.entry) {
     if node.right.last_match(query) is some(later) { return later }
     if query.is_reached_by(node.entry.span) { return node.entry }
   }
@@ -66,13 +71,34 @@ pub fn Tree.last_match(self, query: Query<P>) -> read Entry<K, P>? {
 }
 
 // Adds every match to found, in order.
-pub fn Tree.collect_matches(self, query: Query<P>, edit found: List<Entry<K, P>>) {
+pub fn Tree.collect_matches(self, query: Query<K, P>, edit found: List<Entry<K, P>>) {
   :node(node) = self else return
   if not query.is_reached_by(node.furthest) { return }
   node.left.collect_matches(query, edit found)
-  if not query.is_early_enough(node.entry.span) { return }
+  if not query.is_early_enough(node.entry) { return }
   if query.is_reached_by(node.entry.span) { found.push(node.entry) }
   node.right.collect_matches(query, edit found)
+}
+
+// Adds a parent's children to found, in order, or the outermost entries if there's no parent.
+pub fn Tree.collect_children(self, parent: Entry<K, P>?, edit found: List<Entry<K, P>>) {
+  :node(node) = self else return
+  if is_inside_last(node.furthest, found) { return }
+  if parent is none or (parent is some(outer) and outer.precedes(node.entry)) {
+    node.left.collect_children(parent, edit found)
+    if parent is some(around) and node.entry.span.outlasts(around.span) { return }
+    if not is_inside_last(node.entry.span, found) { found.push(node.entry) }
+  }
+
+  node.right.collect_children(parent, edit found)
+}
+
+// Whether a span that comes after these siblings in the outline is inside the last of them.
+fn is_inside_last<K: Key + Copy + Owned, P: Ordered + Copy + Owned>(
+  span: Span<P>,
+  siblings: [Entry<K, P>],
+) -> Bool {
+  siblings.last() is some(last) and not span.outlasts(last.span)
 }
 
 // Adds the tree's entries to found, in order.

@@ -32,6 +32,13 @@ Refusal<K: Key + Copy + Owned + Shown, P: Ordered + Copy + Owned + Shown> is Sho
   }
 }
 
+// There's no span with the key that was asked about.
+pub data UnknownKey {}
+
+UnknownKey is Shown {
+  fn text(self) -> Text { "no span has that key" }
+}
+
 pub fn Spans.new() -> Spans<K, P> { Spans { by_key: Map(), tree: :empty, next_arrival: 0 } }
 
 pub fn Spans.size(self) -> Size { @by_key.size }
@@ -48,6 +55,29 @@ pub fn Spans.get(self, key: K) -> read Entry<K, P>? {
 pub fn Spans.entries(self) -> List<Entry<K, P>> {
   var found = List<Entry<K, P>>()
   @tree.collect(edit found)
+  found
+}
+
+// Returns the span that this one sits directly under, or none if it's outermost.
+pub fn Spans.parent(self, key: K) -> read Entry<K, P>? fails UnknownKey {
+  from self
+
+  entry = @get(key) else fail UnknownKey {}
+  @tree.last_match(:above(entry))
+}
+
+// Returns the spans that sit directly under this one, in order of position.
+pub fn Spans.children(self, key: K) -> List<Entry<K, P>> fails UnknownKey {
+  entry = @get(key) else fail UnknownKey {}
+  var found = List<Entry<K, P>>()
+  @tree.collect_children(entry, edit found)
+  found
+}
+
+// Returns the spans that have no parent, in order of position.
+pub fn Spans.roots(self) -> List<Entry<K, P>> {
+  var found = List<Entry<K, P>>()
+  @tree.collect_children(none, edit found)
   found
 }
 

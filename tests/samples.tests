@@ -9,3 +9,16 @@ pub fn spans_of(rows: [(Str, Int, Int)]) -> Spans<Text, Int> {
 }
 
 pub fn keys_of(entries: [Entry<Text, Int>]) -> Text { entries.map(entry => entry.key).join(" ") }
+
+// Writes out the whole nesting, as in "file(f(loop) g)".
+pub fn shape_of(all: Spans<Text, Int>) -> Text { shape_of_siblings(all, all.roots()) }
+
+fn shape_of_siblings(all: Spans<Text, Int>, siblings: [Entry<Text, Int>]) -> Text {
+  var shapes = List<Text>()
+  for entry in siblings {
+    inside = shape_of_siblings(all, all.children(entry.key))
+    shapes.push(if inside.is_empty() { entry.key } else { "{entry.key}({inside})" })
+  }
+
+  shapes.join(" ")
+}
