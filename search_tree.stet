@@ -120,6 +120,36 @@ pub fn Tree.insert(edit self, take entry: Entry<K, P>) {
   node.rebalance()
 }
 
+// Removes an entry, which has to be in the tree.
+pub fn Tree.remove(edit self, entry: Entry<K, P>) {
+  :node(node) = edit self else panic("the entry is in the tree")
+  if entry.precedes(node.entry) {
+    node.left.remove(entry)
+  } else if node.entry.precedes(entry) {
+    node.right.remove(entry)
+  } else if node.right is :empty {
+    self = replace(edit node.left, :empty)
+    return
+  } else {
+    node.entry = node.right.remove_first()
+  }
+
+  node.rebalance()
+}
+
+fn Tree.remove_first(edit self) -> Entry<K, P> {
+  :node(node) = edit self else panic("the tree has an entry")
+  if node.left is :empty {
+    first = node.entry
+    self = replace(edit node.right, :empty)
+    return first
+  }
+
+  first = node.left.remove_first()
+  node.rebalance()
+  first
+}
+
 fn Tree.height(self) -> Int {
   if self is :node(node) { node.height } else { 0 }
 }

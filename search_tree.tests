@@ -1,3 +1,5 @@
+import sim
+
 // With so few positions, generated spans often share an end or are identical.
 type Position = Int where 0 <= it <= 9
 
@@ -56,4 +58,13 @@ test "a search finds what a scan does" (
     == all.last_where(entry => entry.span.start < a < entry.span.end)
   expect tree.last_match(:covering(selection))
     == all.last_where(entry => entry.span.encloses(selection))
+}
+
+test "a removal keeps the balance and the order" (ends: List<(Position, Position)>) {
+  var left = entries_for(ends), tree = tree_of(left)
+  while not left.is_empty() {
+    tree.remove(left.remove(Sim.below(left.size)))
+    expect_sound(tree)
+    expect listed(tree) == in_outline_order(left)
+  }
 }

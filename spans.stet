@@ -110,6 +110,14 @@ pub fn Spans.insert(edit self, take key: K, take span: Span<P>) fails Refusal<K,
   @store(key, span)
 }
 
+// Removes a span and returns it, or returns none if no span has this key. Its children take its
+// place among its parent's.
+pub fn Spans.remove(edit self, key: K) -> Entry<K, P>? {
+  entry = try @by_key.swap_remove(key)
+  @tree.remove(entry)
+  entry
+}
+
 // Returns a stored span that this one partly overlaps, if there is any.
 pub fn Spans.crossed_by(self, span: Span<P>) -> read Entry<K, P>? {
   from self
