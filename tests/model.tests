@@ -1,0 +1,77 @@
+// A plain version of the package, written from SPEC.md. It stores each span's children, and moves
+// them about just as the spec says. It calls nothing of the package's.
+
+pub data Range { start: Int, end: Int }
+
+pub type Model {
+  pub readonly ranges: Map<Int, Range> = Map(),
+  // The children of each key, and under none, the outermost spans.
+  families: Map<Int?, List<Int>> = Map.of_pairs([(none, [])]),
+}
+
+pub fn Model.new() -> Model { Model {} }
+
+pub fn Range.has(self, point: Int) -> Bool { @start <= point < @end }
+
+fn Range.holds(self, other: Range) -> Bool {
+  if other.start == other.end { return self == other or @has(other.start) }
+  @has(other.start) and @has(other.end - 1)
+}
+
+pub fn Range.partly_overlaps(self, other: Range) -> Bool {
+  max(@start, other.start) < min(@end, other.end) and not @holds(other) and not other.holds(self)
+}
+
+pub fn Model.crossed_by(self, range: Range) -> List<Int> {
+  @ranges.filter_map((key, stored) => if stored.partly_overlaps(range) { key } else { none })
+}
+
+pub fn Model.children(self, parent: Int?) -> List<Int> { @families[parent] }
+
+pub fn Model.parent(self, key: Int) -> Int? {
+  for parent, children in @families {
+    if children.has(key) { return parent }
+  }
+
+  panic("every key is in a family")
+}
+
+// Walks down from the top, for as long as some child passes the test.
+fn Model.descend(self, passes: fn(Range) -> Bool) -> List<Int> {
+  var chain = List<Int>(), parent: Int? = none
+  while @children(parent).first_where(key => passes(@ranges[key])) is some(child) {
+    chain.push(child)
+    parent = child
+  }
+
+  chain
+}
+
+pub fn Model.chain_at(self, point: Int) -> List<Int> { @descend(range => range.has(point)) }
+
+pub fn Model.smallest_covering(self, selection: Range) -> Int? {
+  @descend(range => range.holds(selection)).last()
+}
+
+pub fn Model.insert(edit self, key: Int, range: Range) {
+  parent = @smallest_covering(range)
+  siblings = @children(parent)
+  @ranges[key] = range
+  @families[key] = siblings.filter(sibling => range.holds(@ranges[sibling]))
+  stayed = siblings.filter(sibling => not range.holds(@ranges[sibling]))
+  @families[parent] = (stayed + [key]).sorted_by(sibling => @ranges[sibling].start)
+}
+
+pub fn Model.remove(edit self, key: Int) {
+  parent = @parent(key)
+  siblings = @children(parent)
+  at = siblings.find(key) else panic("a key is among its parent's children")
+  @families[parent] = siblings[..at] + @children(key) + siblings[at + 1..]
+  _ = @families.swap_remove(key)
+  _ = @ranges.swap_remove(key)
+}
+
+// The keys below a parent, each followed by its own descendants.
+pub fn Model.descendants(self, parent: Int?) -> List<Int> {
+  @children(parent).flat_map(child => [child] + @descendants(child))
+}
