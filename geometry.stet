@@ -47,3 +47,9 @@ pub fn Span.crosses(self, other: Span<P>) -> Bool {
 internal fn Span.outlasts(self, other: Span<P>) -> Bool {
   other.end < @end or (other.end == @end and @is_empty() and not other.is_empty())
 }
+
+internal fn Span.split_at(self, point: P) -> (Span<P>, Span<P>) {
+  require @start < point and point < @end
+
+  (Span { start: @start, end: point }, Span { start: point, end: @end })
+}

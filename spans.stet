@@ -107,7 +107,45 @@ pub fn Spans.smallest_covering(self, selection: Span<P>) -> read Entry<K, P>? {
 pub fn Spans.insert(edit self, take key: K, take span: Span<P>) fails Refusal<K, P> {
   if @has(key) { fail :key_in_use(key) }
   if @crossed_by(span) is some(entry) { fail :crosses(entry) }
-  @store(key, span)
+  _ = @store(key, span)
+}
+
+// Stores a span as the pieces that pieces_of gives, and returns their entries in order. key_for is
+// called once for each piece, with its number, from 0. If a key is in use or is given twice, this
+// fails with :key_in_use and stores nothing.
+pub fn Spans.insert_cut<K: Key + Copy + Owned, P: Ordered + Copy + Owned, E>(
+  edit self,
+  span: Span<P>,
+  key_for: fn(Int) -> K fails E,
+) -> List<Entry<K, P>> fails Refusal<K, P> | E {
+  pieces = @pieces_of(span)
+  var keys = List<K>()
+  for number in 0..pieces.size { keys.push(key_for(number)) }
+  if @first_taken(keys) is some(key) { fail Refusal<K, P>.key_in_use(key) }
+
+  var stored = List<Entry<K, P>>()
+  for number, piece in pieces { stored.push(@store(keys[number], piece)) }
+  stored
+}
+
+// Cuts a span into the fewest pieces that cross nothing, and returns them in order without storing
+// them. There's a cut wherever a span that it crosses starts or ends inside it.
+pub fn Spans.pieces_of(self, span: Span<P>) -> List<Span<P>> {
+  var leading = List<Span<P>>(), rest = span
+  while @crossed_at_start(rest) is some(crossed) {
+    (piece, remainder) = rest.split_at(crossed.span.end)
+    leading.push(piece)
+    rest = remainder
+  }
+
+  var trailing = List<Span<P>>()
+  while @crossed_at_end(rest) is some(crossed) {
+    (remainder, piece) = rest.split_at(crossed.span.start)
+    trailing.push(piece)
+    rest = remainder
+  }
+
+  leading + [rest] + trailing.reversed()
 }
 
 // Removes a span and returns it, or returns none if no span has this key. Its children take its
@@ -140,9 +178,21 @@ fn Spans.crossed_at_end(self, span: Span<P>) -> read Entry<K, P>? {
   if span.start < entry.span.start { entry } else { none }
 }
 
-fn Spans.store(edit self, take key: K, take span: Span<P>) {
+// Returns the first of these keys that's in use, or that repeats an earlier one.
+fn Spans.first_taken(self, keys: [K]) -> K? {
+  var seen = Set<K>()
+  for key in keys {
+    if @has(key) or seen.has(key) { return key }
+    seen.add(key)
+  }
+
+  none
+}
+
+fn Spans.store(edit self, take key: K, take span: Span<P>) -> Entry<K, P> {
   entry = Entry { key, span, arrival: @next_arrival }
   @next_arrival += 1
   @tree.insert(entry)
   @by_key[key] = entry
+  entry
 }

@@ -5,7 +5,11 @@ import ./model { Model, Range }
 // With so few keys and positions, steps often reuse a key, share an end or repeat a span.
 type SmallKey = Int where 0 <= it <= 11
 type Position = Int where 0 <= it <= 8
-type Step = insert(SmallKey, Position, Position) | remove(SmallKey)
+
+type Step =
+  | insert(SmallKey, Position, Position)
+  | cut(SmallKey, Position, Position)
+  | remove(SmallKey)
 
 // The package and the model, which are given the same steps.
 type Pair { real: Spans<Int, Int> = Spans.new(), model: Model = Model.new() }
@@ -29,6 +33,24 @@ fn Pair.insert(edit self, key: Int, range: Range) {
 
   expect crossed.is_empty() and not @model.ranges.has(key)
   @model.insert(key, range)
+}
+
+// The pieces get consecutive keys.
+fn Pair.insert_cut(edit self, first_key: Int, range: Range) {
+  pieces = @model.pieces_of(range)
+  keys = List.filled_by(pieces.size, number => first_key + number)
+  taken = keys.first_where(key => @model.ranges.has(key))
+  stored = @real.insert_cut(
+    Span(range.start, range.end),
+    number => first_key + number,
+  ) catch :key_in_use(key) {
+    expect key == taken
+    return
+  }
+
+  expect taken is none
+  expect keys_of(stored) == keys and stored.map(entry => range_of(entry.span)) == pieces
+  for number, piece in pieces { @model.insert(keys[number], piece) }
 }
 
 fn Pair.remove(edit self, key: Int) {
@@ -60,6 +82,7 @@ test "the package agrees with the model" (steps: List<Step>) {
   for step in steps {
     match step {
       :insert(key, a, b) => pair.insert(key, between(a, b))
+      :cut(key, a, b) => pair.insert_cut(key, between(a, b))
       :remove(key) => pair.remove(key)
     }
 
@@ -78,7 +101,12 @@ test "the package agrees with the model over a long run" {
     key = rng.below(500)
     start = rng.below(300)
     range = Range { start, end: start + rng.below(1 << rng.below(9)) }
-    if rng.below(4) == 0 { pair.remove(key) } else { pair.insert(key, range) }
+    match rng.below(4) {
+      0 => pair.remove(key)
+      1 => pair.insert_cut(key, range)
+      else => pair.insert(key, range)
+    }
+
     pair.expect_same_answers(range)
     if step % 100 == 99 { pair.expect_same_nesting() }
   }

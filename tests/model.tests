@@ -26,6 +26,14 @@ pub fn Model.crossed_by(self, range: Range) -> List<Int> {
   @ranges.filter_map((key, stored) => if stored.partly_overlaps(range) { key } else { none })
 }
 
+// Makes each piece as long as it can be without crossing anything.
+pub fn Model.pieces_of(self, range: Range) -> List<Range> {
+  var end = range.end
+  while not @crossed_by(Range { ..range, end }).is_empty() { end -= 1 }
+  first = Range { ..range, end }
+  if end == range.end { [first] } else { [first] + @pieces_of(Range { ..range, start: end }) }
+}
+
 pub fn Model.children(self, parent: Int?) -> List<Int> { @families[parent] }
 
 pub fn Model.parent(self, key: Int) -> Int? {
