@@ -58,6 +58,18 @@ pub fn Spans.entries(self) -> List<Entry<K, P>> {
   found
 }
 
+// Returns what entries does, each with its depth, which is 0 for a span that has no parent.
+pub fn Spans.outline(self) -> List<(Size, Entry<K, P>)> {
+  var rows = List<(Size, Entry<K, P>)>(), open = List<Span<P>>()
+  for entry in @entries() {
+    while open.last() is some(around) and not around.encloses(entry.span) { _ = open.pop() }
+    rows.push((open.size, entry))
+    open.push(entry.span)
+  }
+
+  rows
+}
+
 // Returns the span that this one sits directly under, or none if it's outermost.
 pub fn Spans.parent(self, key: K) -> read Entry<K, P>? fails UnknownKey {
   from self

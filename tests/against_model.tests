@@ -62,6 +62,7 @@ fn Pair.expect_same_nesting(self) {
   expect @real.size() == @model.ranges.size
   expect keys_of(@real.roots()) == @model.children(none)
   expect keys_of(@real.entries()) == @model.descendants(none)
+  expect @real.outline() == @real.entries().map(entry => (Size(@model.depth(entry.key)), entry))
   for key, range in @model.ranges {
     expect @real.get(key).map(entry => range_of(entry.span)) == range
     expect @real.parent(key)?.key == @model.parent(key)

@@ -44,6 +44,10 @@ pub fn Model.parent(self, key: Int) -> Int? {
   panic("every key is in a family")
 }
 
+pub fn Model.depth(self, key: Int) -> Int {
+  if @parent(key) is some(parent) { @depth(parent) + 1 } else { 0 }
+}
+
 // Walks down from the top, for as long as some child passes the test.
 fn Model.descend(self, passes: fn(Range) -> Bool) -> List<Int> {
   var chain = List<Int>(), parent: Int? = none

@@ -48,3 +48,11 @@ test "an empty collection has nothing to find" {
   expect keys_of(all.roots()) == "" and all.entries().is_empty() and all.size() == 0
   expect all.innermost_at(0) is none and all.smallest_covering(Span(0, 1)) is none
 }
+
+test "inserting the entries in order rebuilds the same nesting" {
+  all = spans_of([("inner", 2, 3), ("z", 0, 9), ("a", 0, 9), ("mark", 9, 9)])
+  var rebuilt = spans_of([])
+  for entry in all.entries() { rebuilt.insert(entry.key, entry.span) }
+  expect rebuilt.outline().map(((depth, entry)) => "{depth}{entry.key}").join(" ")
+    == "0z 1a 2inner 0mark"
+}
