@@ -26,7 +26,7 @@ type Node<K: Key + Copy + Owned, P: Ordered + Copy + Owned> {
   entry: Entry<K, P>,
   left: Tree<K, P>,
   right: Tree<K, P>,
-  height: Int,
+  height: Size,
   // The span that ends last, here or below. It lets a search skip whole subtrees.
   furthest: Span<P>,
 }
@@ -59,6 +59,13 @@ fn Query.is_reached_by(self, span: Span<P>) -> Bool {
 
 pub fn Tree.last_match(self, query: Query<K, P>) -> read Entry<K, P>? {
   from self
+  proved require @is_valid()
+  claim if result is some(last) { @has(last) and query.matches(last) }
+  claim every other: Entry<K, P> {
+    if @has(other) and query.matches(other) {
+      result is some(last) and (other == last or other.precedes(last))
+    }
+  }
 
   :node(node) = self else return none
   if not query.is_reached_by(node.furthest) { return none }
@@ -110,6 +117,14 @@ pub fn Tree.collect(self, edit found: List<Entry<K, P>>) {
 }
 
 pub fn Tree.insert(edit self, take entry: Entry<K, P>) {
+  proved require @is_valid()
+  proved require every other: Entry<K, P> {
+    if @has(other) { other.arrival != entry.arrival }
+  }
+
+  claim @is_valid() and 0 <= @height() - (old self).height() <= 1
+  claim every other: Entry<K, P> { @has(other) == ((old self).has(other) or other == old entry) }
+
   :node(node) = edit self else {
     furthest = entry.span
     self = :node(Node { entry, left: :empty, right: :empty, height: 1, furthest })
@@ -122,6 +137,10 @@ pub fn Tree.insert(edit self, take entry: Entry<K, P>) {
 
 // Removes an entry, which has to be in the tree.
 pub fn Tree.remove(edit self, entry: Entry<K, P>) {
+  proved require @is_valid() and @has(entry)
+  claim @is_valid() and 0 <= (old self).height() - @height() <= 1
+  claim every other: Entry<K, P> { @has(other) == ((old self).has(other) and other != entry) }
+
   :node(node) = edit self else panic("the entry is in the tree")
   if entry.precedes(node.entry) {
     node.left.remove(entry)
@@ -138,6 +157,13 @@ pub fn Tree.remove(edit self, entry: Entry<K, P>) {
 }
 
 fn Tree.remove_first(edit self) -> Entry<K, P> {
+  proved require @is_valid() and self is not :empty
+  claim @is_valid() and 0 <= (old self).height() - @height() <= 1
+  claim every other: Entry<K, P> { (old self).has(other) == (@has(other) or other == result) }
+  claim every other: Entry<K, P> {
+    if @has(other) { result.precedes(other) }
+  }
+
   :node(node) = edit self else panic("the tree has an entry")
   if node.left is :empty {
     first = node.entry
@@ -150,7 +176,7 @@ fn Tree.remove_first(edit self) -> Entry<K, P> {
   first
 }
 
-fn Tree.height(self) -> Int {
+fn Tree.height(self) -> Size {
   if self is :node(node) { node.height } else { 0 }
 }
 
@@ -159,6 +185,17 @@ fn Node.lean(self) -> Int { @right.height() - @left.height() }
 
 // Restores a node after one of its sides has gained or lost an entry.
 fn Node.rebalance(edit self) {
+  spec taller = max((old self).left.height(), (old self).right.height())
+
+  proved require @left.is_valid() and @right.is_valid() and @is_ordered() and -2 <= @lean() <= 2
+  claim @left.is_valid()
+    and @right.is_valid()
+    and @is_ordered()
+    and @is_fresh()
+    and -1 <= @lean() <= 1
+  claim every other: Entry<K, P> { @has(other) == (old self).has(other) }
+  claim @height == taller + 1 or (@height == taller and (old self).lean() is -2 | 2)
+
   lean = @lean()
   if lean < -1 {
     if edit @left is :node(left) and left.lean() > 0 { left.rotate_left() }
@@ -195,4 +232,42 @@ fn Node.refresh(edit self) {
   @furthest = @entry.span
   if @left is :node(left) and left.furthest.outlasts(@furthest) { @furthest = left.furthest }
   if @right is :node(right) and right.furthest.outlasts(@furthest) { @furthest = right.furthest }
+}
+
+// The claims above are written in terms of these definitions.
+
+pub spec fn Tree.has(self, entry: Entry<K, P>) -> Bool {
+  self is :node(node) and (node.entry == entry or node.left.has(entry) or node.right.has(entry))
+}
+
+spec fn Node.has(self, entry: Entry<K, P>) -> Bool {
+  @entry == entry or @left.has(entry) or @right.has(entry)
+}
+
+pub spec fn Tree.is_valid(self) -> Bool {
+  :node(node) = self else return true
+  node.left.is_valid()
+    and node.right.is_valid()
+    and node.is_ordered()
+    and node.is_fresh()
+    and -1 <= node.lean() <= 1
+}
+
+spec fn Node.is_ordered(self) -> Bool {
+  (every other: Entry<K, P> {
+    if @left.has(other) { other.precedes(@entry) }
+  })
+    and every other: Entry<K, P> {
+      if @right.has(other) { @entry.precedes(other) }
+    }
+}
+
+spec fn Node.is_fresh(self) -> Bool {
+  @height == max(@left.height(), @right.height()) + 1 and every other: Entry<K, P> {
+    if @has(other) { not other.span.outlasts(@furthest) }
+  }
+}
+
+pub spec fn Query.matches(self, entry: Entry<K, P>) -> Bool {
+  @is_early_enough(entry) and @is_reached_by(entry.span)
 }

@@ -17,6 +17,16 @@ pub type Spans<K: Key + Copy + Owned, P: Ordered + Copy + Owned> {
   tree: Tree<K, P>,
   next_arrival: Int,
 }
+  // No two stored spans ever partly overlap.
+  claim every a: Entry<K, P> {
+    every b: Entry<K, P> {
+      if @holds(a) and @holds(b) { not a.span.crosses(b.span) }
+    }
+  }
+  // The map and the tree have the same entries.
+  claim @tree.is_valid()
+  claim every entry: Entry<K, P> { @tree.has(entry) == @holds(entry) }
+  claim every key, entry in @by_key { entry.key == key and entry.arrival < @next_arrival }
 
 // Why nothing was inserted. The entry is a stored one that the new span partly overlaps.
 pub type Refusal<K: Key + Copy + Owned, P: Ordered + Copy + Owned> =
@@ -39,7 +49,11 @@ UnknownKey is Shown {
   fn text(self) -> Text { "no span has that key" }
 }
 
-pub fn Spans.new() -> Spans<K, P> { Spans { by_key: Map(), tree: :empty, next_arrival: 0 } }
+pub fn Spans.new() -> Spans<K, P> {
+  claim every key: K { result.get(key) is none }
+
+  Spans { by_key: Map(), tree: :empty, next_arrival: 0 }
+}
 
 pub fn Spans.size(self) -> Size { @by_key.size }
 
@@ -117,6 +131,16 @@ pub fn Spans.smallest_covering(self, selection: Span<P>) -> read Entry<K, P>? {
 // Stores a span, unless its key is in use or it would cross another. If there are identical spans,
 // it goes inside them.
 pub fn Spans.insert(edit self, take key: K, take span: Span<P>) fails Refusal<K, P> {
+  claim succeeds == (not (old self).has(old key) and (old self).fits(old span))
+  claim if fails :key_in_use(used) { used == old key and @has(used) }
+  claim if fails :crosses(entry) { @holds(entry) and entry.span.crosses(old span) }
+  claim if fails { identical(self, old self) }
+  claim if succeeds {
+    @get(old key) is some(entry) and entry.span == old span and (old self).is_before(entry)
+  }
+
+  claim every other: K { other == old key or @get(other) == (old self).get(other) }
+
   if @has(key) { fail :key_in_use(key) }
   if @crossed_by(span) is some(entry) { fail :crosses(entry) }
   _ = @store(key, span)
@@ -130,21 +154,45 @@ pub fn Spans.insert_cut<K: Key + Copy + Owned, P: Ordered + Copy + Owned, E>(
   span: Span<P>,
   key_for: fn(Int) -> K fails E,
 ) -> List<Entry<K, P>> fails Refusal<K, P> | E {
+  claim if fails { identical(self, old self) }
+  claim if succeeds {
+    result.map(entry => entry.span) == (old self).pieces_of(span)
+  }
+
+  claim if succeeds {
+    every entry in result {
+      not (old self).has(entry.key) and (old self).is_before(entry)
+    }
+  }
+
+  claim if succeeds {
+    every entry: Entry<K, P> {
+      @holds(entry) == ((old self).holds(entry) or result.has(entry))
+    }
+  }
+
   pieces = @pieces_of(span)
   var keys = List<K>()
   for number in 0..pieces.size { keys.push(key_for(number)) }
   if @first_taken(keys) is some(key) { fail Refusal<K, P>.key_in_use(key) }
-
-  var stored = List<Entry<K, P>>()
-  for number, piece in pieces { stored.push(@store(keys[number], piece)) }
-  stored
+  @store_all(keys, pieces)
 }
 
 // Cuts a span into the fewest pieces that cross nothing, and returns them in order without storing
 // them. There's a cut wherever a span that it crosses starts or ends inside it.
 pub fn Spans.pieces_of(self, span: Span<P>) -> List<Span<P>> {
+  claim cover_exactly(result, span) and are_apart(result)
+  claim every piece in result { @fits(piece) }
+  claim every piece in result { piece.start == span.start or @forces_cut(span, piece.start) }
+
   var leading = List<Span<P>>(), rest = span
   while @crossed_at_start(rest) is some(crossed) {
+    invariant cover_exactly(leading + [rest], span) and are_apart(leading + [rest])
+    invariant every piece in leading { @fits(piece) }
+    invariant every piece in leading + [rest] {
+      piece.start == span.start or @forces_cut(span, piece.start)
+    }
+
     (piece, remainder) = rest.split_at(crossed.span.end)
     leading.push(piece)
     rest = remainder
@@ -152,6 +200,17 @@ pub fn Spans.pieces_of(self, span: Span<P>) -> List<Span<P>> {
 
   var trailing = List<Span<P>>()
   while @crossed_at_end(rest) is some(crossed) {
+    spec so_far = leading + [rest] + trailing.reversed()
+
+    invariant cover_exactly(so_far, span) and are_apart(so_far)
+    invariant every piece in trailing { @fits(piece) }
+    invariant every piece in so_far { piece.start == span.start or @forces_cut(span, piece.start) }
+    invariant every entry: Entry<K, P> {
+      if @holds(entry) {
+        not entry.span.start < rest.start < entry.span.end < rest.end
+      }
+    }
+
     (remainder, piece) = rest.split_at(crossed.span.start)
     trailing.push(piece)
     rest = remainder
@@ -163,6 +222,9 @@ pub fn Spans.pieces_of(self, span: Span<P>) -> List<Span<P>> {
 // Removes a span and returns it, or returns none if no span has this key. Its children take its
 // place among its parent's.
 pub fn Spans.remove(edit self, key: K) -> Entry<K, P>? {
+  claim result == (old self).get(key) and @get(key) is none
+  claim every other: K { other == key or @get(other) == (old self).get(other) }
+
   entry = try @by_key.swap_remove(key)
   @tree.remove(entry)
   entry
@@ -171,6 +233,8 @@ pub fn Spans.remove(edit self, key: K) -> Entry<K, P>? {
 // Returns a stored span that this one partly overlaps, if there is any.
 pub fn Spans.crossed_by(self, span: Span<P>) -> read Entry<K, P>? {
   from self
+  claim (result is none) == @fits(span)
+  claim if result is some(entry) { @holds(entry) and entry.span.crosses(span) }
 
   @crossed_at_start(span) else @crossed_at_end(span)
 }
@@ -192,8 +256,13 @@ fn Spans.crossed_at_end(self, span: Span<P>) -> read Entry<K, P>? {
 
 // Returns the first of these keys that's in use, or that repeats an earlier one.
 fn Spans.first_taken(self, keys: [K]) -> K? {
+  claim (result is none) == @are_free(keys)
+
   var seen = Set<K>()
-  for key in keys {
+  for at, key in keys {
+    invariant @are_free(keys[..at])
+    invariant every other: K { seen.has(other) == keys[..at].has(other) }
+
     if @has(key) or seen.has(key) { return key }
     seen.add(key)
   }
@@ -201,10 +270,99 @@ fn Spans.first_taken(self, keys: [K]) -> K? {
   none
 }
 
+fn Spans.store_all(edit self, keys: [K], pieces: [Span<P>]) -> List<Entry<K, P>> {
+  require keys.size == pieces.size
+  proved require @are_free(keys) and are_apart(pieces) and every piece in pieces { @fits(piece) }
+  claim result.size == pieces.size
+  claim every at, entry in result {
+    entry.key == keys[at] and entry.span == pieces[at] and (old self).is_before(entry)
+  }
+
+  claim every entry: Entry<K, P> {
+    @holds(entry) == ((old self).holds(entry) or result.has(entry))
+  }
+
+  var stored = List<Entry<K, P>>()
+  for number, piece in pieces {
+    invariant stored.size == number
+    invariant every at, entry in stored {
+      entry.key == keys[at] and entry.span == pieces[at] and (old self).is_before(entry)
+    }
+
+    invariant every entry: Entry<K, P> {
+      @holds(entry) == ((old self).holds(entry) or stored.has(entry))
+    }
+
+    invariant every at in number..pieces.size { not @has(keys[at]) and @fits(pieces[at]) }
+
+    stored.push(@store(keys[number], piece))
+  }
+
+  stored
+}
+
 fn Spans.store(edit self, take key: K, take span: Span<P>) -> Entry<K, P> {
+  proved require not @has(key) and @fits(span)
+  claim result.key == old key
+    and result.span == old span
+    and (old self).is_before(result)
+    and @holds(result)
+  claim every other: K { other == old key or @get(other) == (old self).get(other) }
+
   entry = Entry { key, span, arrival: @next_arrival }
   @next_arrival += 1
   @tree.insert(entry)
   @by_key[key] = entry
   entry
+}
+
+// The claims above are written in terms of these definitions.
+
+// Whether this very entry is stored.
+pub spec fn Spans.holds(self, entry: Entry<K, P>) -> Bool { @by_key.get(entry.key) == entry }
+
+// Whether a span crosses none that's stored.
+pub spec fn Spans.fits(self, span: Span<P>) -> Bool {
+  every entry: Entry<K, P> {
+    if @holds(entry) { not entry.span.crosses(span) }
+  }
+}
+
+// Whether everything that's stored arrived before this entry.
+pub spec fn Spans.is_before(self, later: Entry<K, P>) -> Bool {
+  every entry: Entry<K, P> {
+    if @holds(entry) { entry.arrival < later.arrival }
+  }
+}
+
+// Whether these keys are all different, and none is in use.
+spec fn Spans.are_free(self, keys: [K]) -> Bool {
+  every j in 0..keys.size {
+    not @has(keys[j]) and every i in 0..j { keys[i] != keys[j] }
+  }
+}
+
+// Whether a stored span that this one crosses starts or ends at a position.
+pub spec fn Spans.forces_cut(self, span: Span<P>, position: P) -> Bool {
+  any entry: Entry<K, P> {
+    @holds(entry)
+      and entry.span.crosses(span)
+      and (entry.span.start == position or entry.span.end == position)
+  }
+}
+
+// Whether the pieces run from a span's start to its end, each starting where the last one ended.
+pub spec fn cover_exactly<P: Ordered + Copy + Owned>(pieces: [Span<P>], span: Span<P>) -> Bool {
+  pieces.size > 0
+    and pieces[0].start == span.start
+    and pieces[pieces.size - 1].end == span.end
+    and (every at in 1..pieces.size { pieces[at - 1].end == pieces[at].start })
+    and (pieces.size == 1 or every piece in pieces { not piece.is_empty() })
+}
+
+// Whether each piece ends before any later one starts.
+pub spec fn are_apart<P: Ordered + Copy + Owned>(pieces: [Span<P>]) -> Bool {
+  every j in 0..pieces.size {
+    every i in 0..j { pieces[i].end <= pieces[j].start }
+  }
 }
