@@ -79,6 +79,12 @@ pub fn Tree.last_match(self, query: Query<K, P>) -> read Entry<K, P>? {
 
 // Adds every match to found, in order.
 pub fn Tree.collect_matches(self, query: Query<K, P>, edit found: List<Entry<K, P>>) {
+  proved require @is_valid() and @can_follow(found)
+  claim is_in_order(found)
+  claim every entry: Entry<K, P> {
+    found.has(entry) == ((old found).has(entry) or (@has(entry) and query.matches(entry)))
+  }
+
   :node(node) = self else return
   if not query.is_reached_by(node.furthest) { return }
   node.left.collect_matches(query, edit found)
@@ -110,6 +116,10 @@ fn is_inside_last<K: Key + Copy + Owned, P: Ordered + Copy + Owned>(
 
 // Adds the tree's entries to found, in order.
 pub fn Tree.collect(self, edit found: List<Entry<K, P>>) {
+  proved require @is_valid() and @can_follow(found)
+  claim is_in_order(found)
+  claim every entry: Entry<K, P> { found.has(entry) == ((old found).has(entry) or @has(entry)) }
+
   :node(node) = self else return
   node.left.collect(edit found)
   found.push(node.entry)
@@ -236,6 +246,11 @@ fn Node.refresh(edit self) {
 
 // The claims above are written in terms of these definitions.
 
+// Whether other nests somewhere below this entry. Of identical spans, the earlier arrival is above.
+pub spec fn Entry.is_above(self, other: Entry<K, P>) -> Bool {
+  if @span == other.span { @arrival < other.arrival } else { @span.encloses(other.span) }
+}
+
 pub spec fn Tree.has(self, entry: Entry<K, P>) -> Bool {
   self is :node(node) and (node.entry == entry or node.left.has(entry) or node.right.has(entry))
 }
@@ -270,4 +285,21 @@ spec fn Node.is_fresh(self) -> Bool {
 
 pub spec fn Query.matches(self, entry: Entry<K, P>) -> Bool {
   @is_early_enough(entry) and @is_reached_by(entry.span)
+}
+
+pub spec fn is_in_order<K: Key + Copy + Owned, P: Ordered + Copy + Owned>(
+  entries: [Entry<K, P>],
+) -> Bool {
+  every j in 0..entries.size {
+    every i in 0..j { entries[i].precedes(entries[j]) }
+  }
+}
+
+// Whether the list is in order, and would stay so if the tree's entries were added to it.
+spec fn Tree.can_follow(self, found: [Entry<K, P>]) -> Bool {
+  is_in_order(found) and every earlier in found {
+    every entry: Entry<K, P> {
+      if @has(entry) { earlier.precedes(entry) }
+    }
+  }
 }

@@ -67,6 +67,13 @@ pub fn Spans.get(self, key: K) -> read Entry<K, P>? {
 
 // Returns every entry, in order of position, with each parent before its children.
 pub fn Spans.entries(self) -> List<Entry<K, P>> {
+  claim every entry: Entry<K, P> { result.has(entry) == @holds(entry) }
+  claim every j in 0..result.size {
+    every i in 0..j {
+      result[i].is_above(result[j]) or result[i].span.end <= result[j].span.start
+    }
+  }
+
   var found = List<Entry<K, P>>()
   @tree.collect(edit found)
   found
@@ -87,6 +94,8 @@ pub fn Spans.outline(self) -> List<(Size, Entry<K, P>)> {
 // Returns the span that this one sits directly under, or none if it's outermost.
 pub fn Spans.parent(self, key: K) -> read Entry<K, P>? fails UnknownKey {
   from self
+  claim succeeds == @has(key)
+  claim if succeeds and @get(key) is some(child) { @is_parent(result, child) }
 
   entry = @get(key) else fail UnknownKey {}
   @tree.last_match(:above(entry))
@@ -110,12 +119,24 @@ pub fn Spans.roots(self) -> List<Entry<K, P>> {
 // Returns the smallest span that has this point.
 pub fn Spans.innermost_at(self, point: P) -> read Entry<K, P>? {
   from self
+  claim if result is some(found) { @holds(found) and found.span.has(point) }
+  claim every other: Entry<K, P> {
+    if @holds(other) and other.span.has(point) {
+      result is some(found) and (other == found or other.is_above(found))
+    }
+  }
 
   @tree.last_match(:at(point))
 }
 
 // Returns all the spans that have this point, outermost first.
 pub fn Spans.chain_at(self, point: P) -> List<Entry<K, P>> {
+  claim every entry: Entry<K, P> {
+    result.has(entry) == (@holds(entry) and entry.span.has(point))
+  }
+
+  claim every at in 1..result.size { result[at - 1].is_above(result[at]) }
+
   var chain = List<Entry<K, P>>()
   @tree.collect_matches(:at(point), edit chain)
   chain
@@ -124,6 +145,12 @@ pub fn Spans.chain_at(self, point: P) -> List<Entry<K, P>> {
 // Returns the smallest span that encloses a selection, which may be identical to it.
 pub fn Spans.smallest_covering(self, selection: Span<P>) -> read Entry<K, P>? {
   from self
+  claim if result is some(found) { @holds(found) and found.span.encloses(selection) }
+  claim every other: Entry<K, P> {
+    if @holds(other) and other.span.encloses(selection) {
+      result is some(found) and (other == found or other.is_above(found))
+    }
+  }
 
   @tree.last_match(:covering(selection))
 }
@@ -320,6 +347,16 @@ fn Spans.store(edit self, take key: K, take span: Span<P>) -> Entry<K, P> {
 
 // Whether this very entry is stored.
 pub spec fn Spans.holds(self, entry: Entry<K, P>) -> Bool { @by_key.get(entry.key) == entry }
+
+// Whether parent is the innermost stored span above child, or is none because none is above it.
+pub spec fn Spans.is_parent(self, parent: Entry<K, P>?, child: Entry<K, P>) -> Bool {
+  (if parent is some(found) { @holds(found) and found.is_above(child) })
+    and every other: Entry<K, P> {
+      if @holds(other) and other.is_above(child) {
+        parent is some(found) and (other == found or other.is_above(found))
+      }
+    }
+}
 
 // Whether a span crosses none that's stored.
 pub spec fn Spans.fits(self, span: Span<P>) -> Bool {
