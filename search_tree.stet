@@ -95,11 +95,41 @@ pub fn Tree.collect_matches(self, query: Query<K, P>, edit found: List<Entry<K, 
 
 // Adds a parent's children to found, in order, or the outermost entries if there's no parent.
 pub fn Tree.collect_children(self, parent: Entry<K, P>?, edit found: List<Entry<K, P>>) {
+  proved require @is_valid() and @can_follow(found) and each_ends_later(found)
+  proved require if parent is some(outer) {
+    every entry: Entry<K, P> {
+      if @has(entry) { not entry.span.crosses(outer.span) }
+    }
+  }
+
+  claim is_in_order(found) and each_ends_later(found)
+  claim every entry: Entry<K, P> {
+    found.has(entry)
+      == ((old found).has(entry)
+        or (@leads(parent, entry) and not is_inside_last(entry.span, old found)))
+  }
+
+  claim every entry: Entry<K, P> {
+    if @has(entry) and entry.is_under(parent) { is_inside_last(entry.span, found) }
+  }
+
   :node(node) = self else return
   if is_inside_last(node.furthest, found) { return }
   if parent is none or (parent is some(outer) and outer.precedes(node.entry)) {
     node.left.collect_children(parent, edit found)
-    if parent is some(around) and node.entry.span.outlasts(around.span) { return }
+    prove every entry: Entry<K, P> {
+      if node.left.has(entry) { @leads(parent, entry) == node.left.leads(parent, entry) }
+    }
+
+    if parent is some(around) and node.entry.span.outlasts(around.span) {
+      prove @has(node.entry) and around.span.end <= node.entry.span.start
+      prove every entry: Entry<K, P> {
+        if @has(entry) and entry.is_under(parent) { node.left.has(entry) }
+      }
+
+      return
+    }
+
     if not is_inside_last(node.entry.span, found) { found.push(node.entry) }
   }
 
@@ -300,6 +330,27 @@ spec fn Tree.can_follow(self, found: [Entry<K, P>]) -> Bool {
   is_in_order(found) and every earlier in found {
     every entry: Entry<K, P> {
       if @has(entry) { earlier.precedes(entry) }
+    }
+  }
+}
+
+spec fn each_ends_later<K: Key + Copy + Owned, P: Ordered + Copy + Owned>(
+  entries: [Entry<K, P>],
+) -> Bool {
+  every j in 0..entries.size {
+    every i in 0..j { entries[j].span.outlasts(entries[i].span) }
+  }
+}
+
+spec fn Entry.is_under(self, parent: Entry<K, P>?) -> Bool {
+  if parent is some(outer) { outer.is_above(self) }
+}
+
+// Whether the tree has this entry under parent, and it outlasts all the earlier ones that are.
+spec fn Tree.leads(self, parent: Entry<K, P>?, entry: Entry<K, P>) -> Bool {
+  @has(entry) and entry.is_under(parent) and every other: Entry<K, P> {
+    if @has(other) and other.is_under(parent) and other.precedes(entry) {
+      entry.span.outlasts(other.span)
     }
   }
 }

@@ -23,6 +23,12 @@ pub type Spans<K: Key + Copy + Owned, P: Ordered + Copy + Owned> {
       if @holds(a) and @holds(b) { not a.span.crosses(b.span) }
     }
   }
+  // No two share an arrival, so of two identical spans, one is always inside the other.
+  claim every a: Entry<K, P> {
+    every b: Entry<K, P> {
+      if @holds(a) and @holds(b) and a != b { a.arrival != b.arrival }
+    }
+  }
   // The map and the tree have the same entries.
   claim @tree.is_valid()
   claim every entry: Entry<K, P> { @tree.has(entry) == @holds(entry) }
@@ -103,6 +109,15 @@ pub fn Spans.parent(self, key: K) -> read Entry<K, P>? fails UnknownKey {
 
 // Returns the spans that sit directly under this one, in order of position.
 pub fn Spans.children(self, key: K) -> List<Entry<K, P>> fails UnknownKey {
+  claim succeeds == @has(key)
+  claim if succeeds {
+    every child: Entry<K, P> {
+      result.has(child) == (@holds(child) and @is_parent(@get(key), child))
+    }
+  }
+
+  claim if succeeds { are_side_by_side(result) }
+
   entry = @get(key) else fail UnknownKey {}
   var found = List<Entry<K, P>>()
   @tree.collect_children(entry, edit found)
@@ -111,6 +126,12 @@ pub fn Spans.children(self, key: K) -> List<Entry<K, P>> fails UnknownKey {
 
 // Returns the spans that have no parent, in order of position.
 pub fn Spans.roots(self) -> List<Entry<K, P>> {
+  claim every root: Entry<K, P> {
+    result.has(root) == (@holds(root) and @is_parent(none, root))
+  }
+
+  claim are_side_by_side(result)
+
   var found = List<Entry<K, P>>()
   @tree.collect_children(none, edit found)
   found
@@ -401,5 +422,16 @@ pub spec fn cover_exactly<P: Ordered + Copy + Owned>(pieces: [Span<P>], span: Sp
 pub spec fn are_apart<P: Ordered + Copy + Owned>(pieces: [Span<P>]) -> Bool {
   every j in 0..pieces.size {
     every i in 0..j { pieces[i].end <= pieces[j].start }
+  }
+}
+
+// Whether these are in order of position, with none inside another.
+pub spec fn are_side_by_side<K: Key + Copy + Owned, P: Ordered + Copy + Owned>(
+  entries: [Entry<K, P>],
+) -> Bool {
+  every j in 0..entries.size {
+    every i in 0..j {
+      entries[i].span.end <= entries[j].span.start and entries[i].span.start < entries[j].span.start
+    }
   }
 }
