@@ -19,7 +19,7 @@ OutOfOrder is Shown {
 }
 
 pub fn Span.new(take start: P, take end: P) -> Span<P> fails OutOfOrder {
-  claim fails == (end < start)
+  claim succeeds == (start <= end and start == start and end == end)
   claim if succeeds { result.start == start and result.end == end }
 
   // A tuple that holds a NaN can be less than another, but it never equals itself.

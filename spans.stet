@@ -229,12 +229,14 @@ pub fn Spans.insert_cut<K: Key + Copy + Owned, P: Ordered + Copy + Owned, E>(
 // Cuts a span into the fewest pieces that cross nothing, and returns them in order without storing
 // them. There's a cut wherever a span that it crosses starts or ends inside it.
 pub fn Spans.pieces_of(self, span: Span<P>) -> List<Span<P>> {
+  claim terminates
   claim cover_exactly(result, span) and are_apart(result)
   claim every piece in result { @fits(piece) }
   claim every piece in result { piece.start == span.start or @forces_cut(span, piece.start) }
 
   var leading = List<Span<P>>(), rest = span
   while @crossed_at_start(rest) is some(crossed) {
+    decreases @by_key.entry_list().count(item => rest.start < item.value.span.end)
     invariant cover_exactly(leading + [rest], span) and are_apart(leading + [rest])
     invariant every piece in leading { @fits(piece) }
     invariant every piece in leading + [rest] {
@@ -250,6 +252,7 @@ pub fn Spans.pieces_of(self, span: Span<P>) -> List<Span<P>> {
   while @crossed_at_end(rest) is some(crossed) {
     spec so_far = leading + [rest] + trailing.reversed()
 
+    decreases @by_key.entry_list().count(item => item.value.span.start < rest.end)
     invariant cover_exactly(so_far, span) and are_apart(so_far)
     invariant every piece in trailing { @fits(piece) }
     invariant every piece in so_far { piece.start == span.start or @forces_cut(span, piece.start) }

@@ -1,0 +1,122 @@
+// Laws about the package, worded by points and by its public calls. This file is only here for its
+// proofs, and users can't import it.
+import ./spans { Entry, Span, Spans }
+
+// The package's claims rest on `crosses` and `encloses`, so these two say what those mean for the
+// points of a span.
+pub proof fn crossing_is_partial_overlap(a: Span<Int>, b: Span<Int>) {
+  claim a.crosses(b) == (share_a_point(a, b) and not has_all(a, b) and not has_all(b, a))
+
+  prove if a.crosses(b) {
+    a.has(max(a.start, b.start)) and b.has(max(a.start, b.start))
+  }
+
+  prove if share_a_point(a, b) {
+    a.has(a.start) and a.has(a.end - 1) and b.has(b.start) and b.has(b.end - 1)
+  }
+}
+
+pub proof fn enclosing_is_having_every_point(outer: Span<Int>, inner: Span<Int>) {
+  claim if inner.start < inner.end { outer.encloses(inner) == has_all(outer, inner) }
+  claim if inner.start == inner.end {
+    outer.encloses(inner) == (outer.start <= inner.start < outer.end or outer == inner)
+  }
+
+  prove if inner.start < inner.end { inner.has(inner.start) and inner.has(inner.end - 1) }
+}
+
+// If two stored spans share a point, one has all of the other's.
+pub proof fn spans_nest_or_stay_apart(all: Spans<Text, Int>, first: Text, second: Text) {
+  claim if all.get(first) is some(a)
+      and all.get(second) is some(b)
+      and share_a_point(a.span, b.span) {
+    has_all(a.span, b.span) or has_all(b.span, a.span)
+  }
+
+  if all.get(first) is some(a) and all.get(second) is some(b) {
+    prove all.holds(a) and all.holds(b)
+    crossing_is_partial_overlap(a.span, b.span)
+  }
+}
+
+// Each point of a cut span is in just one piece, and no other point is in any.
+pub proof fn pieces_lose_and_add_nothing(all: Spans<Text, Int>, span: Span<Int>, point: Int) {
+  claim all.pieces_of(span).count(piece => piece.has(point))
+    == if span.start <= point < span.end { 1 } else { 0 }
+
+  count_in_cover(all.pieces_of(span), point)
+}
+
+proof fn count_in_cover(pieces: [Span<Int>], point: Int) {
+  require pieces.size > 0, every at in 1..pieces.size { pieces[at - 1].end == pieces[at].start }
+  claim pieces[0].start <= pieces[pieces.size - 1].end
+  claim pieces.count(piece => piece.has(point))
+    == if pieces[0].start <= point < pieces[pieces.size - 1].end { 1 } else { 0 }
+
+  if pieces.size > 1 { count_in_cover(pieces[..pieces.size - 1], point) }
+}
+
+// A span is listed under its parent, or among the roots if it has none, and nowhere else.
+pub fn listed_under_its_parent(all: Spans<Text, Int>, key: Text, other: Text) -> Bool {
+  require all.has(key) and all.has(other)
+  claim succeeds and result
+
+  entry = all.get(key) else return false
+  parent = all.parent(key)
+  all.roots().has(entry) == (parent is none)
+    and all.children(other).has(entry) == (parent?.key == other)
+}
+
+// A removed span's children go to its parent, and every other span keeps the parent that it had.
+pub fn remove_hands_children_up(edit all: Spans<Text, Int>, removed: Text, watched: Text) -> Bool {
+  require all.has(removed) and all.has(watched) and removed != watched
+  claim succeeds and result
+
+  grandparent = copy all.parent(removed)
+  parent = copy all.parent(watched)
+  _ = all.remove(removed)
+  all.parent(watched) == if parent?.key == removed { grandparent } else { parent }
+}
+
+// A new span adopts just those that it encloses and that had its own parent.
+pub fn insert_adopts_children(
+  edit all: Spans<Text, Int>,
+  added: Text,
+  span: Span<Int>,
+  watched: Text,
+) -> Bool {
+  require not all.has(added) and all.crossed_by(span) is none and all.has(watched)
+  claim succeeds and result
+
+  child = copy all.get(watched) else return false
+  parent = copy all.parent(watched)
+  all.insert(added, span)
+  is_adopted = span.encloses(child.span) and span != child.span and all.parent(added) == parent
+  all.parent(watched) == if is_adopted { copy all.get(added) } else { parent }
+}
+
+// Given a fresh key for each piece, a cut is never refused, and each piece gets its own key.
+pub fn cut_with_keys(
+  edit all: Spans<Text, Int>,
+  span: Span<Int>,
+  keys: [Text],
+) -> List<Entry<Text, Int>> {
+  require keys.size == all.pieces_of(span).size
+  claim succeeds == every j in 0..keys.size {
+    not (old all).has(keys[j]) and every i in 0..j { keys[i] != keys[j] }
+  }
+
+  claim if succeeds { result.map(entry => entry.key) == keys }
+
+  all.insert_cut(span, number => keys[number])
+}
+
+spec fn share_a_point(a: Span<Int>, b: Span<Int>) -> Bool {
+  any point: Int { a.has(point) and b.has(point) }
+}
+
+spec fn has_all(outer: Span<Int>, inner: Span<Int>) -> Bool {
+  every point: Int {
+    if inner.has(point) { outer.has(point) }
+  }
+}
