@@ -6,14 +6,6 @@ import ./spans { Entry, Span, Spans }
 // points of a span.
 pub proof fn crossing_is_partial_overlap(a: Span<Int>, b: Span<Int>) {
   claim a.crosses(b) == (share_a_point(a, b) and not has_all(a, b) and not has_all(b, a))
-
-  prove if a.crosses(b) {
-    a.has(max(a.start, b.start)) and b.has(max(a.start, b.start))
-  }
-
-  prove if share_a_point(a, b) {
-    a.has(a.start) and a.has(a.end - 1) and b.has(b.start) and b.has(b.end - 1)
-  }
 }
 
 pub proof fn enclosing_is_having_every_point(outer: Span<Int>, inner: Span<Int>) {
@@ -21,8 +13,6 @@ pub proof fn enclosing_is_having_every_point(outer: Span<Int>, inner: Span<Int>)
   claim if inner.start == inner.end {
     outer.encloses(inner) == (outer.start <= inner.start < outer.end or outer == inner)
   }
-
-  prove if inner.start < inner.end { inner.has(inner.start) and inner.has(inner.end - 1) }
 }
 
 // If two stored spans share a point, one has all of the other's.
@@ -31,11 +21,6 @@ pub proof fn spans_nest_or_stay_apart(all: Spans<Text, Int>, first: Text, second
       and all.get(second) is some(b)
       and share_a_point(a.span, b.span) {
     has_all(a.span, b.span) or has_all(b.span, a.span)
-  }
-
-  if all.get(first) is some(a) and all.get(second) is some(b) {
-    prove all.holds(a) and all.holds(b)
-    crossing_is_partial_overlap(a.span, b.span)
   }
 }
 

@@ -311,7 +311,6 @@ fn Spans.first_taken(self, keys: [K]) -> K? {
 
   var seen = Set<K>()
   for at, key in keys {
-    invariant @are_free(keys[..at])
     invariant every other: K { seen.has(other) == keys[..at].has(other) }
 
     if @has(key) or seen.has(key) { return key }
@@ -336,9 +335,6 @@ fn Spans.store_all(edit self, keys: [K], pieces: [Span<P>]) -> List<Entry<K, P>>
   var stored = List<Entry<K, P>>()
   for number, piece in pieces {
     invariant stored.size == number
-    invariant every at, entry in stored {
-      entry.key == keys[at] and entry.span == pieces[at] and (old self).is_before(entry)
-    }
 
     invariant every entry: Entry<K, P> {
       @holds(entry) == ((old self).holds(entry) or stored.has(entry))
