@@ -268,7 +268,8 @@ fn Node.rotate_right(edit self) {
 
 // Works out again what a node records about the entries below it.
 fn Node.refresh(edit self) {
-  @height = max(@left.height(), @right.height()) + 1
+  taller = max(@left.height(), @right.height())
+  @height = Size.of(taller + 1) else panic("a tree that fits in memory isn't that tall")
   @furthest = @entry.span
   if @left is :node(left) and left.furthest.outlasts(@furthest) { @furthest = left.furthest }
   if @right is :node(right) and right.furthest.outlasts(@furthest) { @furthest = right.furthest }

@@ -4,6 +4,8 @@
 
 pub module
 
+must only panic explicitly
+
 import ./geometry
 import ./search_tree { Tree }
 
@@ -335,7 +337,6 @@ fn Spans.store_all(edit self, keys: [K], pieces: [Span<P>]) -> List<Entry<K, P>>
   var stored = List<Entry<K, P>>()
   for number, piece in pieces {
     invariant stored.size == number
-
     invariant every entry: Entry<K, P> {
       @holds(entry) == ((old self).holds(entry) or stored.has(entry))
     }
