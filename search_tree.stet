@@ -268,8 +268,7 @@ fn Node.rotate_right(edit self) {
 
 // Works out again what a node records about the entries below it.
 fn Node.refresh(edit self) {
-  taller = max(@left.height(), @right.height())
-  @height = Size.of(taller + 1) else panic("a tree that fits in memory isn't that tall")
+  @height = max(@left.height(), @right.height()) + 1
   @furthest = @entry.span
   if @left is :node(left) and left.furthest.outlasts(@furthest) { @furthest = left.furthest }
   if @right is :node(right) and right.furthest.outlasts(@furthest) { @furthest = right.furthest }

@@ -4,7 +4,8 @@
 
 pub module
 
-must only panic explicitly
+// There's no `must only panic explicitly` here on purpose. It would have each user's release redo
+// the proofs for their own type of position, which fails for some, and so stops their build.
 
 import ./geometry
 import ./search_tree { Tree }

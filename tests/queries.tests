@@ -66,3 +66,22 @@ test "positions can be the least and greatest of their type" {
   all = spans_of([("top", greatest - 1, greatest), ("all", least, greatest)])
   expect keys_of(all.chain_at(least)) == "all" and keys_of(all.chain_at(greatest - 1)) == "all top"
 }
+
+test "positions can be times" {
+  start = Moment.epoch()
+  var phases = Spans<Text, Moment>.new()
+  phases.insert("load", Span(start, start + 2s))
+  pieces = phases.insert_cut(Span(start + 1s, start + 5s), number => "draw {number}")
+  expect pieces.map(entry => entry.span.end - entry.span.start) == [1s, 3s]
+  expect phases.chain_at(start + 1500ms).map(entry => entry.key) == ["load", "draw 0"]
+}
+
+data Verse { chapter: Int, number: Int }
+
+Verse is Ordered
+
+test "positions can be the user's own records" {
+  var passages = Spans<Text, Verse>.new()
+  passages.insert("flood", Span(Verse { chapter: 6, number: 9 }, Verse { chapter: 9, number: 18 }))
+  expect passages.innermost_at(Verse { chapter: 7, number: 1 })?.key == "flood"
+}
