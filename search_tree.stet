@@ -3,6 +3,9 @@
 //
 // That order decides the whole nesting, so no entry stores its parent or its children. Adopting a
 // million children, or handing them on, costs nothing.
+//
+// A claim here begins with the condition that it needs. As a `proved require`, that would have to
+// be proved again in each user's release, for their own type of position, and for some it can't be.
 
 import ./geometry { Span }
 
@@ -59,11 +62,12 @@ fn Query.is_reached_by(self, span: Span<P>) -> Bool {
 
 pub fn Tree.last_match(self, query: Query<K, P>) -> read Entry<K, P>? {
   from self
-  proved require @is_valid()
-  claim if result is some(last) { @has(last) and query.matches(last) }
-  claim every other: Entry<K, P> {
-    if @has(other) and query.matches(other) {
-      result is some(last) and (other == last or other.precedes(last))
+  claim if @is_valid() and result is some(last) { @has(last) and query.matches(last) }
+  claim if @is_valid() {
+    every other: Entry<K, P> {
+      if @has(other) and query.matches(other) {
+        result is some(last) and (other == last or other.precedes(last))
+      }
     }
   }
 
@@ -79,10 +83,13 @@ pub fn Tree.last_match(self, query: Query<K, P>) -> read Entry<K, P>? {
 
 // Adds every match to found, in order.
 pub fn Tree.collect_matches(self, query: Query<K, P>, edit found: List<Entry<K, P>>) {
-  proved require @is_valid() and @can_follow(found)
-  claim is_in_order(found)
-  claim every entry: Entry<K, P> {
-    found.has(entry) == ((old found).has(entry) or (@has(entry) and query.matches(entry)))
+  spec is_ready = @is_valid() and @can_follow(old found)
+
+  claim if is_ready { is_in_order(found) }
+  claim if is_ready {
+    every entry: Entry<K, P> {
+      found.has(entry) == ((old found).has(entry) or (@has(entry) and query.matches(entry)))
+    }
   }
 
   :node(node) = self else return
@@ -95,22 +102,22 @@ pub fn Tree.collect_matches(self, query: Query<K, P>, edit found: List<Entry<K, 
 
 // Adds a parent's children to found, in order, or the outermost entries if there's no parent.
 pub fn Tree.collect_children(self, parent: Entry<K, P>?, edit found: List<Entry<K, P>>) {
-  proved require @is_valid() and @can_follow(found) and each_ends_later(found)
-  proved require if parent is some(outer) {
+  spec is_ready =
+    @is_valid() and @can_follow(old found) and each_ends_later(old found) and @nests_with(parent)
+
+  claim if is_ready { is_in_order(found) and each_ends_later(found) }
+  claim if is_ready {
     every entry: Entry<K, P> {
-      if @has(entry) { not entry.span.crosses(outer.span) }
+      found.has(entry)
+        == ((old found).has(entry)
+          or (@leads(parent, entry) and not is_inside_last(entry.span, old found)))
     }
   }
 
-  claim is_in_order(found) and each_ends_later(found)
-  claim every entry: Entry<K, P> {
-    found.has(entry)
-      == ((old found).has(entry)
-        or (@leads(parent, entry) and not is_inside_last(entry.span, old found)))
-  }
-
-  claim every entry: Entry<K, P> {
-    if @has(entry) and entry.is_under(parent) { is_inside_last(entry.span, found) }
+  claim if is_ready {
+    every entry: Entry<K, P> {
+      if @has(entry) and entry.is_under(parent) { is_inside_last(entry.span, found) }
+    }
   }
 
   :node(node) = self else return
@@ -118,13 +125,18 @@ pub fn Tree.collect_children(self, parent: Entry<K, P>?, edit found: List<Entry<
   if parent is none or (parent is some(outer) and outer.precedes(node.entry)) {
     node.left.collect_children(parent, edit found)
     prove every entry: Entry<K, P> {
-      if node.left.has(entry) { @leads(parent, entry) == node.left.leads(parent, entry) }
+      if is_ready and node.left.has(entry) {
+        @leads(parent, entry) == node.left.leads(parent, entry)
+      }
     }
 
     if parent is some(around) and node.entry.span.outlasts(around.span) {
-      prove @has(node.entry) and around.span.end <= node.entry.span.start
+      prove if is_ready {
+        @has(node.entry) and around.span.end <= node.entry.span.start
+      }
+
       prove every entry: Entry<K, P> {
-        if @has(entry) and entry.is_under(parent) { node.left.has(entry) }
+        if is_ready and @has(entry) and entry.is_under(parent) { node.left.has(entry) }
       }
 
       return
@@ -146,9 +158,12 @@ fn is_inside_last<K: Key + Copy + Owned, P: Ordered + Copy + Owned>(
 
 // Adds the tree's entries to found, in order.
 pub fn Tree.collect(self, edit found: List<Entry<K, P>>) {
-  proved require @is_valid() and @can_follow(found)
-  claim is_in_order(found)
-  claim every entry: Entry<K, P> { found.has(entry) == ((old found).has(entry) or @has(entry)) }
+  spec is_ready = @is_valid() and @can_follow(old found)
+
+  claim if is_ready { is_in_order(found) }
+  claim if is_ready {
+    every entry: Entry<K, P> { found.has(entry) == ((old found).has(entry) or @has(entry)) }
+  }
 
   :node(node) = self else return
   node.left.collect(edit found)
@@ -157,13 +172,12 @@ pub fn Tree.collect(self, edit found: List<Entry<K, P>>) {
 }
 
 pub fn Tree.insert(edit self, take entry: Entry<K, P>) {
-  proved require @is_valid()
-  proved require every other: Entry<K, P> {
-    if @has(other) { other.arrival != entry.arrival }
-  }
+  spec is_ready = (old self).is_valid() and (old self).lacks_arrival(old entry.arrival)
 
-  claim @is_valid() and 0 <= @height() - (old self).height() <= 1
-  claim every other: Entry<K, P> { @has(other) == ((old self).has(other) or other == old entry) }
+  claim if is_ready { @is_valid() and 0 <= @height() - (old self).height() <= 1 }
+  claim if is_ready {
+    every other: Entry<K, P> { @has(other) == ((old self).has(other) or other == old entry) }
+  }
 
   :node(node) = edit self else {
     furthest = entry.span
@@ -177,9 +191,12 @@ pub fn Tree.insert(edit self, take entry: Entry<K, P>) {
 
 // Removes an entry, which has to be in the tree.
 pub fn Tree.remove(edit self, entry: Entry<K, P>) {
-  proved require @is_valid() and @has(entry)
-  claim @is_valid() and 0 <= (old self).height() - @height() <= 1
-  claim every other: Entry<K, P> { @has(other) == ((old self).has(other) and other != entry) }
+  spec is_ready = (old self).is_valid() and (old self).has(entry)
+
+  claim if is_ready { @is_valid() and 0 <= (old self).height() - @height() <= 1 }
+  claim if is_ready {
+    every other: Entry<K, P> { @has(other) == ((old self).has(other) and other != entry) }
+  }
 
   :node(node) = edit self else panic("the entry is in the tree")
   if entry.precedes(node.entry) {
@@ -197,11 +214,17 @@ pub fn Tree.remove(edit self, entry: Entry<K, P>) {
 }
 
 fn Tree.remove_first(edit self) -> Entry<K, P> {
-  proved require @is_valid() and self is not :empty
-  claim @is_valid() and 0 <= (old self).height() - @height() <= 1
-  claim every other: Entry<K, P> { (old self).has(other) == (@has(other) or other == result) }
-  claim every other: Entry<K, P> {
-    if @has(other) { result.precedes(other) }
+  spec is_ready = (old self).is_valid()
+
+  claim if is_ready { @is_valid() and 0 <= (old self).height() - @height() <= 1 }
+  claim if is_ready {
+    every other: Entry<K, P> { (old self).has(other) == (@has(other) or other == result) }
+  }
+
+  claim if is_ready {
+    every other: Entry<K, P> {
+      if @has(other) { result.precedes(other) }
+    }
   }
 
   :node(node) = edit self else panic("the tree has an entry")
@@ -225,16 +248,17 @@ fn Node.lean(self) -> Int { @right.height() - @left.height() }
 
 // Restores a node after one of its sides has gained or lost an entry.
 fn Node.rebalance(edit self) {
+  spec is_ready = (old self).is_search_tree() and -2 <= (old self).lean() <= 2
   spec taller = max((old self).left.height(), (old self).right.height())
 
-  proved require @left.is_valid() and @right.is_valid() and @is_ordered() and -2 <= @lean() <= 2
-  claim @left.is_valid()
-    and @right.is_valid()
-    and @is_ordered()
-    and @is_fresh()
-    and -1 <= @lean() <= 1
-  claim every other: Entry<K, P> { @has(other) == (old self).has(other) }
-  claim @height == taller + 1 or (@height == taller and (old self).lean() is -2 | 2)
+  claim if is_ready { @is_search_tree() and @is_fresh() and -1 <= @lean() <= 1 }
+  claim if is_ready {
+    every other: Entry<K, P> { @has(other) == (old self).has(other) }
+  }
+
+  claim if is_ready {
+    @height == taller + 1 or (@height == taller and (old self).lean() is -2 | 2)
+  }
 
   lean = @lean()
   if lean < -1 {
@@ -298,6 +322,10 @@ pub spec fn Tree.is_valid(self) -> Bool {
     and -1 <= node.lean() <= 1
 }
 
+spec fn Node.is_search_tree(self) -> Bool {
+  @left.is_valid() and @right.is_valid() and @is_ordered()
+}
+
 spec fn Node.is_ordered(self) -> Bool {
   (every other: Entry<K, P> {
     if @left.has(other) { other.precedes(@entry) }
@@ -331,6 +359,18 @@ spec fn Tree.can_follow(self, found: [Entry<K, P>]) -> Bool {
     every entry: Entry<K, P> {
       if @has(entry) { earlier.precedes(entry) }
     }
+  }
+}
+
+spec fn Tree.lacks_arrival(self, arrival: Int) -> Bool {
+  every entry: Entry<K, P> {
+    if @has(entry) { entry.arrival != arrival }
+  }
+}
+
+spec fn Tree.nests_with(self, parent: Entry<K, P>?) -> Bool {
+  every entry: Entry<K, P> {
+    if @has(entry) and parent is some(outer) { not entry.span.crosses(outer.span) }
   }
 }
 

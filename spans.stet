@@ -193,8 +193,12 @@ pub fn Spans.insert(edit self, take key: K, take span: Span<P>) fails Refusal<K,
   claim every other: K { other == old key or @get(other) == (old self).get(other) }
 
   if @has(key) { fail :key_in_use(key) }
-  if @crossed_by(span) is some(entry) { fail :crosses(entry) }
-  _ = @store(key, span)
+  if @crossed_by(span) is some(crossed) { fail :crosses(crossed) }
+
+  added = Entry { key, span, arrival: @next_arrival }
+  @next_arrival += 1
+  @tree.insert(added)
+  @by_key[key] = added
 }
 
 // Stores a span as the pieces that pieces_of gives, and returns their entries in order. key_for is
@@ -226,7 +230,26 @@ pub fn Spans.insert_cut<K: Key + Copy + Owned, P: Ordered + Copy + Owned, E>(
   var keys = List<K>()
   for number in 0..pieces.size { keys.push(key_for(number)) }
   if @first_taken(keys) is some(key) { fail Refusal<K, P>.key_in_use(key) }
-  @store_all(keys, pieces)
+
+  var stored = List<Entry<K, P>>()
+  for number, piece in pieces {
+    invariant stored.size == number
+    invariant every at, entry in stored {
+      entry.key == keys[at] and entry.span == pieces[at] and (old self).is_before(entry)
+    }
+
+    invariant every entry: Entry<K, P> {
+      @holds(entry) == ((old self).holds(entry) or stored.has(entry))
+    }
+
+    invariant every at in number..pieces.size { not @has(keys[at]) and @fits(pieces[at]) }
+
+    // This can't be refused, since the keys are free and the pieces fit.
+    @insert(keys[number], piece)
+    stored.push(@by_key[keys[number]])
+  }
+
+  stored
 }
 
 // Cuts a span into the fewest pieces that cross nothing, and returns them in order without storing
@@ -321,48 +344,6 @@ fn Spans.first_taken(self, keys: [K]) -> K? {
   }
 
   none
-}
-
-fn Spans.store_all(edit self, keys: [K], pieces: [Span<P>]) -> List<Entry<K, P>> {
-  require keys.size == pieces.size
-  proved require @are_free(keys) and are_apart(pieces) and every piece in pieces { @fits(piece) }
-  claim result.size == pieces.size
-  claim every at, entry in result {
-    entry.key == keys[at] and entry.span == pieces[at] and (old self).is_before(entry)
-  }
-
-  claim every entry: Entry<K, P> {
-    @holds(entry) == ((old self).holds(entry) or result.has(entry))
-  }
-
-  var stored = List<Entry<K, P>>()
-  for number, piece in pieces {
-    invariant stored.size == number
-    invariant every entry: Entry<K, P> {
-      @holds(entry) == ((old self).holds(entry) or stored.has(entry))
-    }
-
-    invariant every at in number..pieces.size { not @has(keys[at]) and @fits(pieces[at]) }
-
-    stored.push(@store(keys[number], piece))
-  }
-
-  stored
-}
-
-fn Spans.store(edit self, take key: K, take span: Span<P>) -> Entry<K, P> {
-  proved require not @has(key) and @fits(span)
-  claim result.key == old key
-    and result.span == old span
-    and (old self).is_before(result)
-    and @holds(result)
-  claim every other: K { other == old key or @get(other) == (old self).get(other) }
-
-  entry = Entry { key, span, arrival: @next_arrival }
-  @next_arrival += 1
-  @tree.insert(entry)
-  @by_key[key] = entry
-  entry
 }
 
 // The claims above are written in terms of these definitions.
