@@ -19,3 +19,10 @@
 4. A query gives exactly the spans around a point, or the smallest one that covers a selection.
 5. Cut pieces cover the requested span exactly, with no gap, no overlap and no needless cut.
 6. Removing a span hands its children to its parent in order, and disturbs no other span.
+
+## Other rules
+- If a span crosses several, the refusal names the innermost one that's crossed at its start, or
+  else the innermost at its end.
+- If a key is in use and the span also crosses one, the refusal is for the key.
+- A span that's removed and inserted again is a new arrival.
+- Cut pieces stay separate, even after the spans that forced the cuts are removed.
