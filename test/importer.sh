@@ -1,0 +1,74 @@
+#!/bin/sh
+# Adds the package to a new project, as a user would, and releases and runs a program that makes
+# every call with each kind of position. A user's release has to prove the package's `must` lines
+# and each `proved require` again for its own types, so one of those can pass here and fail there.
+set -eu
+
+package=$PWD
+project=$(mktemp -d)
+trap 'rm -rf "$project"' EXIT
+cd "$project"
+stet new . tool empty
+stet add "$package" local/spans
+
+cat > src/main.stet <<'STET'
+import local/spans { Entry, Span, Spans }
+
+data Verse { chapter: Int, number: Int }
+
+Verse is Ordered
+
+fn keys_of<P: Ordered + Copy + Owned>(entries: [Entry<Text, P>]) -> Text {
+  entries.map(entry => entry.key).join(",")
+}
+
+// `at` has five positions, in rising order.
+fn answers<P: Ordered + Copy + Owned>(at: [P]) -> Text {
+  var all = Spans<Text, P>.new(), said = List<Text>()
+  all.insert("inner", Span(at[1], at[3]))
+  all.insert("outer", Span(at[0], at[4]))
+  crossing = Span(at[2], at[4])
+  all.insert("bold", crossing) catch :crosses(other) { said.push(other.key) }
+  said.push(all.crossed_by(crossing)?.key else "-")
+  said.push("{all.pieces_of(crossing).size}")
+  said.push(keys_of(all.insert_cut(crossing, number => "bold{number}")))
+  said.push(keys_of(all.chain_at(at[2])))
+  said.push(all.innermost_at(at[3])?.key else "-")
+  said.push(all.smallest_covering(crossing)?.key else "-")
+  said.push(all.remove("inner")?.key else "-")
+  said.push(all.parent("bold0")?.key else "-")
+  said.push(keys_of(all.children("outer")))
+  said.push(keys_of(all.roots()))
+  said.push(keys_of(all.entries()))
+  said.push(all.outline().map(((depth, _)) => "{depth}").join(","))
+  said.push("{all.size()},{all.has("inner")},{all.get("outer") is not none}")
+  said.join(" ")
+}
+
+fn is_right<P: Ordered + Copy + Owned>(label: Str, at: [P]) -> Bool {
+  expected = "inner inner 2 bold0,bold1 outer,inner,bold0 bold1 outer inner outer bold0,bold1 "
+    + "outer outer,bold0,bold1 0,1,1 3,false,true"
+  found = answers(at) catch _ { "a failure" }
+  Console.print("{label}: {found}")
+  found == expected
+}
+
+fn main() -> u8 {
+  steps: List<Int> = [0, 1, 2, 3, 4]
+  results = [
+    is_right("integers", steps),
+    is_right("bytes", steps.map(n => u8(n))),
+    is_right("floats", steps.map(n => F64(n) / 4.0)),
+    is_right("text", steps.map(n => "page {n}")),
+    is_right("times", steps.map(n => Moment.from_ms(n))),
+    is_right("tuples", steps.map(n => (n / 2, n % 2))),
+    is_right("tuples with a float", steps.map(n => (n / 2, F64(n % 2)))),
+    is_right("lists", steps.map(n => List.filled(n, 1))),
+    is_right("records", steps.map(n => Verse { chapter: n / 2, number: n % 2 })),
+  ]
+  if results.has(false) { 1 } else { 0 }
+}
+STET
+
+stet release
+out/main
