@@ -34,5 +34,10 @@ fn main() {
   }
 
   _ = regions.remove("sum")  // Its children move up to the statement.
+  for root in regions.roots() {
+    parts = regions.children(root.key).map(entry => entry.key)
+    Console.print("Without the sum, the {root.key} has: {parts.join(", ")}\n")
+  }
+
   print_outline(regions)
 }
