@@ -23,6 +23,7 @@
 ## Other rules
 - If a span crosses several, the refusal names the innermost one that's crossed at its start, or
   else the innermost at its end.
+- If several of a cut's keys are in use or repeat an earlier one, the refusal names the first.
 - If a key is in use and the span also crosses one, the refusal is for the key.
 - A span that's removed and inserted again is a new arrival.
 - Cut pieces stay separate, even after the spans that forced the cuts are removed.

@@ -5,10 +5,11 @@ import ./model { Model, Range }
 // With so few keys and positions, steps often reuse a key, share an end or repeat a span.
 type SmallKey = Int where 0 <= it <= 11
 type Position = Int where 0 <= it <= 8
+type KeyCount = Int where 1 <= it <= 9
 
 type Step =
   | insert(SmallKey, Position, Position)
-  | cut(SmallKey, Position, Position)
+  | cut(SmallKey, KeyCount, Position, Position)
   | remove(SmallKey)
 
 // The package and the model, which are given the same steps.
@@ -21,34 +22,40 @@ fn range_of(span: Span<Int>) -> Range { Range { start: span.start, end: span.end
 fn keys_of(entries: [Entry<Int, Int>]) -> List<Int> { entries.map(entry => entry.key) }
 
 fn Pair.insert(edit self, key: Int, range: Range) {
-  crossed = @model.crossed_by(range)
+  crossed = @model.named_in_refusal(range)
   @real.insert(key, Span(range.start, range.end)) catch spans.Refusal(refusal) {
     match refusal {
       :key_in_use(used) => expect used == key and @model.ranges.has(key)
-      :crosses(entry) => expect crossed.has(entry.key) and @real.get(entry.key) == entry
+      :crosses(entry) => {
+        expect not @model.ranges.has(key)
+        expect entry.key == crossed and @real.get(entry.key) == entry
+      }
     }
 
     return
   }
 
-  expect crossed.is_empty() and not @model.ranges.has(key)
+  expect crossed is none and not @model.ranges.has(key)
   @model.insert(key, range)
 }
 
-// The pieces get consecutive keys.
-fn Pair.insert_cut(edit self, first_key: Int, range: Range) {
+// The pieces get consecutive keys, which start again after key_count of them.
+fn Pair.insert_cut(edit self, first_key: Int, key_count: Int, range: Range) {
   pieces = @model.pieces_of(range)
-  keys = List.filled_by(pieces.size, number => first_key + number)
-  taken = keys.first_where(key => @model.ranges.has(key))
-  stored = @real.insert_cut(
-    Span(range.start, range.end),
-    number => first_key + number,
-  ) catch :key_in_use(key) {
-    expect key == taken
+  numbers = List.filled_by(pieces.size, number => Int(number))
+  keys = numbers.map(number => first_key + number % key_count)
+  first_taken =
+    numbers.first_where(number => number >= key_count or @model.ranges.has(keys[number]))
+  var asked = List<Int>()
+  stored = @real.insert_cut(Span(range.start, range.end), number => {
+    asked.push(number)
+    keys[number]
+  }) catch :key_in_use(key) {
+    expect key == first_taken.map(number => keys[number])
     return
   }
 
-  expect taken is none
+  expect first_taken is none and asked == numbers
   expect keys_of(stored) == keys and stored.map(entry => range_of(entry.span)) == pieces
   for number, piece in pieces { @model.insert(keys[number], piece) }
 }
@@ -68,14 +75,19 @@ fn Pair.expect_same_nesting(self) {
     expect @real.parent(key)?.key == @model.parent(key)
     expect keys_of(@real.children(key)) == @model.children(key)
   }
+
+  var rebuilt = Spans<Int, Int>.new()
+  for entry in @real.entries() { rebuilt.insert(entry.key, entry.span) }
+  for key, _ in @model.ranges { expect rebuilt.parent(key)?.key == @model.parent(key) }
 }
 
 fn Pair.expect_same_answers(self, range: Range) {
   chain = @model.chain_at(range.start)
   expect keys_of(@real.chain_at(range.start)) == chain
   expect @real.innermost_at(range.start)?.key == chain.last()
-  expect @real.smallest_covering(Span(range.start, range.end))?.key
-    == @model.smallest_covering(range)
+  span = Span(range.start, range.end)
+  expect @real.smallest_covering(span)?.key == @model.smallest_covering(range)
+  expect @real.crossed_by(span)?.key == @model.named_in_refusal(range)
 }
 
 test "the package agrees with the model" (steps: List<Step>) {
@@ -83,7 +95,7 @@ test "the package agrees with the model" (steps: List<Step>) {
   for step in steps {
     match step {
       :insert(key, a, b) => pair.insert(key, between(a, b))
-      :cut(key, a, b) => pair.insert_cut(key, between(a, b))
+      :cut(key, key_count, a, b) => pair.insert_cut(key, key_count, between(a, b))
       :remove(key) => pair.remove(key)
     }
 
@@ -104,7 +116,7 @@ test "the package agrees with the model over a long run" {
     range = Range { start, end: start + rng.below(1 << rng.below(9)) }
     match rng.below(4) {
       0 => pair.remove(key)
-      1 => pair.insert_cut(key, range)
+      1 => pair.insert_cut(key, 1 + rng.below(30), range)
       else => pair.insert(key, range)
     }
 

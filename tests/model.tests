@@ -22,8 +22,13 @@ pub fn Range.partly_overlaps(self, other: Range) -> Bool {
   max(@start, other.start) < min(@end, other.end) and not @holds(other) and not other.holds(self)
 }
 
-pub fn Model.crossed_by(self, range: Range) -> List<Int> {
+fn Model.crossed_by(self, range: Range) -> List<Int> {
   @ranges.filter_map((key, stored) => if stored.partly_overlaps(range) { key } else { none })
+}
+
+// The span that a refusal names: the deepest that's crossed at the start, or else at the end.
+pub fn Model.named_in_refusal(self, range: Range) -> Int? {
+  @crossed_by(range).max_by(key => (@ranges[key].has(range.start), @depth(key)))
 }
 
 // Makes each piece as long as it can be without crossing anything.
