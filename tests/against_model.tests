@@ -1,6 +1,7 @@
 import random
 import spans { Entry, Span, Spans }
 import ./model { Model, Range }
+import ./positions
 
 // With so few keys and positions, steps often reuse a key, share an end or repeat a span.
 type SmallKey = Int where 0 <= it <= 11
@@ -12,18 +13,31 @@ type Step =
   | cut(SmallKey, KeyCount, Position, Position)
   | remove(SmallKey)
 
-// The package and the model, which are given the same steps.
-type Pair { real: Spans<Int, Int> = Spans.new(), model: Model = Model.new() }
+// The package and the model, which are given the same steps. The model only knows Ints, and
+// position_at turns those into the package's positions, in the same order.
+type Pair<P: Ordered + Copy + Owned> {
+  position_at: fn(Int) -> P,
+  real: Spans<Int, P>,
+  model: Model,
+}
+
+fn Pair.new(take position_at: fn(Int) -> P) -> Pair<P> {
+  Pair { position_at, real: Spans.new(), model: Model.new() }
+}
 
 fn between(a: Int, b: Int) -> Range { Range { start: min(a, b), end: max(a, b) } }
 
-fn range_of(span: Span<Int>) -> Range { Range { start: span.start, end: span.end } }
+fn keys_of<P: Ordered + Copy + Owned>(entries: [Entry<Int, P>]) -> List<Int> {
+  entries.map(entry => entry.key)
+}
 
-fn keys_of(entries: [Entry<Int, Int>]) -> List<Int> { entries.map(entry => entry.key) }
+fn Pair.span_of(self, range: Range) -> Span<P> {
+  Span(@position_at(range.start), @position_at(range.end))
+}
 
 fn Pair.insert(edit self, key: Int, range: Range) {
   crossed = @model.named_in_refusal(range)
-  @real.insert(key, Span(range.start, range.end)) catch spans.Refusal(refusal) {
+  @real.insert(key, @span_of(range)) catch spans.Refusal(refusal) {
     match refusal {
       :key_in_use(used) => expect used == key and @model.ranges.has(key)
       :crosses(entry) => {
@@ -47,7 +61,7 @@ fn Pair.insert_cut(edit self, first_key: Int, key_count: Int, range: Range) {
   first_taken =
     numbers.first_where(number => number >= key_count or @model.ranges.has(keys[number]))
   var asked = List<Int>()
-  stored = @real.insert_cut(Span(range.start, range.end), number => {
+  stored = @real.insert_cut(@span_of(range), number => {
     asked.push(number)
     keys[number]
   }) catch :key_in_use(key) {
@@ -56,12 +70,14 @@ fn Pair.insert_cut(edit self, first_key: Int, key_count: Int, range: Range) {
   }
 
   expect first_taken is none and asked == numbers
-  expect keys_of(stored) == keys and stored.map(entry => range_of(entry.span)) == pieces
+  expect keys_of(stored) == keys
+  expect stored.map(entry => entry.span) == pieces.map(piece => @span_of(piece))
   for number, piece in pieces { @model.insert(keys[number], piece) }
 }
 
 fn Pair.remove(edit self, key: Int) {
-  expect @real.remove(key).map(entry => range_of(entry.span)) == @model.ranges.get(key)
+  expected = @model.ranges.get(key).map(range => @span_of(range))
+  expect @real.remove(key).map(entry => entry.span) == expected
   if @model.ranges.has(key) { @model.remove(key) }
 }
 
@@ -71,27 +87,27 @@ fn Pair.expect_same_nesting(self) {
   expect keys_of(@real.entries()) == @model.descendants(none)
   expect @real.outline() == @real.entries().map(entry => (Size(@model.depth(entry.key)), entry))
   for key, range in @model.ranges {
-    expect @real.get(key).map(entry => range_of(entry.span)) == range
+    expect @real.get(key)?.span == @span_of(range)
     expect @real.parent(key)?.key == @model.parent(key)
     expect keys_of(@real.children(key)) == @model.children(key)
   }
 
-  var rebuilt = Spans<Int, Int>.new()
+  var rebuilt = Spans<Int, P>.new()
   for entry in @real.entries() { rebuilt.insert(entry.key, entry.span) }
   for key, _ in @model.ranges { expect rebuilt.parent(key)?.key == @model.parent(key) }
 }
 
 fn Pair.expect_same_answers(self, range: Range) {
   chain = @model.chain_at(range.start)
-  expect keys_of(@real.chain_at(range.start)) == chain
-  expect @real.innermost_at(range.start)?.key == chain.last()
-  span = Span(range.start, range.end)
+  span = @span_of(range)
+  expect keys_of(@real.chain_at(span.start)) == chain
+  expect @real.innermost_at(span.start)?.key == chain.last()
   expect @real.smallest_covering(span)?.key == @model.smallest_covering(range)
   expect @real.crossed_by(span)?.key == @model.named_in_refusal(range)
 }
 
-test "the package agrees with the model" (steps: List<Step>) {
-  var pair = Pair {}
+fn compare_steps<P: Ordered + Copy + Owned>(steps: [Step], take position_at: fn(Int) -> P) {
+  var pair = Pair<P>.new(position_at)
   for step in steps {
     match step {
       :insert(key, a, b) => pair.insert(key, between(a, b))
@@ -108,8 +124,8 @@ test "the package agrees with the model" (steps: List<Step>) {
 }
 
 // Generated lists are short, so this builds the trees that have hundreds of spans.
-test "the package agrees with the model over a long run" {
-  var rng = random.new(each(1..=4)), pair = Pair {}
+fn compare_long_run<P: Ordered + Copy + Owned>(seed: Int, take position_at: fn(Int) -> P) {
+  var rng = random.new(seed), pair = Pair<P>.new(position_at)
   for step in 0..1500 {
     key = rng.below(500)
     start = rng.below(300)
@@ -125,4 +141,44 @@ test "the package agrees with the model over a long run" {
   }
 
   expect pair.real.size() > 200
+}
+
+test "the package agrees with the model" (steps: List<Step>) {
+  compare_steps(steps, positions.integer(_))
+}
+
+test "the package agrees with the model over a long run" {
+  compare_long_run(each(1..=4), positions.integer(_))
+}
+
+test "it agrees on floats" (steps: List<Step>) { compare_steps(steps, positions.float(_)) }
+
+test "it agrees on lines and columns" (steps: List<Step>) {
+  compare_steps(steps, positions.line_and_column(_))
+}
+
+test "it agrees on tuples that hold a float" (steps: List<Step>) {
+  compare_steps(steps, positions.page_and_height(_))
+}
+
+test "it agrees on text" (steps: List<Step>) { compare_steps(steps, positions.text(_)) }
+
+test "it agrees on times" (steps: List<Step>) { compare_steps(steps, positions.time(_)) }
+
+test "it agrees on lists" (steps: List<Step>) { compare_steps(steps, positions.path(_)) }
+
+test "it agrees on the user's own records" (steps: List<Step>) {
+  compare_steps(steps, positions.verse(_))
+}
+
+test "it agrees on other types of position over a long run" {
+  match each(0..7) {
+    0 => compare_long_run(5, positions.float(_))
+    1 => compare_long_run(6, positions.line_and_column(_))
+    2 => compare_long_run(7, positions.page_and_height(_))
+    3 => compare_long_run(8, positions.text(_))
+    4 => compare_long_run(9, positions.time(_))
+    5 => compare_long_run(10, positions.path(_))
+    else => compare_long_run(11, positions.verse(_))
+  }
 }

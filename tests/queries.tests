@@ -85,3 +85,23 @@ test "positions can be the user's own records" {
   passages.insert("flood", Span(Verse { chapter: 6, number: 9 }, Verse { chapter: 9, number: 18 }))
   expect passages.innermost_at(Verse { chapter: 7, number: 1 })?.key == "flood"
 }
+
+test "the two zeros are one position" {
+  var all = Spans<Text, F64>.new()
+  all.insert("first", Span(0.0, 1.0))
+  all.insert("twin", Span(-0.0, 1.0))
+  all.insert("before", Span(-1.0, 0.0))
+  all.insert("mark", Span(0.0, -0.0))
+  expect all.outline().map(((depth, entry)) => "{depth}{entry.key}").join(" ")
+    == "0before 0first 1twin 2mark"
+  expect all.remove("first") is not none and all.parent("twin") is none
+}
+
+test "a point that holds a NaN is in the spans that are around it whatever that part is" {
+  var all = Spans<Text, (Int, F64)>.new()
+  all.insert("pages", Span((0, 0.0), (2, 0.0)))
+  all.insert("ends there", Span((0, 0.5), (1, 0.5)))
+  all.insert("starts there", Span((1, 0.5), (2, 0.0)))
+  expect all.chain_at((1, 0.0 / 0.0)).map(entry => entry.key) == ["pages"]
+  expect all.innermost_at((1, 0.0 / 0.0))?.key == "pages"
+}
