@@ -81,6 +81,7 @@ pub fn insert_adopts_children(
 }
 
 // Given a fresh key for each piece, a cut is never refused, and each piece gets its own key.
+// Otherwise the refusal names the first key that's in use or repeats.
 pub fn cut_with_keys(
   edit all: Spans<Text, Int>,
   span: Span<Int>,
@@ -92,6 +93,8 @@ pub fn cut_with_keys(
   }
 
   claim if succeeds { result.map(entry => entry.key) == keys }
+  claim if fails { fails :key_in_use(_) }
+  claim if fails :key_in_use(key) { all.is_first_taken(keys, key) }
 
   all.insert_cut(span, number => keys[number])
 }

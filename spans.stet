@@ -184,7 +184,7 @@ pub fn Spans.smallest_covering(self, selection: Span<P>) -> read Entry<K, P>? {
 pub fn Spans.insert(edit self, take key: K, take span: Span<P>) fails Refusal<K, P> {
   claim succeeds == (not (old self).has(old key) and (old self).fits(old span))
   claim if fails :key_in_use(used) { used == old key and @has(used) }
-  claim if fails :crosses(entry) { @holds(entry) and entry.span.crosses(old span) }
+  claim if fails :crosses(entry) { not @has(old key) and @is_named_for(old span, entry) }
   claim if fails { identical(self, old self) }
   claim if succeeds {
     @get(old key) is some(entry) and entry.span == old span and (old self).is_before(entry)
@@ -203,7 +203,7 @@ pub fn Spans.insert(edit self, take key: K, take span: Span<P>) fails Refusal<K,
 
 // Stores a span as the pieces that pieces_of gives, and returns their entries in order. key_for is
 // called once for each piece, with its number, from 0. If a key is in use or is given twice, this
-// fails with :key_in_use and stores nothing.
+// fails with :key_in_use, names the first such key, and stores nothing.
 pub fn Spans.insert_cut<K: Key + Copy + Owned, P: Ordered + Copy + Owned, E>(
   edit self,
   span: Span<P>,
@@ -307,11 +307,12 @@ pub fn Spans.remove(edit self, key: K) -> Entry<K, P>? {
   entry
 }
 
-// Returns a stored span that this one partly overlaps, if there is any.
+// Returns a stored span that this one partly overlaps, if there is any. Of several, it's the
+// innermost that's crossed at this one's start, or else the innermost at its end.
 pub fn Spans.crossed_by(self, span: Span<P>) -> read Entry<K, P>? {
   from self
   claim (result is none) == @fits(span)
-  claim if result is some(entry) { @holds(entry) and entry.span.crosses(span) }
+  claim if result is some(entry) { @is_named_for(span, entry) }
 
   @crossed_at_start(span) else @crossed_at_end(span)
 }
@@ -334,6 +335,7 @@ fn Spans.crossed_at_end(self, span: Span<P>) -> read Entry<K, P>? {
 // Returns the first of these keys that's in use, or that repeats an earlier one.
 fn Spans.first_taken(self, keys: [K]) -> K? {
   claim (result is none) == @are_free(keys)
+  claim if result is some(key) { @is_first_taken(keys, key) }
 
   var seen = Set<K>()
   for at, key in keys {
@@ -368,6 +370,20 @@ pub spec fn Spans.fits(self, span: Span<P>) -> Bool {
   }
 }
 
+// Whether a span crosses this stored one, and it's the one to name: the innermost of those that are
+// crossed at the span's start, or if there are none, the innermost of the rest.
+pub spec fn Spans.is_named_for(self, span: Span<P>, named: Entry<K, P>) -> Bool {
+  @holds(named) and named.span.crosses(span) and every other: Entry<K, P> {
+    if @holds(other) and other.span.crosses(span) and other != named {
+      if other.span.has(span.start) == named.span.has(span.start) {
+        other.is_above(named)
+      } else {
+        named.span.has(span.start)
+      }
+    }
+  }
+}
+
 // Whether everything that's stored arrived before this entry.
 pub spec fn Spans.is_before(self, later: Entry<K, P>) -> Bool {
   every entry: Entry<K, P> {
@@ -376,9 +392,16 @@ pub spec fn Spans.is_before(self, later: Entry<K, P>) -> Bool {
 }
 
 // Whether these keys are all different, and none is in use.
-spec fn Spans.are_free(self, keys: [K]) -> Bool {
+pub spec fn Spans.are_free(self, keys: [K]) -> Bool {
   every j in 0..keys.size {
     not @has(keys[j]) and every i in 0..j { keys[i] != keys[j] }
+  }
+}
+
+// Whether this is the first of the keys that's in use, or that repeats an earlier one.
+pub spec fn Spans.is_first_taken(self, keys: [K], key: K) -> Bool {
+  any at in 0..keys.size {
+    keys[at] == key and @are_free(keys[..at]) and (@has(key) or keys[..at].has(key))
   }
 }
 
