@@ -165,6 +165,8 @@ pub fn Tree.collect(self, edit found: List<Entry<K, P>>) {
     every entry: Entry<K, P> { found.has(entry) == ((old found).has(entry) or @has(entry)) }
   }
 
+  claim found.size == (old found).size + @count()
+
   :node(node) = self else return
   node.left.collect(edit found)
   found.push(node.entry)
@@ -174,6 +176,7 @@ pub fn Tree.collect(self, edit found: List<Entry<K, P>>) {
 pub fn Tree.insert(edit self, take entry: Entry<K, P>) {
   spec is_ready = (old self).is_valid() and (old self).lacks_arrival(old entry.arrival)
 
+  claim @count() == (old self).count() + 1
   claim if is_ready { @is_valid() and 0 <= @height() - (old self).height() <= 1 }
   claim if is_ready {
     every other: Entry<K, P> { @has(other) == ((old self).has(other) or other == old entry) }
@@ -193,6 +196,7 @@ pub fn Tree.insert(edit self, take entry: Entry<K, P>) {
 pub fn Tree.remove(edit self, entry: Entry<K, P>) {
   spec is_ready = (old self).is_valid() and (old self).has(entry)
 
+  claim @count() == (old self).count() - 1
   claim if is_ready { @is_valid() and 0 <= (old self).height() - @height() <= 1 }
   claim if is_ready {
     every other: Entry<K, P> { @has(other) == ((old self).has(other) and other != entry) }
@@ -216,6 +220,7 @@ pub fn Tree.remove(edit self, entry: Entry<K, P>) {
 fn Tree.remove_first(edit self) -> Entry<K, P> {
   spec is_ready = (old self).is_valid()
 
+  claim @count() == (old self).count() - 1
   claim if is_ready { @is_valid() and 0 <= (old self).height() - @height() <= 1 }
   claim if is_ready {
     every other: Entry<K, P> { (old self).has(other) == (@has(other) or other == result) }
@@ -251,6 +256,7 @@ fn Node.rebalance(edit self) {
   spec is_ready = (old self).is_search_tree() and -2 <= (old self).lean() <= 2
   spec taller = max((old self).left.height(), (old self).right.height())
 
+  claim @count() == (old self).count()
   claim if is_ready { @is_search_tree() and @is_fresh() and -1 <= @lean() <= 1 }
   claim if is_ready {
     every other: Entry<K, P> { @has(other) == (old self).has(other) }
@@ -304,6 +310,18 @@ fn Node.refresh(edit self) {
 pub spec fn Entry.is_above(self, other: Entry<K, P>) -> Bool {
   if @span == other.span { @arrival < other.arrival } else { @span.encloses(other.span) }
 }
+
+// Whether this entry comes wholly before other. An empty span at other's start is inside it
+// instead.
+pub spec fn Entry.is_left_of(self, other: Entry<K, P>) -> Bool {
+  @span.end <= other.span.start and @span.start < other.span.start
+}
+
+pub spec fn Tree.count(self) -> Int {
+  if self is :node(node) { node.count() } else { 0 }
+}
+
+spec fn Node.count(self) -> Int { @left.count() + 1 + @right.count() }
 
 pub spec fn Tree.has(self, entry: Entry<K, P>) -> Bool {
   self is :node(node) and (node.entry == entry or node.left.has(entry) or node.right.has(entry))

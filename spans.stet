@@ -33,7 +33,7 @@ pub type Spans<K: Key + Copy + Owned, P: Ordered + Copy + Owned> {
     }
   }
   // The map and the tree have the same entries.
-  claim @tree.is_valid()
+  claim @tree.is_valid() and @tree.count() == @by_key.size
   claim every entry: Entry<K, P> { @tree.has(entry) == @holds(entry) }
   claim every key, entry in @by_key { entry.key == key and entry.arrival < @next_arrival }
 
@@ -60,16 +60,22 @@ UnknownKey is Shown {
 
 pub fn Spans.new() -> Spans<K, P> {
   claim every key: K { result.get(key) is none }
+  claim result.size() == 0
 
   Spans { by_key: Map(), tree: :empty, next_arrival: 0 }
 }
 
 pub fn Spans.size(self) -> Size { @by_key.size }
 
-pub fn Spans.has(self, key: K) -> Bool { @by_key.has(key) }
+pub fn Spans.has(self, key: K) -> Bool {
+  claim result == (@get(key) is not none)
+
+  @by_key.has(key)
+}
 
 pub fn Spans.get(self, key: K) -> read Entry<K, P>? {
   from self
+  claim every entry: Entry<K, P> { (result == entry) == (entry.key == key and @holds(entry)) }
 
   @by_key.get(key)
 }
@@ -77,9 +83,10 @@ pub fn Spans.get(self, key: K) -> read Entry<K, P>? {
 // Returns every entry, in order of position, with each parent before its children.
 pub fn Spans.entries(self) -> List<Entry<K, P>> {
   claim every entry: Entry<K, P> { result.has(entry) == @holds(entry) }
+  claim result.size == @size()
   claim every j in 0..result.size {
     every i in 0..j {
-      result[i].is_above(result[j]) or result[i].span.end <= result[j].span.start
+      result[i].is_above(result[j]) or result[i].is_left_of(result[j])
     }
   }
 
@@ -191,6 +198,7 @@ pub fn Spans.insert(edit self, take key: K, take span: Span<P>) fails Refusal<K,
   }
 
   claim every other: K { other == old key or @get(other) == (old self).get(other) }
+  claim if succeeds { @size() == (old self).size() + 1 }
 
   if @has(key) { fail :key_in_use(key) }
   if @crossed_by(span) is some(crossed) { fail :crosses(crossed) }
@@ -226,6 +234,8 @@ pub fn Spans.insert_cut<K: Key + Copy + Owned, P: Ordered + Copy + Owned, E>(
     }
   }
 
+  claim if succeeds { @size() == (old self).size() + result.size }
+
   pieces = @pieces_of(span)
   var keys = List<K>()
   for number in 0..pieces.size { keys.push(key_for(number)) }
@@ -233,7 +243,7 @@ pub fn Spans.insert_cut<K: Key + Copy + Owned, P: Ordered + Copy + Owned, E>(
 
   var stored = List<Entry<K, P>>()
   for number, piece in pieces {
-    invariant stored.size == number
+    invariant stored.size == number and @size() == (old self).size() + number
     invariant every at, entry in stored {
       entry.key == keys[at] and entry.span == pieces[at] and (old self).is_before(entry)
     }
@@ -301,6 +311,7 @@ pub fn Spans.pieces_of(self, span: Span<P>) -> List<Span<P>> {
 pub fn Spans.remove(edit self, key: K) -> Entry<K, P>? {
   claim result == (old self).get(key) and @get(key) is none
   claim every other: K { other == key or @get(other) == (old self).get(other) }
+  claim @size() == (old self).size() - Int(result is not none)
 
   entry = try @by_key.swap_remove(key)
   @tree.remove(entry)
@@ -435,8 +446,6 @@ pub spec fn are_side_by_side<K: Key + Copy + Owned, P: Ordered + Copy + Owned>(
   entries: [Entry<K, P>],
 ) -> Bool {
   every j in 0..entries.size {
-    every i in 0..j {
-      entries[i].span.end <= entries[j].span.start and entries[i].span.start < entries[j].span.start
-    }
+    every i in 0..j { entries[i].is_left_of(entries[j]) }
   }
 }
