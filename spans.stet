@@ -97,11 +97,28 @@ pub fn Spans.entries(self) -> List<Entry<K, P>> {
 
 // Returns what entries does, each with its depth, which is 0 for a span that has no parent.
 pub fn Spans.outline(self) -> List<(Size, Entry<K, P>)> {
+  claim result.map(row => row.1) == @entries()
+  claim @are_right_depths(result)
+
+  all = @entries()
   var rows = List<(Size, Entry<K, P>)>(), open = List<Span<P>>()
-  for entry in @entries() {
-    while open.last() is some(around) and not around.encloses(entry.span) { _ = open.pop() }
+  spec var open_rows: [Int] = []  // The row that each open span is from.
+  for at, entry in all {
+    invariant rows.size == at and every i, row in rows { row.1 == all[i] }
+    invariant @are_right_depths(rows)
+    invariant are_open(rows, open, open_rows, all[at..])
+
+    while open.last() is some(around) and not around.encloses(entry.span) {
+      decreases open.size
+      invariant are_open(rows, open, open_rows, all[at..])
+
+      _ = open.pop()
+      spec open_rows = open_rows[..open_rows.size - 1]
+    }
+
     rows.push((open.size, entry))
     open.push(entry.span)
+    spec open_rows = open_rows + [at]
   }
 
   rows
@@ -448,4 +465,35 @@ pub spec fn are_side_by_side<K: Key + Copy + Owned, P: Ordered + Copy + Owned>(
   every j in 0..entries.size {
     every i in 0..j { entries[i].is_left_of(entries[j]) }
   }
+}
+
+// Whether each row is one deeper than its parent's, or is at 0 if it has no parent.
+pub spec fn Spans.are_right_depths(self, rows: [(Size, Entry<K, P>)]) -> Bool {
+  every row in rows {
+    (if @is_parent(none, row.1) { row.0 == 0 }) and every outer in rows {
+      if @is_parent(outer.1, row.1) { row.0 == outer.0 + 1 }
+    }
+  }
+}
+
+// Whether open has a row's span for each depth, in order, and leaves out no row that's above an
+// entry that's still to come.
+spec fn are_open<K: Key + Copy + Owned, P: Ordered + Copy + Owned>(
+  rows: [(Size, Entry<K, P>)],
+  open: [Span<P>],
+  open_rows: [Int],
+  coming: [Entry<K, P>],
+) -> Bool {
+  open_rows.size == open.size
+    and (every depth, i in open_rows {
+      0 <= i < rows.size and rows[i].0 == depth and rows[i].1.span == open[depth]
+    })
+    and (every b in 0..open_rows.size {
+      every a in 0..b { open_rows[a] < open_rows[b] }
+    })
+    and every i, row in rows {
+      every entry in coming {
+        if row.1.is_above(entry) { row.0 < open_rows.size and open_rows[row.0] == i }
+      }
+    }
 }
