@@ -19,6 +19,7 @@ OutOfOrder is Shown {
 }
 
 pub fn Span.new(take start: P, take end: P) -> Span<P> fails OutOfOrder {
+  claim never panics
   claim succeeds == (start <= end and start == start and end == end)
   claim if succeeds { result.start == start and result.end == end }
 

@@ -88,6 +88,8 @@ pub fn cut_with_keys(
   keys: [Text],
 ) -> List<Entry<Text, Int>> {
   require keys.size == all.pieces_of(span).size
+  claim terminates
+  claim never panics except ["deep recursion", spans.out_of_arrivals]
   claim succeeds == every j in 0..keys.size {
     not (old all).has(keys[j]) and every i in 0..j { keys[i] != keys[j] }
   }

@@ -4,10 +4,14 @@
 // That order decides the whole nesting, so no entry stores its parent or its children. Adopting a
 // million children, or handing them on, costs nothing.
 //
-// A claim here begins with the condition that it needs. As a `proved require`, that would have to
-// be proved again in each user's release, for their own type of position, and for some it can't be.
+// A function here that has a `proved require` mustn't be `pub`. Each user's release would then
+// prove it again for their own type of position, and for some it can't. test/importer.sh checks
+// this.
 
 import ./geometry { Span }
+
+// No tree is taller than this, if its entries can be counted by a Size. See Tree.stays_shallow.
+const max_height = 113
 
 // A stored span. A later insertion has a greater arrival.
 pub data Entry<K: Key + Copy + Owned, P: Ordered + Copy + Owned> {
@@ -173,14 +177,12 @@ pub fn Tree.collect(self, edit found: List<Entry<K, P>>) {
   node.right.collect(edit found)
 }
 
-pub fn Tree.insert(edit self, take entry: Entry<K, P>) {
-  spec is_ready = (old self).is_valid() and (old self).lacks_arrival(old entry.arrival)
-
+internal fn Tree.insert(edit self, take entry: Entry<K, P>) {
+  proved require @is_valid() and @height() <= max_height and @lacks_arrival(entry.arrival)
+  claim never panics except ["deep recursion"]
+  claim @is_valid() and 0 <= @height() - (old self).height() <= 1
+  claim every other: Entry<K, P> { @has(other) == ((old self).has(other) or other == old entry) }
   claim @count() == (old self).count() + 1
-  claim if is_ready { @is_valid() and 0 <= @height() - (old self).height() <= 1 }
-  claim if is_ready {
-    every other: Entry<K, P> { @has(other) == ((old self).has(other) or other == old entry) }
-  }
 
   :node(node) = edit self else {
     furthest = entry.span
@@ -193,14 +195,12 @@ pub fn Tree.insert(edit self, take entry: Entry<K, P>) {
 }
 
 // Removes an entry, which has to be in the tree.
-pub fn Tree.remove(edit self, entry: Entry<K, P>) {
-  spec is_ready = (old self).is_valid() and (old self).has(entry)
-
+internal fn Tree.remove(edit self, entry: Entry<K, P>) {
+  proved require @is_valid() and @height() <= max_height and @has(entry)
+  claim never panics except ["deep recursion"]
+  claim @is_valid() and 0 <= (old self).height() - @height() <= 1
+  claim every other: Entry<K, P> { @has(other) == ((old self).has(other) and other != entry) }
   claim @count() == (old self).count() - 1
-  claim if is_ready { @is_valid() and 0 <= (old self).height() - @height() <= 1 }
-  claim if is_ready {
-    every other: Entry<K, P> { @has(other) == ((old self).has(other) and other != entry) }
-  }
 
   :node(node) = edit self else panic("the entry is in the tree")
   if entry.precedes(node.entry) {
@@ -218,19 +218,15 @@ pub fn Tree.remove(edit self, entry: Entry<K, P>) {
 }
 
 fn Tree.remove_first(edit self) -> Entry<K, P> {
-  spec is_ready = (old self).is_valid()
+  proved require @is_valid() and 1 <= @height() <= max_height
+  claim never panics except ["deep recursion"]
+  claim @is_valid() and 0 <= (old self).height() - @height() <= 1
+  claim every other: Entry<K, P> { (old self).has(other) == (@has(other) or other == result) }
+  claim every other: Entry<K, P> {
+    if @has(other) { result.precedes(other) }
+  }
 
   claim @count() == (old self).count() - 1
-  claim if is_ready { @is_valid() and 0 <= (old self).height() - @height() <= 1 }
-  claim if is_ready {
-    every other: Entry<K, P> { (old self).has(other) == (@has(other) or other == result) }
-  }
-
-  claim if is_ready {
-    every other: Entry<K, P> {
-      if @has(other) { result.precedes(other) }
-    }
-  }
 
   :node(node) = edit self else panic("the tree has an entry")
   if node.left is :empty {
@@ -302,6 +298,18 @@ fn Node.refresh(edit self) {
   @furthest = @entry.span
   if @left is :node(left) and left.furthest.outlasts(@furthest) { @furthest = left.furthest }
   if @right is :node(right) and right.furthest.outlasts(@furthest) { @furthest = right.furthest }
+}
+
+// Every two levels at least double the number of entries.
+internal proof fn Tree.stays_shallow(self) {
+  require @is_valid()
+  claim @count() + 1 >= 1 << (@height() / 2)
+  claim if @count() <= 1 << 56 { @height() <= max_height }
+
+  if self is :node(node) {
+    node.left.stays_shallow()
+    node.right.stays_shallow()
+  }
 }
 
 // The claims above are written in terms of these definitions.

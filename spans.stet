@@ -5,7 +5,9 @@
 pub module
 
 // There's no `must only panic explicitly` here on purpose. It would have each user's release redo
-// the proofs for their own type of position, which fails for some, and so stops their build.
+// the proofs for their own type of position, which fails for some, and so stops their build. The
+// calls claim `never panics` instead. That leaves out "deep recursion", since it can't see how much
+// stack a caller has left, but Tree.stays_shallow proves that the tree has at most 113 levels.
 
 import ./geometry
 import ./search_tree { Tree }
@@ -59,6 +61,7 @@ UnknownKey is Shown {
 }
 
 pub fn Spans.new() -> Spans<K, P> {
+  claim never panics
   claim every key: K { result.get(key) is none }
   claim result.size() == 0
 
@@ -68,6 +71,7 @@ pub fn Spans.new() -> Spans<K, P> {
 pub fn Spans.size(self) -> Size { @by_key.size }
 
 pub fn Spans.has(self, key: K) -> Bool {
+  claim never panics
   claim result == (@get(key) is not none)
 
   @by_key.has(key)
@@ -75,6 +79,7 @@ pub fn Spans.has(self, key: K) -> Bool {
 
 pub fn Spans.get(self, key: K) -> read Entry<K, P>? {
   from self
+  claim never panics
   claim every entry: Entry<K, P> { (result == entry) == (entry.key == key and @holds(entry)) }
 
   @by_key.get(key)
@@ -82,6 +87,8 @@ pub fn Spans.get(self, key: K) -> read Entry<K, P>? {
 
 // Returns every entry, in order of position, with each parent before its children.
 pub fn Spans.entries(self) -> List<Entry<K, P>> {
+  claim terminates
+  claim never panics except ["deep recursion"]
   claim every entry: Entry<K, P> { result.has(entry) == @holds(entry) }
   claim result.size == @size()
   claim every j in 0..result.size {
@@ -97,6 +104,8 @@ pub fn Spans.entries(self) -> List<Entry<K, P>> {
 
 // Returns what entries does, each with its depth, which is 0 for a span that has no parent.
 pub fn Spans.outline(self) -> List<(Size, Entry<K, P>)> {
+  claim terminates
+  claim never panics except ["deep recursion"]
   claim result.map(row => row.1) == @entries()
   claim @are_right_depths(result)
 
@@ -127,6 +136,8 @@ pub fn Spans.outline(self) -> List<(Size, Entry<K, P>)> {
 // Returns the span that this one sits directly under, or none if it's outermost.
 pub fn Spans.parent(self, key: K) -> read Entry<K, P>? fails UnknownKey {
   from self
+  claim terminates
+  claim never panics except ["deep recursion"]
   claim succeeds == @has(key)
   claim if succeeds and @get(key) is some(child) { @is_parent(result, child) }
 
@@ -136,6 +147,8 @@ pub fn Spans.parent(self, key: K) -> read Entry<K, P>? fails UnknownKey {
 
 // Returns the spans that sit directly under this one, in order of position.
 pub fn Spans.children(self, key: K) -> List<Entry<K, P>> fails UnknownKey {
+  claim terminates
+  claim never panics except ["deep recursion"]
   claim succeeds == @has(key)
   claim if succeeds {
     every child: Entry<K, P> {
@@ -153,6 +166,8 @@ pub fn Spans.children(self, key: K) -> List<Entry<K, P>> fails UnknownKey {
 
 // Returns the spans that have no parent, in order of position.
 pub fn Spans.roots(self) -> List<Entry<K, P>> {
+  claim terminates
+  claim never panics except ["deep recursion"]
   claim every root: Entry<K, P> {
     result.has(root) == (@holds(root) and @is_parent(none, root))
   }
@@ -167,6 +182,8 @@ pub fn Spans.roots(self) -> List<Entry<K, P>> {
 // Returns the smallest span that has this point.
 pub fn Spans.innermost_at(self, point: P) -> read Entry<K, P>? {
   from self
+  claim terminates
+  claim never panics except ["deep recursion"]
   claim if result is some(found) { @holds(found) and found.span.has(point) }
   claim every other: Entry<K, P> {
     if @holds(other) and other.span.has(point) {
@@ -179,6 +196,8 @@ pub fn Spans.innermost_at(self, point: P) -> read Entry<K, P>? {
 
 // Returns all the spans that have this point, outermost first.
 pub fn Spans.chain_at(self, point: P) -> List<Entry<K, P>> {
+  claim terminates
+  claim never panics except ["deep recursion"]
   claim every entry: Entry<K, P> {
     result.has(entry) == (@holds(entry) and entry.span.has(point))
   }
@@ -193,6 +212,8 @@ pub fn Spans.chain_at(self, point: P) -> List<Entry<K, P>> {
 // Returns the smallest span that encloses a selection, which may be identical to it.
 pub fn Spans.smallest_covering(self, selection: Span<P>) -> read Entry<K, P>? {
   from self
+  claim terminates
+  claim never panics except ["deep recursion"]
   claim if result is some(found) { @holds(found) and found.span.encloses(selection) }
   claim every other: Entry<K, P> {
     if @holds(other) and other.span.encloses(selection) {
@@ -206,6 +227,8 @@ pub fn Spans.smallest_covering(self, selection: Span<P>) -> read Entry<K, P>? {
 // Stores a span, unless its key is in use or it would cross another. If there are identical spans,
 // it goes inside them.
 pub fn Spans.insert(edit self, take key: K, take span: Span<P>) fails Refusal<K, P> {
+  claim terminates
+  claim never panics except ["deep recursion", out_of_arrivals]
   claim succeeds == (not (old self).has(old key) and (old self).fits(old span))
   claim if fails :key_in_use(used) { used == old key and @has(used) }
   claim if fails :crosses(entry) { not @has(old key) and @is_named_for(old span, entry) }
@@ -221,10 +244,14 @@ pub fn Spans.insert(edit self, take key: K, take span: Span<P>) fails Refusal<K,
   if @crossed_by(span) is some(crossed) { fail :crosses(crossed) }
 
   added = Entry { key, span, arrival: @next_arrival }
-  @next_arrival += 1
+  @next_arrival = @next_arrival.checked_add(1) else out_of_arrivals()
+  proof @tree.stays_shallow()
   @tree.insert(added)
   @by_key[key] = added
 }
+
+// At a billion inserts a second, this is 292 years away.
+internal fn out_of_arrivals() -> never { panic("a collection has had 2^63 inserts") }
 
 // Stores a span as the pieces that pieces_of gives, and returns their entries in order. key_for is
 // called once for each piece, with its number, from 0. If a key is in use or is given twice, this
@@ -283,6 +310,7 @@ pub fn Spans.insert_cut<K: Key + Copy + Owned, P: Ordered + Copy + Owned, E>(
 // them. There's a cut wherever a span that it crosses starts or ends inside it.
 pub fn Spans.pieces_of(self, span: Span<P>) -> List<Span<P>> {
   claim terminates
+  claim never panics except ["deep recursion"]
   claim cover_exactly(result, span) and are_apart(result)
   claim every piece in result { @fits(piece) }
   claim every piece in result { piece.start == span.start or @forces_cut(span, piece.start) }
@@ -326,10 +354,13 @@ pub fn Spans.pieces_of(self, span: Span<P>) -> List<Span<P>> {
 // Removes a span and returns it, or returns none if no span has this key. Its children take its
 // place among its parent's.
 pub fn Spans.remove(edit self, key: K) -> Entry<K, P>? {
+  claim terminates
+  claim never panics except ["deep recursion"]
   claim result == (old self).get(key) and @get(key) is none
   claim every other: K { other == key or @get(other) == (old self).get(other) }
   claim @size() == (old self).size() - Int(result is not none)
 
+  proof @tree.stays_shallow()
   entry = try @by_key.swap_remove(key)
   @tree.remove(entry)
   entry
@@ -339,6 +370,8 @@ pub fn Spans.remove(edit self, key: K) -> Entry<K, P>? {
 // innermost that's crossed at this one's start, or else the innermost at its end.
 pub fn Spans.crossed_by(self, span: Span<P>) -> read Entry<K, P>? {
   from self
+  claim terminates
+  claim never panics except ["deep recursion"]
   claim (result is none) == @fits(span)
   claim if result is some(entry) { @is_named_for(span, entry) }
 
