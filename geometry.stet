@@ -3,7 +3,8 @@
 // The positions from start up to end, including start but not end. They can be numbers, times,
 // text, tuples such as (line, column), or records that say they're Ordered.
 pub type Span<P: Ordered + Copy + Owned> { pub readonly start: P, pub readonly end: P }
-  claim @start <= @end
+  // The ends are in order, and neither holds a NaN.
+  claim @start <= @end and @start == @start and @end == @end
 
 Span is Equal
 
@@ -51,6 +52,7 @@ internal fn Span.outlasts(self, other: Span<P>) -> Bool {
 
 internal fn Span.split_at(self, point: P) -> (Span<P>, Span<P>) {
   require @start < point and point < @end
+  proved require point == point
 
   (Span { start: @start, end: point }, Span { start: point, end: @end })
 }

@@ -249,18 +249,15 @@ fn Node.lean(self) -> Int { @right.height() - @left.height() }
 
 // Restores a node after one of its sides has gained or lost an entry.
 fn Node.rebalance(edit self) {
-  spec is_ready = (old self).is_search_tree() and -2 <= (old self).lean() <= 2
   spec taller = max((old self).left.height(), (old self).right.height())
 
-  claim @count() == (old self).count()
-  claim if is_ready { @is_search_tree() and @is_fresh() and -1 <= @lean() <= 1 }
-  claim if is_ready {
-    every other: Entry<K, P> { @has(other) == (old self).has(other) }
-  }
-
-  claim if is_ready {
-    @height == taller + 1 or (@height == taller and (old self).lean() is -2 | 2)
-  }
+  proved require @has_balanced_sides() and -2 <= @lean() <= 2
+  proved require max(@left.height(), @right.height()) <= max_height
+  claim never panics
+  claim @has_same_entries(old self)
+  claim if (old self).is_ordered() and (old self).has_searchable_sides() { @is_searchable() }
+  claim @is_balanced()
+  claim @height == taller + 1 or (@height == taller and (old self).lean() is -2 | 2)
 
   lean = @lean()
   if lean < -1 {
@@ -275,6 +272,9 @@ fn Node.rebalance(edit self) {
 }
 
 fn Node.rotate_left(edit self) {
+  claim @has_same_entries(old self)
+  claim if (old self).is_ordered() and (old self).has_searchable_sides() { @is_searchable() }
+
   :node(raised) = replace(edit @right, :empty) else panic("the taller side has a node")
   var lowered = replace(edit self, raised)
   lowered.right = replace(edit @left, :empty)
@@ -284,6 +284,9 @@ fn Node.rotate_left(edit self) {
 }
 
 fn Node.rotate_right(edit self) {
+  claim @has_same_entries(old self)
+  claim if (old self).is_ordered() and (old self).has_searchable_sides() { @is_searchable() }
+
   :node(raised) = replace(edit @left, :empty) else panic("the taller side has a node")
   var lowered = replace(edit self, raised)
   lowered.left = replace(edit @right, :empty)
@@ -294,6 +297,10 @@ fn Node.rotate_right(edit self) {
 
 // Works out again what a node records about the entries below it.
 fn Node.refresh(edit self) {
+  claim identical(self, Node<K, P> { ..old self, height: @height, furthest: @furthest })
+  claim @height == max(@left.height(), @right.height()) + 1
+  claim if @has_searchable_sides() { @knows_furthest() }
+
   @height = max(@left.height(), @right.height()) + 1
   @furthest = @entry.span
   if @left is :node(left) and left.furthest.outlasts(@furthest) { @furthest = left.furthest }
@@ -339,18 +346,33 @@ spec fn Node.has(self, entry: Entry<K, P>) -> Bool {
   @entry == entry or @left.has(entry) or @right.has(entry)
 }
 
-pub spec fn Tree.is_valid(self) -> Bool {
-  :node(node) = self else return true
-  node.left.is_valid()
-    and node.right.is_valid()
-    and node.is_ordered()
-    and node.is_fresh()
-    and -1 <= node.lean() <= 1
+spec fn Node.has_same_entries(self, before: Node<K, P>) -> Bool {
+  @count() == before.count() and every other: Entry<K, P> { @has(other) == before.has(other) }
 }
 
-spec fn Node.is_search_tree(self) -> Bool {
-  @left.is_valid() and @right.is_valid() and @is_ordered()
+pub spec fn Tree.is_valid(self) -> Bool { @is_searchable() and @is_balanced() }
+
+spec fn Tree.is_searchable(self) -> Bool {
+  if self is :node(node) { node.is_searchable() }
 }
+
+spec fn Node.is_searchable(self) -> Bool {
+  @has_searchable_sides() and @is_ordered() and @knows_furthest()
+}
+
+spec fn Node.has_searchable_sides(self) -> Bool { @left.is_searchable() and @right.is_searchable() }
+
+spec fn Tree.is_balanced(self) -> Bool {
+  if self is :node(node) { node.is_balanced() }
+}
+
+spec fn Node.is_balanced(self) -> Bool {
+  @has_balanced_sides()
+    and @height == max(@left.height(), @right.height()) + 1
+    and -1 <= @lean() <= 1
+}
+
+spec fn Node.has_balanced_sides(self) -> Bool { @left.is_balanced() and @right.is_balanced() }
 
 spec fn Node.is_ordered(self) -> Bool {
   (every other: Entry<K, P> {
@@ -361,8 +383,8 @@ spec fn Node.is_ordered(self) -> Bool {
     }
 }
 
-spec fn Node.is_fresh(self) -> Bool {
-  @height == max(@left.height(), @right.height()) + 1 and every other: Entry<K, P> {
+spec fn Node.knows_furthest(self) -> Bool {
+  every other: Entry<K, P> {
     if @has(other) { not other.span.outlasts(@furthest) }
   }
 }

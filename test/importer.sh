@@ -2,8 +2,13 @@
 # Adds the package to a new project, as a user would, and releases and runs a program that makes
 # every call with each kind of position. A user's release has to prove the package's `must` lines
 # and each `proved require` again for its own types, so one of those can pass here and fail there.
+#
+# If the user's program has any claim of its own, its release also proves the claims on Span and
+# Spans for its types, with all that those rest on. That's slower, so it's tried only for the kinds
+# whose labels match the pattern in $1. slow/importer_with_claim.sh tries them all.
 set -eu
 
+kinds_with_claim=${1:-tuples with a float}
 package=$PWD
 project=$(mktemp -d)
 trap 'rm -rf "$project"' EXIT
@@ -14,7 +19,7 @@ stet add "$package" local/spans
 cat > src/main.stet <<'STET'
 import local/spans { Entry, Span, Spans }
 
-data Verse { chapter: Int, number: Int }
+pub data Verse { chapter: Int, number: Int }
 
 Verse is Ordered
 
@@ -70,5 +75,19 @@ fn main() -> u8 {
 }
 STET
 
+stet release
+out/main
+
+sed -E "/^    is_right/ { /\"($kinds_with_claim)\"/!d; }" src/main.stet > chosen
+cat chosen - > src/main.stet <<'STET'
+
+pub fn twice(n: Size) -> Int {
+  claim result >= n
+
+  2 * n
+}
+STET
+
+grep -q '^    is_right' src/main.stet
 stet release
 out/main
