@@ -41,6 +41,14 @@ proof fn count_in_cover(pieces: [Span<Int>], point: Int) {
   if pieces.size > 1 { count_in_cover(pieces[..pieces.size - 1], point) }
 }
 
+// No cut is needless: any part of the span that ran over one would cross something.
+pub proof fn every_cut_is_needed(all: Spans<Text, Int>, span: Span<Int>, joined: Span<Int>) {
+  require span.start <= joined.start and joined.end <= span.end
+  claim every piece in all.pieces_of(span) {
+    if joined.start < piece.start < joined.end { not all.fits(joined) }
+  }
+}
+
 // A span is listed under its parent, or among the roots if it has none, and nowhere else.
 pub fn listed_under_its_parent(all: Spans<Text, Int>, key: Text, other: Text) -> Bool {
   require all.has(key) and all.has(other)
