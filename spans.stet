@@ -61,6 +61,7 @@ UnknownKey is Shown {
 }
 
 pub fn Spans.new() -> Spans<K, P> {
+  claim terminates
   claim never panics
   claim every key: K { result.get(key) is none }
   claim result.size() == 0
@@ -68,9 +69,15 @@ pub fn Spans.new() -> Spans<K, P> {
   Spans { by_key: Map(), tree: :empty, next_arrival: 0 }
 }
 
-pub fn Spans.size(self) -> Size { @by_key.size }
+pub fn Spans.size(self) -> Size {
+  claim terminates
+  claim never panics
+
+  @by_key.size
+}
 
 pub fn Spans.has(self, key: K) -> Bool {
+  claim terminates
   claim never panics
   claim result == (@get(key) is not none)
 
@@ -79,6 +86,7 @@ pub fn Spans.has(self, key: K) -> Bool {
 
 pub fn Spans.get(self, key: K) -> read Entry<K, P>? {
   from self
+  claim terminates
   claim never panics
   claim every entry: Entry<K, P> { (result == entry) == (entry.key == key and @holds(entry)) }
 
