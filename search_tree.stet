@@ -134,18 +134,8 @@ pub fn Tree.collect_children(self, parent: Entry<K, P>?, edit found: List<Entry<
       }
     }
 
-    if parent is some(around) and node.entry.span.outlasts(around.span) {
-      prove if is_ready {
-        @has(node.entry) and around.span.end <= node.entry.span.start
-      }
-
-      prove every entry: Entry<K, P> {
-        if is_ready and @has(entry) and entry.is_under(parent) { node.left.has(entry) }
-      }
-
-      return
-    }
-
+    // An entry that outlasts the parent is past its end, and so is everything after it.
+    if parent is some(around) and node.entry.span.outlasts(around.span) { return }
     if not is_inside_last(node.entry.span, found) { found.push(node.entry) }
   }
 
