@@ -16,6 +16,12 @@ cd "$project"
 stet new . tool empty
 stet add "$package" local/spans
 
+# The README's example has to print what its comments say.
+sed -n '/^```stet$/,/^```$/ { /^```/!p; }' "$package/README.md" > src/main.stet
+sed -n 's|.*Console.print.*  // ||p' src/main.stet > expected
+stet run > printed
+diff expected printed
+
 cat > src/main.stet <<'STET'
 import local/spans { Entry, Span, Spans }
 
