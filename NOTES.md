@@ -19,6 +19,8 @@
 4. A query gives exactly the spans around a point, or the smallest one that covers a selection.
 5. Cut pieces cover the requested span exactly, with no gap, no overlap and no needless cut.
 6. Removing a span hands its children to its parent in order, and disturbs no other span.
+7. Every call ends, and no span, key or point makes one panic.
+8. A program that imports the package can be released, whatever its type of position.
 
 ## Other rules
 - If a span crosses several, the refusal names the innermost one that's crossed at its start, or

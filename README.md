@@ -56,25 +56,49 @@ different types has to catch the refusals of at least one.
 
 Inserts, removals and lookups take logarithmic time, however deep the nesting is and however many
 children change hands. A list takes at most that for each item. With a million spans in random
-order, a call takes about 2 microseconds (test/million.stet).
+order, a call took 2 to 7 microseconds, depending on the machine (test/million.stet).
+
+If your program has any claim of its own, its release also proves the collection's rules for your
+types. The first time, that takes some seconds with numbers as positions, and about a minute with
+text or lists.
 
 ## What's proved
 - No two stored spans ever partly overlap.
-- `insert` refuses a span exactly when its key is in use or it crosses a stored span. A refusal
-  names that key or such a span, and changes nothing.
+- `insert` refuses a span exactly when its key is in use or it crosses a stored span, and then
+  changes nothing. The refusal names the key if that's in use. Otherwise it names what `crossed_by`
+  does: the innermost span that's crossed at the start, or else the innermost at the end.
 - A span's parent is the innermost span that encloses it, and identical spans nest by arrival.
   `children` and `roots` agree with that, and are in order. A new span adopts just those that it
   encloses and that had its own parent.
 - `chain_at` gives exactly the spans around a point, outermost first. `innermost_at` and
   `smallest_covering` give the innermost span that qualifies, and none only if none does.
 - Cut pieces hold each point of the requested span once, and no other point. They cross nothing, and
-  each cut is at the edge of a span that was crossed. `insert_cut` stores all of them or none, and
-  given a list of keys, fails only if one is in use or repeats.
+  no cut could be left out. `insert_cut` stores all of them or none. Given a list of keys, it fails
+  only if one is in use or repeats, and names the first such key.
 - Removing a span hands its children to its parent, and every other span keeps its parent.
-- `entries` gives exactly the stored spans, in order.
+- `entries` gives each stored span once, in order, with parents before their children, and `size` is
+  their number. `outline` gives the same entries, each one deeper than its parent, or at depth 0 if
+  it has none.
+- Every call in the table ends, and none panics, with the exceptions below.
 
-The proofs are checked for Int positions, with Text or Int keys, and cover the calls that return.
-Other types of position, the refusal of NaNs, `size`, `outline`, rebuilding from `entries`, which of
-several crossed spans is named, and speed are only tested. The tests also compare the package with a
-plain model, on generated steps. A few things that only a bug here could break, such as that a
-stored key is in the search tree, are checked at run time too.
+### Where the proofs stop
+- They're for Int positions, with Text or Int keys.
+- That `insert_cut` ends and doesn't panic, and when it refuses, is proved for a `key_for` that
+  reads a list of keys. Your own `key_for` could panic or loop.
+- A call can still run out of memory or stack. The calls recurse down a search tree that's proved to
+  have at most 113 levels, however deep the spans nest.
+- A collection's 2^63rd insert panics, since it has run out of arrival numbers.
+
+`stet add` reports 5 calls of `panic`, 11 unproved guards and 2 loops that may not terminate, since
+it counts them without the claims. One panic is that last insert, and 7 guards are on the stack. For
+Int positions, the claims rule out the rest. For any type, the panics and guards stay in your
+program as checks at run time.
+
+### What's only tested
+- Other types of position. Floats, tuples, tuples that hold a float, text, times, lists and records
+  are compared with a plain model, as Ints are, on generated inserts, cuts, removals and queries.
+- The refusal of NaNs, rebuilding from `entries`, how `key_for` is called, and a refusal's words.
+- Speed, with a million spans (test/million.stet).
+- That a program which imports the package can be released, with nine types of position
+  (test/importer.sh). For a program that has a claim of its own, that script tries one of them, and
+  slow/importer_with_claim.sh tries all nine. Run that by hand after changing a claim or a proof.

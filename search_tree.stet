@@ -5,8 +5,7 @@
 // million children, or handing them on, costs nothing.
 //
 // A function here that has a `proved require` mustn't be `pub`. Each user's release would then
-// prove it again for their own type of position, and for some it can't. test/importer.sh checks
-// this.
+// prove it again for their own type of position, and for some that's slow or fails.
 
 import ./geometry { Span }
 
