@@ -85,7 +85,8 @@ stet release
 out/main
 
 sed -E "/^    is_right/ { /\"($kinds_with_claim)\"/!d; }" src/main.stet > chosen
-cat chosen - > src/main.stet <<'STET'
+printf '// This covers the loops in the package too.\nmust terminate\n\n' > src/main.stet
+cat chosen - >> src/main.stet <<'STET'
 
 pub fn twice(n: Size) -> Int {
   claim result >= n
