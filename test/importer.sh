@@ -14,7 +14,10 @@ project=$(mktemp -d)
 trap 'rm -rf "$project"' EXIT
 cd "$project"
 stet new . tool empty
-stet add "$package" local/spans
+stet add "$package" local/spans > added 2>&1 || { cat added; exit 1; }
+
+# Every loop has to be seen to end without the claims, or it stops a user who says `must terminate`.
+if grep 'may not terminate' added; then exit 1; fi
 
 # The README's example has to print what its comments say.
 sed -n '/^```stet$/,/^```$/ { /^```/!p; }' "$package/README.md" > src/main.stet
