@@ -89,10 +89,9 @@ text or lists.
   have at most 113 levels, however deep the spans nest.
 - A collection's 2^63rd insert panics, since it has run out of arrival numbers.
 
-`stet add` reports 5 calls of `panic`, 11 unproved guards and 2 loops that may not terminate, since
-it counts them without the claims. One panic is that last insert, and 7 guards are on the stack. For
-Int positions, the claims rule out the rest. For any type, the panics and guards stay in your
-program as checks at run time.
+`stet add` reports 5 calls of `panic` and 11 unproved guards, since it counts them without the
+claims. One panic is that last insert, and 7 guards are on the stack. For Int positions, the claims
+rule out the rest. For any type, the panics and guards stay in your program as checks at run time.
 
 ### What's only tested
 - Other types of position. Floats, tuples, tuples that hold a float, text, times, lists and records

@@ -323,25 +323,28 @@ pub fn Spans.pieces_of(self, span: Span<P>) -> List<Span<P>> {
   claim every piece in result { @fits(piece) }
   claim every piece in result { piece.start == span.start or @forces_cut(span, piece.start) }
 
+  // Each cut leaves a stored span behind, so neither loop needs more passes than there are spans.
+  // They count their passes so that a user's `must terminate` can see that they end.
   var leading = List<Span<P>>(), rest = span
-  while @crossed_at_start(rest) is some(crossed) {
-    decreases @by_key.entry_list().count(item => rest.start < item.value.span.end)
+  for cuts in 0..@size() {
+    invariant cuts + @by_key.values().count(entry => rest.start < entry.span.end) <= @size()
     invariant cover_exactly(leading + [rest], span) and are_apart(leading + [rest])
     invariant every piece in leading { @fits(piece) }
     invariant every piece in leading + [rest] {
       piece.start == span.start or @forces_cut(span, piece.start)
     }
 
+    crossed = @crossed_at_start(rest) else break
     (piece, remainder) = rest.split_at(crossed.span.end)
     leading.push(piece)
     rest = remainder
   }
 
   var trailing = List<Span<P>>()
-  while @crossed_at_end(rest) is some(crossed) {
+  for cuts in 0..@size() {
     spec so_far = leading + [rest] + trailing.reversed()
 
-    decreases @by_key.entry_list().count(item => item.value.span.start < rest.end)
+    invariant cuts + @by_key.values().count(entry => entry.span.start < rest.end) <= @size()
     invariant cover_exactly(so_far, span) and are_apart(so_far)
     invariant every piece in trailing { @fits(piece) }
     invariant every piece in so_far { piece.start == span.start or @forces_cut(span, piece.start) }
@@ -351,6 +354,7 @@ pub fn Spans.pieces_of(self, span: Span<P>) -> List<Span<P>> {
       }
     }
 
+    crossed = @crossed_at_end(rest) else break
     (remainder, piece) = rest.split_at(crossed.span.start)
     trailing.push(piece)
     rest = remainder

@@ -23,6 +23,12 @@ test "crossed spans that share an edge make one cut between them" {
   expect all.pieces_of(Span(3, 7)) == [Span(3, 5), Span(5, 7)]
 }
 
+test "every stored span can force a cut of its own, at either end" {
+  all = spans_of([("a", 1, 9), ("b", 2, 8), ("c", 3, 7)])
+  expect "{all.pieces_of(Span(5, 10))}" == "[5..7, 7..8, 8..9, 9..10]"
+  expect "{all.pieces_of(Span(0, 5))}" == "[0..1, 1..2, 2..3, 3..5]"
+}
+
 test "a piece that's identical to a stored span goes inside it" {
   var all = spans_of([("a", 0, 5), ("tail", 3, 5)])
   _ = all.insert_cut(Span(3, 8), number => "x{number}")
