@@ -8,7 +8,7 @@
 # whose labels match the pattern in $1. slow/importer_with_claim.sh tries them all.
 set -eu
 
-kinds_with_claim=${1:-tuples with a float}
+kinds_with_claim=${1:-tuples with a float|lists of text}
 package=$PWD
 project=$(mktemp -d)
 trap 'rm -rf "$project"' EXIT
@@ -78,6 +78,9 @@ fn main() -> u8 {
     is_right("tuples", steps.map(n => (n / 2, n % 2))),
     is_right("tuples with a float", steps.map(n => (n / 2, F64(n % 2)))),
     is_right("lists", steps.map(n => List.filled(n, 1))),
+    is_right("lists of text", steps.map(n => List.filled(n, "part {n}"))),
+    is_right("lists of floats", steps.map(n => [1.0, F64(n)].list())),
+    is_right("arrays of floats", steps.map(n => [1.0, F64(n)])),
     is_right("records", steps.map(n => Verse { chapter: n / 2, number: n % 2 })),
   ]
   if results.has(false) { 1 } else { 0 }
