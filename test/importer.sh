@@ -1,14 +1,8 @@
 #!/bin/sh
 # Adds the package to a new project, as a user would, and releases and runs a program that makes
-# every call with each kind of position. A user's release has to prove the package's `must` lines
-# and each `proved require` again for its own types, so one of those can pass here and fail there.
-#
-# If the user's program has any claim of its own, its release also proves the claims on Span and
-# Spans for its types, with all that those rest on. That's slower, so it's tried only for the kinds
-# whose labels match the pattern in $1. slow/importer_with_claim.sh tries them all.
+# every call with each kind of position.
 set -eu
 
-kinds_with_claim=${1:-tuples with a float|lists of text}
 package=$PWD
 project=$(mktemp -d)
 trap 'rm -rf "$project"' EXIT
@@ -90,9 +84,16 @@ STET
 stet release
 out/main
 
-sed -E "/^    is_right/ { /\"($kinds_with_claim)\"/!d; }" src/main.stet > chosen
-printf '// This covers the loops in the package too.\nmust terminate\n\n' > src/main.stet
-cat chosen - >> src/main.stet <<'STET'
+# A program that has a claim also proves, for its own types, each type's claim and `proved require`
+# that it reaches in the package. There's always a type for which a long proof fails, so the
+# package mustn't leave it any: the release has to prove the program's one claim, and no other.
+cp src/main.stet calls
+cat - calls > src/main.stet <<'STET'
+// This covers the loops in the package too.
+must terminate
+
+STET
+cat >> src/main.stet <<'STET'
 
 pub fn twice(n: Size) -> Int {
   claim result >= n
@@ -101,6 +102,6 @@ pub fn twice(n: Size) -> Int {
 }
 STET
 
-grep -q '^    is_right' src/main.stet
-stet release
+stet release > released 2>&1 || { cat released; exit 1; }
+grep '^Proved  *1 claim,' released || { cat released; exit 1; }
 out/main
