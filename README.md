@@ -58,9 +58,15 @@ Inserts, removals and lookups take logarithmic time, however deep the nesting is
 children change hands. A list takes at most that for each item. With a million spans in random
 order, a call took 2 to 7 microseconds, depending on the machine (test/million.stet).
 
-If your program has any claim of its own, its release also proves the collection's rules for your
-types. The first time, that takes some seconds with numbers as positions, and about a minute with
-text or lists.
+### If your program has claims
+Most of the package's claims begin with `if @is_valid()`. That's true of every collection, but your
+proofs have to be told: put `claim @regions.is_valid()` on the type that holds one, or
+`proved require regions.is_valid()` on a function that's given one.
+
+Your release proves the claims that yours rest on again, for your own types. That takes seconds with
+Ints or text as positions, and can fail with some types, such as lists of text. A claim that doesn't
+rest on them isn't held up, though if its function calls the package, the first release can take a
+minute.
 
 ## What's proved
 - No two stored spans ever partly overlap.
@@ -89,7 +95,7 @@ text or lists.
   have at most 113 levels, however deep the spans nest.
 - A collection's 2^63rd insert panics, since it has run out of arrival numbers.
 
-`stet add` reports 5 calls of `panic` and 11 unproved guards, since it counts them without the
+`stet add` reports 4 calls of `panic` and 10 unproved guards, since it counts them without the
 claims. One panic is that last insert, and 7 guards are on the stack. For Int positions, the claims
 rule out the rest. For any type, the panics and guards stay in your program as checks at run time.
 
@@ -98,6 +104,5 @@ rule out the rest. For any type, the panics and guards stay in your program as c
   are compared with a plain model, as Ints are, on generated inserts, cuts, removals and queries.
 - The refusal of NaNs, rebuilding from `entries`, how `key_for` is called, and a refusal's words.
 - Speed, with a million spans (test/million.stet).
-- That a program which imports the package can be released, with nine types of position
-  (test/importer.sh). For a program that has a claim of its own, that script tries one of them, and
-  slow/importer_with_claim.sh tries all nine. Run that by hand after changing a claim or a proof.
+- That a program which imports the package can be released, with twelve types of position, even if
+  it has a claim of its own or says `must terminate` (test/importer.sh).

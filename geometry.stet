@@ -51,8 +51,7 @@ internal fn Span.outlasts(self, other: Span<P>) -> Bool {
 }
 
 internal fn Span.split_at(self, point: P) -> (Span<P>, Span<P>) {
-  require @start < point and point < @end
-  proved require point == point
+  require @start < point and point < @end and point == point  // So it holds no NaN.
 
   (Span { start: @start, end: point }, Span { start: point, end: @end })
 }

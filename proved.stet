@@ -1,5 +1,6 @@
 // Laws about the package, worded by points and by its public calls. This file is only here for its
 // proofs, and users can't import it.
+import ./search_tree
 import ./spans { Entry, Span, Spans }
 
 // The package's claims rest on `crosses` and `encloses`, so these two say what those mean for the
@@ -17,6 +18,7 @@ pub proof fn enclosing_is_having_every_point(outer: Span<Int>, inner: Span<Int>)
 
 // If two stored spans share a point, one has all of the other's.
 pub proof fn spans_nest_or_stay_apart(all: Spans<Text, Int>, first: Text, second: Text) {
+  require all.is_valid()
   claim if all.get(first) is some(a)
       and all.get(second) is some(b)
       and share_a_point(a.span, b.span) {
@@ -43,7 +45,7 @@ proof fn count_in_cover(pieces: [Span<Int>], point: Int) {
 
 // No cut is needless: any part of the span that ran over one would cross something.
 pub proof fn every_cut_is_needed(all: Spans<Text, Int>, span: Span<Int>, joined: Span<Int>) {
-  require span.start <= joined.start and joined.end <= span.end
+  require all.is_valid() and span.start <= joined.start and joined.end <= span.end
   claim every piece in all.pieces_of(span) {
     if joined.start < piece.start < joined.end { not all.fits(joined) }
   }
@@ -52,6 +54,7 @@ pub proof fn every_cut_is_needed(all: Spans<Text, Int>, span: Span<Int>, joined:
 // A span is listed under its parent, or among the roots if it has none, and nowhere else.
 pub fn listed_under_its_parent(all: Spans<Text, Int>, key: Text, other: Text) -> Bool {
   require all.has(key) and all.has(other)
+  proved require all.is_valid()
   claim succeeds and result
 
   entry = all.get(key) else return false
@@ -63,6 +66,7 @@ pub fn listed_under_its_parent(all: Spans<Text, Int>, key: Text, other: Text) ->
 // A removed span's children go to its parent, and every other span keeps the parent that it had.
 pub fn remove_hands_children_up(edit all: Spans<Text, Int>, removed: Text, watched: Text) -> Bool {
   require all.has(removed) and all.has(watched) and removed != watched
+  proved require all.is_valid()
   claim succeeds and result
 
   grandparent = copy all.parent(removed)
@@ -79,6 +83,7 @@ pub fn insert_adopts_children(
   watched: Text,
 ) -> Bool {
   require not all.has(added) and all.crossed_by(span) is none and all.has(watched)
+  proved require all.is_valid()
   claim succeeds and result
 
   child = copy all.get(watched) else return false
@@ -96,8 +101,10 @@ pub fn cut_with_keys(
   keys: [Text],
 ) -> List<Entry<Text, Int>> {
   require keys.size == all.pieces_of(span).size
+  proved require all.is_valid()
   claim terminates
-  claim never panics except ["deep recursion", spans.out_of_arrivals]
+  claim never panics except ["deep recursion", spans.out_of_arrivals, search_tree.broken]
+  claim before search_tree.broken(_) { not (old all).is_valid() }
   claim succeeds == every j in 0..keys.size {
     not (old all).has(keys[j]) and every i in 0..j { keys[i] != keys[j] }
   }

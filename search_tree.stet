@@ -4,8 +4,8 @@
 // That order decides the whole nesting, so no entry stores its parent or its children. Adopting a
 // million children, or handing them on, costs nothing.
 //
-// A function here that has a `proved require` mustn't be `pub`. Each user's release would then
-// prove it again for their own type of position, and for some that's slow or fails.
+// A claim here begins with the condition that it needs, and no function has a `proved require`.
+// spans.stet says why.
 
 import ./geometry { Span }
 
@@ -65,7 +65,7 @@ fn Query.is_reached_by(self, span: Span<P>) -> Bool {
 
 pub fn Tree.last_match(self, query: Query<K, P>) -> read Entry<K, P>? {
   from self
-  claim if @is_valid() and result is some(last) { @has(last) and query.matches(last) }
+  claim if result is some(last) { @has(last) and query.matches(last) }
   claim if @is_valid() {
     every other: Entry<K, P> {
       if @has(other) and query.matches(other) {
@@ -167,9 +167,11 @@ pub fn Tree.collect(self, edit found: List<Entry<K, P>>) {
 }
 
 internal fn Tree.insert(edit self, take entry: Entry<K, P>) {
-  proved require @is_valid() and @height() <= max_height and @lacks_arrival(entry.arrival)
-  claim never panics except ["deep recursion"]
-  claim @is_valid() and 0 <= @height() - (old self).height() <= 1
+  spec is_ready = (old self).can_be_edited() and (old self).lacks_arrival(old entry.arrival)
+
+  claim never panics except ["deep recursion", broken]
+  claim before broken(_) { not is_ready }
+  claim if is_ready { @is_valid() and 0 <= @height() - (old self).height() <= 1 }
   claim every other: Entry<K, P> { @has(other) == ((old self).has(other) or other == old entry) }
   claim @count() == (old self).count() + 1
 
@@ -185,13 +187,18 @@ internal fn Tree.insert(edit self, take entry: Entry<K, P>) {
 
 // Removes an entry, which has to be in the tree.
 internal fn Tree.remove(edit self, entry: Entry<K, P>) {
-  proved require @is_valid() and @height() <= max_height and @has(entry)
-  claim never panics except ["deep recursion"]
-  claim @is_valid() and 0 <= (old self).height() - @height() <= 1
-  claim every other: Entry<K, P> { @has(other) == ((old self).has(other) and other != entry) }
+  spec is_ready = (old self).can_be_edited() and (old self).has(entry)
+
+  claim never panics except ["deep recursion", broken]
+  claim before broken(_) { not is_ready }
+  claim if is_ready { @is_valid() and 0 <= (old self).height() - @height() <= 1 }
+  claim if is_ready {
+    every other: Entry<K, P> { @has(other) == ((old self).has(other) and other != entry) }
+  }
+
   claim @count() == (old self).count() - 1
 
-  :node(node) = edit self else panic("the entry is in the tree")
+  :node(node) = edit self else broken("the entry is in the tree")
   if entry.precedes(node.entry) {
     node.left.remove(entry)
   } else if node.entry.precedes(entry) {
@@ -207,17 +214,19 @@ internal fn Tree.remove(edit self, entry: Entry<K, P>) {
 }
 
 fn Tree.remove_first(edit self) -> Entry<K, P> {
-  proved require @is_valid() and 1 <= @height() <= max_height
-  claim never panics except ["deep recursion"]
-  claim @is_valid() and 0 <= (old self).height() - @height() <= 1
+  spec is_ready = (old self).can_be_edited() and (old self) is :node(_)
+
+  claim never panics except ["deep recursion", broken]
+  claim before broken(_) { not is_ready }
+  claim if is_ready { @is_valid() and 0 <= (old self).height() - @height() <= 1 }
   claim every other: Entry<K, P> { (old self).has(other) == (@has(other) or other == result) }
   claim every other: Entry<K, P> {
-    if @has(other) { result.precedes(other) }
+    if is_ready and @has(other) { result.precedes(other) }
   }
 
   claim @count() == (old self).count() - 1
 
-  :node(node) = edit self else panic("the tree has an entry")
+  :node(node) = edit self else broken("the tree has an entry")
   if node.left is :empty {
     first = node.entry
     self = replace(edit node.right, :empty)
@@ -239,14 +248,16 @@ fn Node.lean(self) -> Int { @right.height() - @left.height() }
 // Restores a node after one of its sides has gained or lost an entry.
 fn Node.rebalance(edit self) {
   spec taller = max((old self).left.height(), (old self).right.height())
+  spec is_ready = (old self).has_balanced_sides() and -2 <= (old self).lean() <= 2
 
-  proved require @has_balanced_sides() and -2 <= @lean() <= 2
-  proved require max(@left.height(), @right.height()) <= max_height
-  claim never panics
+  claim never panics except [broken]
+  claim before broken(_) { not is_ready or taller > max_height }
   claim @has_same_entries(old self)
   claim if (old self).is_ordered() and (old self).has_searchable_sides() { @is_searchable() }
-  claim @is_balanced()
-  claim @height == taller + 1 or (@height == taller and (old self).lean() is -2 | 2)
+  claim if is_ready { @is_balanced() }
+  claim if is_ready {
+    @height == taller + 1 or (@height == taller and (old self).lean() is -2 | 2)
+  }
 
   lean = @lean()
   if lean < -1 {
@@ -290,11 +301,15 @@ fn Node.refresh(edit self) {
   claim @height == max(@left.height(), @right.height()) + 1
   claim if @has_searchable_sides() { @knows_furthest() }
 
-  @height = max(@left.height(), @right.height()) + 1
+  @height = Size.of(max(@left.height(), @right.height()) + 1) else broken("the tree is shallow")
   @furthest = @entry.span
   if @left is :node(left) and left.furthest.outlasts(@furthest) { @furthest = left.furthest }
   if @right is :node(right) and right.furthest.outlasts(@furthest) { @furthest = right.furthest }
 }
+
+// Only a tree that isn't valid gets here. `never panics` can't have a condition, so each edit
+// allows this one panic, and has a `before` claim that rules it out for a valid tree.
+internal fn broken(assumption: Str) -> never { panic("a broken tree: expected that {assumption}") }
 
 // Every two levels at least double the number of entries.
 internal proof fn Tree.stays_shallow(self) {
@@ -340,6 +355,8 @@ spec fn Node.has_same_entries(self, before: Node<K, P>) -> Bool {
 }
 
 pub spec fn Tree.is_valid(self) -> Bool { @is_searchable() and @is_balanced() }
+
+spec fn Tree.can_be_edited(self) -> Bool { @is_valid() and @height() <= max_height }
 
 spec fn Tree.is_searchable(self) -> Bool {
   if self is :node(node) { node.is_searchable() }

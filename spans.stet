@@ -4,10 +4,12 @@
 
 pub module
 
-// There's no `must only panic explicitly` here on purpose. It would have each user's release redo
-// the proofs for their own type of position, which fails for some, and so stops their build. The
-// calls claim `never panics` instead. That leaves out "deep recursion", since it can't see how much
-// stack a caller has left, but Tree.stays_shallow proves that the tree has at most 113 levels.
+// A `must` line, a `proved require` or a claim about every value of Spans would have each user's
+// release redo these proofs for their own type of position. That fails for some, and so stops their
+// build. So claims begin with `if @is_valid()`, and test/importer.sh checks that users owe nothing.
+//
+// `never panics` leaves out "deep recursion", since it can't see how much stack a caller has left,
+// but Tree.stays_shallow proves that the tree has at most 113 levels.
 
 import ./geometry
 import ./search_tree { Tree }
@@ -22,22 +24,9 @@ pub type Spans<K: Key + Copy + Owned, P: Ordered + Copy + Owned> {
   tree: Tree<K, P>,
   next_arrival: Int,
 }
-  // No two stored spans ever partly overlap.
-  claim every a: Entry<K, P> {
-    every b: Entry<K, P> {
-      if @holds(a) and @holds(b) { not a.span.crosses(b.span) }
-    }
+  claim every pub method {
+    if (old self).is_valid() { @is_valid() }
   }
-  // No two share an arrival, so of two identical spans, one is always inside the other.
-  claim every a: Entry<K, P> {
-    every b: Entry<K, P> {
-      if @holds(a) and @holds(b) and a != b { a.arrival != b.arrival }
-    }
-  }
-  // The map and the tree have the same entries.
-  claim @tree.is_valid() and @tree.count() == @by_key.size
-  claim every entry: Entry<K, P> { @tree.has(entry) == @holds(entry) }
-  claim every key, entry in @by_key { entry.key == key and entry.arrival < @next_arrival }
 
 // Why nothing was inserted. The entry is a stored one that the new span partly overlaps.
 pub type Refusal<K: Key + Copy + Owned, P: Ordered + Copy + Owned> =
@@ -64,7 +53,7 @@ pub fn Spans.new() -> Spans<K, P> {
   claim terminates
   claim never panics
   claim every key: K { result.get(key) is none }
-  claim result.size() == 0
+  claim result.size() == 0 and result.is_valid()
 
   Spans { by_key: Map(), tree: :empty, next_arrival: 0 }
 }
@@ -88,7 +77,9 @@ pub fn Spans.get(self, key: K) -> read Entry<K, P>? {
   from self
   claim terminates
   claim never panics
-  claim every entry: Entry<K, P> { (result == entry) == (entry.key == key and @holds(entry)) }
+  claim if @is_valid() {
+    every entry: Entry<K, P> { (result == entry) == (entry.key == key and @holds(entry)) }
+  }
 
   @by_key.get(key)
 }
@@ -97,11 +88,16 @@ pub fn Spans.get(self, key: K) -> read Entry<K, P>? {
 pub fn Spans.entries(self) -> List<Entry<K, P>> {
   claim terminates
   claim never panics except ["deep recursion"]
-  claim every entry: Entry<K, P> { result.has(entry) == @holds(entry) }
-  claim result.size == @size()
-  claim every j in 0..result.size {
-    every i in 0..j {
-      result[i].is_above(result[j]) or result[i].is_left_of(result[j])
+  claim if @is_valid() {
+    every entry: Entry<K, P> { result.has(entry) == @holds(entry) }
+  }
+
+  claim if @is_valid() { result.size == @size() }
+  claim if @is_valid() {
+    every j in 0..result.size {
+      every i in 0..j {
+        result[i].is_above(result[j]) or result[i].is_left_of(result[j])
+      }
     }
   }
 
@@ -115,19 +111,21 @@ pub fn Spans.outline(self) -> List<(Size, Entry<K, P>)> {
   claim terminates
   claim never panics except ["deep recursion"]
   claim result.map(row => row.1) == @entries()
-  claim @are_right_depths(result)
+  claim if @is_valid() { @are_right_depths(result) }
 
   all = @entries()
   var rows = List<(Size, Entry<K, P>)>(), open = List<Span<P>>()
   spec var open_rows: [Int] = []  // The row that each open span is from.
   for at, entry in all {
     invariant rows.size == at and every i, row in rows { row.1 == all[i] }
-    invariant @are_right_depths(rows)
-    invariant are_open(rows, open, open_rows, all[at..])
+    invariant open_rows.size == open.size
+    invariant if @is_valid() { @are_right_depths(rows) }
+    invariant if @is_valid() { are_open(rows, open, open_rows, all[at..]) }
 
     while open.last() is some(around) and not around.encloses(entry.span) {
       decreases open.size
-      invariant are_open(rows, open, open_rows, all[at..])
+      invariant open_rows.size == open.size
+      invariant if @is_valid() { are_open(rows, open, open_rows, all[at..]) }
 
       _ = open.pop()
       spec open_rows = open_rows[..open_rows.size - 1]
@@ -147,7 +145,7 @@ pub fn Spans.parent(self, key: K) -> read Entry<K, P>? fails UnknownKey {
   claim terminates
   claim never panics except ["deep recursion"]
   claim succeeds == @has(key)
-  claim if succeeds and @get(key) is some(child) { @is_parent(result, child) }
+  claim if @is_valid() and succeeds and @get(key) is some(child) { @is_parent(result, child) }
 
   entry = @get(key) else fail UnknownKey {}
   @tree.last_match(:above(entry))
@@ -158,13 +156,13 @@ pub fn Spans.children(self, key: K) -> List<Entry<K, P>> fails UnknownKey {
   claim terminates
   claim never panics except ["deep recursion"]
   claim succeeds == @has(key)
-  claim if succeeds {
+  claim if @is_valid() and succeeds {
     every child: Entry<K, P> {
       result.has(child) == (@holds(child) and @is_parent(@get(key), child))
     }
   }
 
-  claim if succeeds { are_side_by_side(result) }
+  claim if @is_valid() and succeeds { are_side_by_side(result) }
 
   entry = @get(key) else fail UnknownKey {}
   var found = List<Entry<K, P>>()
@@ -176,11 +174,13 @@ pub fn Spans.children(self, key: K) -> List<Entry<K, P>> fails UnknownKey {
 pub fn Spans.roots(self) -> List<Entry<K, P>> {
   claim terminates
   claim never panics except ["deep recursion"]
-  claim every root: Entry<K, P> {
-    result.has(root) == (@holds(root) and @is_parent(none, root))
+  claim if @is_valid() {
+    every root: Entry<K, P> {
+      result.has(root) == (@holds(root) and @is_parent(none, root))
+    }
   }
 
-  claim are_side_by_side(result)
+  claim if @is_valid() { are_side_by_side(result) }
 
   var found = List<Entry<K, P>>()
   @tree.collect_children(none, edit found)
@@ -192,9 +192,9 @@ pub fn Spans.innermost_at(self, point: P) -> read Entry<K, P>? {
   from self
   claim terminates
   claim never panics except ["deep recursion"]
-  claim if result is some(found) { @holds(found) and found.span.has(point) }
+  claim if @is_valid() and result is some(found) { @holds(found) and found.span.has(point) }
   claim every other: Entry<K, P> {
-    if @holds(other) and other.span.has(point) {
+    if @is_valid() and @holds(other) and other.span.has(point) {
       result is some(found) and (other == found or other.is_above(found))
     }
   }
@@ -206,11 +206,15 @@ pub fn Spans.innermost_at(self, point: P) -> read Entry<K, P>? {
 pub fn Spans.chain_at(self, point: P) -> List<Entry<K, P>> {
   claim terminates
   claim never panics except ["deep recursion"]
-  claim every entry: Entry<K, P> {
-    result.has(entry) == (@holds(entry) and entry.span.has(point))
+  claim if @is_valid() {
+    every entry: Entry<K, P> {
+      result.has(entry) == (@holds(entry) and entry.span.has(point))
+    }
   }
 
-  claim every at in 1..result.size { result[at - 1].is_above(result[at]) }
+  claim if @is_valid() {
+    every at in 1..result.size { result[at - 1].is_above(result[at]) }
+  }
 
   var chain = List<Entry<K, P>>()
   @tree.collect_matches(:at(point), edit chain)
@@ -222,9 +226,12 @@ pub fn Spans.smallest_covering(self, selection: Span<P>) -> read Entry<K, P>? {
   from self
   claim terminates
   claim never panics except ["deep recursion"]
-  claim if result is some(found) { @holds(found) and found.span.encloses(selection) }
+  claim if @is_valid() and result is some(found) {
+    @holds(found) and found.span.encloses(selection)
+  }
+
   claim every other: Entry<K, P> {
-    if @holds(other) and other.span.encloses(selection) {
+    if @is_valid() and @holds(other) and other.span.encloses(selection) {
       result is some(found) and (other == found or other.is_above(found))
     }
   }
@@ -235,16 +242,23 @@ pub fn Spans.smallest_covering(self, selection: Span<P>) -> read Entry<K, P>? {
 // Stores a span, unless its key is in use or it would cross another. If there are identical spans,
 // it goes inside them.
 pub fn Spans.insert(edit self, take key: K, take span: Span<P>) fails Refusal<K, P> {
+  spec was_valid = (old self).is_valid()
+
   claim terminates
-  claim never panics except ["deep recursion", out_of_arrivals]
-  claim succeeds == (not (old self).has(old key) and (old self).fits(old span))
-  claim if fails :key_in_use(used) { used == old key and @has(used) }
-  claim if fails :crosses(entry) { not @has(old key) and @is_named_for(old span, entry) }
-  claim if fails { identical(self, old self) }
-  claim if succeeds {
-    @get(old key) is some(entry) and entry.span == old span and (old self).is_before(entry)
+  claim never panics except ["deep recursion", out_of_arrivals, search_tree.broken]
+  claim before search_tree.broken(_) { not was_valid }
+  claim if was_valid {
+    succeeds == (not (old self).has(old key) and (old self).fits(old span))
   }
 
+  claim if fails :key_in_use(used) { used == old key and @has(used) }
+  claim if was_valid and fails :crosses(entry) {
+    not @has(old key) and @is_named_for(old span, entry)
+  }
+
+  claim if fails { identical(self, old self) }
+  claim if succeeds { @get(old key)?.span == old span }
+  claim if was_valid and succeeds { @get(old key) is some(entry) and (old self).is_before(entry) }
   claim every other: K { other == old key or @get(other) == (old self).get(other) }
   claim if succeeds { @size() == (old self).size() + 1 }
 
@@ -253,7 +267,7 @@ pub fn Spans.insert(edit self, take key: K, take span: Span<P>) fails Refusal<K,
 
   added = Entry { key, span, arrival: @next_arrival }
   @next_arrival = @next_arrival.checked_add(1) else out_of_arrivals()
-  proof @tree.stays_shallow()
+  proof if was_valid { @tree.stays_shallow() }
   @tree.insert(added)
   @by_key[key] = added
 }
@@ -269,18 +283,21 @@ pub fn Spans.insert_cut<K: Key + Copy + Owned, P: Ordered + Copy + Owned, E>(
   span: Span<P>,
   key_for: fn(Int) -> K fails E,
 ) -> List<Entry<K, P>> fails Refusal<K, P> | E {
-  claim if fails { identical(self, old self) }
-  claim if succeeds {
+  spec was_valid = (old self).is_valid()
+
+  claim before search_tree.broken(_) { not was_valid }
+  claim if was_valid and fails { identical(self, old self) }
+  claim if was_valid and succeeds {
     result.map(entry => entry.span) == (old self).pieces_of(span)
   }
 
-  claim if succeeds {
+  claim if was_valid and succeeds {
     every entry in result {
       not (old self).has(entry.key) and (old self).is_before(entry)
     }
   }
 
-  claim if succeeds {
+  claim if was_valid and succeeds {
     every entry: Entry<K, P> {
       @holds(entry) == ((old self).holds(entry) or result.has(entry))
     }
@@ -296,15 +313,22 @@ pub fn Spans.insert_cut<K: Key + Copy + Owned, P: Ordered + Copy + Owned, E>(
   var stored = List<Entry<K, P>>()
   for number, piece in pieces {
     invariant stored.size == number and @size() == (old self).size() + number
-    invariant every at, entry in stored {
-      entry.key == keys[at] and entry.span == pieces[at] and (old self).is_before(entry)
+    invariant if was_valid { @is_valid() }
+    invariant if was_valid {
+      every at, entry in stored {
+        entry.key == keys[at] and entry.span == pieces[at] and (old self).is_before(entry)
+      }
     }
 
-    invariant every entry: Entry<K, P> {
-      @holds(entry) == ((old self).holds(entry) or stored.has(entry))
+    invariant if was_valid {
+      every entry: Entry<K, P> {
+        @holds(entry) == ((old self).holds(entry) or stored.has(entry))
+      }
     }
 
-    invariant every at in number..pieces.size { not @has(keys[at]) and @fits(pieces[at]) }
+    invariant if was_valid {
+      every at in number..pieces.size { not @has(keys[at]) and @fits(pieces[at]) }
+    }
 
     // This can't be refused, since the keys are free and the pieces fit.
     @insert(keys[number], piece)
@@ -320,18 +344,31 @@ pub fn Spans.pieces_of(self, span: Span<P>) -> List<Span<P>> {
   claim terminates
   claim never panics except ["deep recursion"]
   claim cover_exactly(result, span) and are_apart(result)
-  claim every piece in result { @fits(piece) }
-  claim every piece in result { piece.start == span.start or @forces_cut(span, piece.start) }
+  claim if @is_valid() {
+    every piece in result { @fits(piece) }
+  }
+
+  claim if @is_valid() {
+    every piece in result { piece.start == span.start or @forces_cut(span, piece.start) }
+  }
 
   // Each cut leaves a stored span behind, so neither loop needs more passes than there are spans.
   // They count their passes so that a user's `must terminate` can see that they end.
   var leading = List<Span<P>>(), rest = span
   for cuts in 0..@size() {
-    invariant cuts + @by_key.values().count(entry => rest.start < entry.span.end) <= @size()
+    invariant if @is_valid() {
+      cuts + @by_key.values().count(entry => rest.start < entry.span.end) <= @size()
+    }
+
     invariant cover_exactly(leading + [rest], span) and are_apart(leading + [rest])
-    invariant every piece in leading { @fits(piece) }
-    invariant every piece in leading + [rest] {
-      piece.start == span.start or @forces_cut(span, piece.start)
+    invariant if @is_valid() {
+      every piece in leading { @fits(piece) }
+    }
+
+    invariant if @is_valid() {
+      every piece in leading + [rest] {
+        piece.start == span.start or @forces_cut(span, piece.start)
+      }
     }
 
     crossed = @crossed_at_start(rest) else break
@@ -344,12 +381,21 @@ pub fn Spans.pieces_of(self, span: Span<P>) -> List<Span<P>> {
   for cuts in 0..@size() {
     spec so_far = leading + [rest] + trailing.reversed()
 
-    invariant cuts + @by_key.values().count(entry => entry.span.start < rest.end) <= @size()
+    invariant if @is_valid() {
+      cuts + @by_key.values().count(entry => entry.span.start < rest.end) <= @size()
+    }
+
     invariant cover_exactly(so_far, span) and are_apart(so_far)
-    invariant every piece in trailing { @fits(piece) }
-    invariant every piece in so_far { piece.start == span.start or @forces_cut(span, piece.start) }
+    invariant if @is_valid() {
+      every piece in trailing { @fits(piece) }
+    }
+
+    invariant if @is_valid() {
+      every piece in so_far { piece.start == span.start or @forces_cut(span, piece.start) }
+    }
+
     invariant every entry: Entry<K, P> {
-      if @holds(entry) {
+      if @is_valid() and @holds(entry) {
         not entry.span.start < rest.start < entry.span.end < rest.end
       }
     }
@@ -366,13 +412,16 @@ pub fn Spans.pieces_of(self, span: Span<P>) -> List<Span<P>> {
 // Removes a span and returns it, or returns none if no span has this key. Its children take its
 // place among its parent's.
 pub fn Spans.remove(edit self, key: K) -> Entry<K, P>? {
+  spec was_valid = (old self).is_valid()
+
   claim terminates
-  claim never panics except ["deep recursion"]
+  claim never panics except ["deep recursion", search_tree.broken]
+  claim before search_tree.broken(_) { not was_valid }
   claim result == (old self).get(key) and @get(key) is none
   claim every other: K { other == key or @get(other) == (old self).get(other) }
   claim @size() == (old self).size() - Int(result is not none)
 
-  proof @tree.stays_shallow()
+  proof if was_valid { @tree.stays_shallow() }
   entry = try @by_key.swap_remove(key)
   @tree.remove(entry)
   entry
@@ -384,8 +433,8 @@ pub fn Spans.crossed_by(self, span: Span<P>) -> read Entry<K, P>? {
   from self
   claim terminates
   claim never panics except ["deep recursion"]
-  claim (result is none) == @fits(span)
-  claim if result is some(entry) { @is_named_for(span, entry) }
+  claim if @is_valid() { (result is none) == @fits(span) }
+  claim if @is_valid() and result is some(entry) { @is_named_for(span, entry) }
 
   @crossed_at_start(span) else @crossed_at_end(span)
 }
@@ -422,6 +471,37 @@ fn Spans.first_taken(self, keys: [K]) -> K? {
 }
 
 // The claims above are written in terms of these definitions.
+
+// This is true of every collection, since `new` makes it so and each edit keeps it. A proof that's
+// handed a collection has to ask for it.
+pub spec fn Spans.is_valid(self) -> Bool {
+  @nests() and @has_distinct_arrivals() and @map_and_tree_agree()
+}
+
+// No two stored spans partly overlap.
+spec fn Spans.nests(self) -> Bool {
+  every a: Entry<K, P> {
+    every b: Entry<K, P> {
+      if @holds(a) and @holds(b) { not a.span.crosses(b.span) }
+    }
+  }
+}
+
+// No two share an arrival, so of two identical spans, one is always inside the other.
+spec fn Spans.has_distinct_arrivals(self) -> Bool {
+  every a: Entry<K, P> {
+    every b: Entry<K, P> {
+      if @holds(a) and @holds(b) and a != b { a.arrival != b.arrival }
+    }
+  }
+}
+
+spec fn Spans.map_and_tree_agree(self) -> Bool {
+  @tree.is_valid()
+    and @tree.count() == @by_key.size
+    and (every entry: Entry<K, P> { @tree.has(entry) == @holds(entry) })
+    and every key, entry in @by_key { entry.key == key and entry.arrival < @next_arrival }
+}
 
 // Whether this very entry is stored.
 pub spec fn Spans.holds(self, entry: Entry<K, P>) -> Bool { @by_key.get(entry.key) == entry }

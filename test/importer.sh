@@ -105,3 +105,27 @@ STET
 stet release > released 2>&1 || { cat released; exit 1; }
 grep '^Proved  *1 claim,' released || { cat released; exit 1; }
 out/main
+
+# A program can still choose to rely on the package's claims, in the ways that the README gives.
+cat > src/main.stet <<'STET'
+import local/spans { Span, Spans }
+
+type Document { regions: Spans<Text, Int> }
+  claim @regions.is_valid()
+
+fn mark(edit regions: Spans<Text, Int>, key: Text, span: Span<Int>) {
+  proved require regions.is_valid()
+  claim regions.is_valid()
+  claim if succeeds { (old regions).fits(span) }
+
+  regions.insert(key, span)
+}
+
+fn main() {
+  var document = Document { regions: Spans.new() }
+  mark(edit document.regions, "title", Span(0, 5))
+}
+STET
+
+stet release
+out/main
