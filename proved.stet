@@ -116,6 +116,18 @@ pub fn cut_with_keys(
   all.insert_cut(span, number => keys[number])
 }
 
+pub data OutOfKeys {}
+
+// A claim about key_for is only proved for those that are passed here, so this one can fail. If it
+// does, even after giving some keys, no piece is stored.
+pub fn cut_with_any_keys(edit all: Spans<Text, Int>, span: Span<Int>, keys: [Text]) {
+  proved require all.is_valid()
+  claim if keys.size < (old all).pieces_of(span).size { fails }
+  claim if fails { identical(all, old all) }
+
+  _ = all.insert_cut(span, number => keys.get(number) else fail OutOfKeys {})
+}
+
 spec fn share_a_point(a: Span<Int>, b: Span<Int>) -> Bool {
   any point: Int { a.has(point) and b.has(point) }
 }
