@@ -79,8 +79,8 @@ minute.
 - `chain_at` gives exactly the spans around a point, outermost first. `innermost_at` and
   `smallest_covering` give the innermost span that qualifies, and none only if none does.
 - Cut pieces hold each point of the requested span once, and no other point. They cross nothing, and
-  no cut could be left out. `insert_cut` stores all of them or none. Given a list of keys, it fails
-  only if one is in use or repeats, and names the first such key.
+  no cut could be left out. `insert_cut` stores all of them or none, even if `key_for` fails. Given
+  a list of keys, it fails only if one is in use or repeats, and names the first such key.
 - Removing a span hands its children to its parent, and every other span keeps its parent.
 - `entries` gives each stored span once, in order, with parents before their children, and `size` is
   their number. `outline` gives the same entries, each one deeper than its parent, or at depth 0 if
@@ -89,8 +89,7 @@ minute.
 
 ### Where the proofs stop
 - They're for Int positions, with Text or Int keys.
-- That `insert_cut` ends and doesn't panic, and when it refuses, is proved for a `key_for` that
-  reads a list of keys. Your own `key_for` could panic or loop.
+- `insert_cut` is proved for a `key_for` that reads a list of keys. Your own could panic or loop.
 - A call can still run out of memory or stack. The calls recurse down a search tree that's proved to
   have at most 113 levels, however deep the spans nest.
 - A collection's 2^63rd insert panics, since it has run out of arrival numbers.
@@ -98,6 +97,7 @@ minute.
 `stet add` reports 4 calls of `panic` and 10 unproved guards, since it counts them without the
 claims. One panic is that last insert, and 7 guards are on the stack. For Int positions, the claims
 rule out the rest. For any type, the panics and guards stay in your program as checks at run time.
+So a program that says `must not panic` can't use the package. `must only panic explicitly` is fine.
 
 ### What's only tested
 - Other types of position. Floats, tuples, tuples that hold a float, text, times, lists and records
