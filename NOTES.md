@@ -1,17 +1,8 @@
 # Notes
 
 ## Open questions about the spec
-- **Does a span include its end?** Taken as no. So 0..5 and 5..9 stay apart, and cut pieces can meet
-  without sharing a point, even in a type that has no "next value".
-- **Which of two identical spans is outside?** Taken as the one that arrived first, since a new span
-  goes under the smallest one that encloses it.
-- **May a span be empty?** Taken as yes, since a phase can take no measurable time. It nests where
-  its position does: 5..5 is inside 5..9, and not inside 0..5. So a phase that takes no time at the
-  very end of another isn't its child, and nothing covers a cursor at the end of a document.
-- **What keys do cut pieces have?** The caller gives each piece its own, and from then on each is an
-  ordinary span.
-- **Must a program that says `must not panic` be able to use the package?** Taken as no. Today it's
-  refused, since the search tree is recursive and the package calls `panic`.
+- **Which positions are "ordinary integers"?** Taken as Int. An edit of positions of any other type,
+  such as u32, is given a function.
 
 ## Rules that must always hold
 1. No two stored spans ever partly overlap.
@@ -25,11 +16,36 @@
 7. Every call ends, and no span, key or point makes one panic.
 8. A program that imports the package can be released, whatever its type of position. That holds if
    it says `must terminate`, or has claims of its own that don't rest on the package's.
+9. After an edit, every remaining span has the same parent and the same order among its siblings.
+10. Each point outside an edit's replaced span is, at its new position, in exactly the spans that
+    had it before.
+11. An edit happens wholly or not at all: a refusal or a failure changes nothing.
+12. With 100,000 spans and Int positions, an edit at the very start takes under a tenth of a second.
+    An edit near the end doesn't pay for the spans that lie wholly before it.
 
 ## Other rules
+- A span doesn't include its end. So 0..5 and 5..9 stay apart, and cut pieces can meet without
+  sharing a point, even in a type that has no "next value".
+- Of two identical spans, the one that arrived first is outside.
+- A span may be empty, and nests where its position does: 5..5 is inside 5..9, and not inside 0..5.
+  So a phase that takes no time at the very end of another isn't its child, and nothing covers a
+  cursor at the end of a document.
+- The caller gives each cut piece its own key, and from then on each is an ordinary span.
+- A program that says `must not panic` can't use the package.
 - If a span crosses several, the refusal names the innermost one that's crossed at its start, or
   else the innermost at its end.
 - If several of a cut's keys are in use or repeat an earlier one, the refusal names the first.
 - If a key is in use and the span also crosses one, the refusal is for the key.
 - A span that's removed and inserted again is a new arrival.
 - Cut pieces stay separate, even after the spans that forced the cuts are removed.
+- An edit of a nonempty span removes the spans that it encloses, but an identical one becomes the
+  new text if there is any. One that encloses it keeps its start, and one that crosses it keeps just
+  its part outside. An empty span at its end lies after it, and moves.
+- An insertion removes nothing. Its text goes to the spans that run across it, and by the caller's
+  choice to the nonempty ones that end there, those that start there, or neither. With no choice
+  given, it's neither. An empty span there goes where the starts go.
+- Spans that an edit makes identical trade arrival numbers, the earliest going to the outermost.
+- An edit with a bad end is refused for that, before any later position is looked at.
+- An edit's function is asked once about each stored position beyond the replaced span's end, in
+  rising order. Its answers are judged after the last, so its failure is passed on even if an
+  earlier answer was bad.
