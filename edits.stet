@@ -1,0 +1,70 @@
+// What an edit of the text does to one span. Nothing here knows about keys or collections.
+
+import ./geometry { Span }
+
+// Which spans get an insertion's text, besides those that run across it. Empty spans never do.
+pub type Growth = ending_there | starting_there | neither
+
+// Why an edit changed nothing.
+pub type EditRefusal =
+  | bad_end  // The new end is before the replaced span's start, or is a NaN.
+
+EditRefusal is Shown {
+  fn text(self) -> Text {
+    match self {
+      :bad_end => "the edit's new end is before its start, or is a NaN"
+    }
+  }
+}
+
+// The text in `replaced` gives way to new text, which runs from the same start up to new_end.
+pub type Edit<P: Ordered + Copy + Owned> {
+  pub readonly replaced: Span<P>,
+  pub readonly new_end: P,
+  growth: Growth,
+}
+
+pub fn Edit.new(take replaced: Span<P>, take new_end: P, growth: Growth) -> Edit<P> {
+  // A tuple that holds a NaN can be greater than another, but it never equals itself.
+  if not (replaced.start <= new_end and new_end == new_end) { fail EditRefusal.bad_end }
+  Edit { replaced, new_end, growth }
+}
+
+pub fn Edit.removes(self, span: Span<P>) -> Bool {
+  if @replaced.is_empty() { return false }
+  if span == @replaced { @new_end == @replaced.start } else { @replaced.encloses(span) }
+}
+
+// Returns what becomes of a span that isn't removed. `later` moves the positions beyond the
+// replaced span's end, and has to keep them in order and beyond the new end.
+pub fn Edit.move<P: Ordered + Copy + Owned, E>(
+  self,
+  span: Span<P>,
+  later: fn(P) -> P fails E,
+) -> Span<P> fails E {
+  start = if @replaced.end < span.start { later(span.start) } else { @move_start(span.start) }
+  end = if span.is_empty() {
+    start
+  } else if @replaced.end < span.end {
+    later(span.end)
+  } else {
+    @move_end(span.end)
+  }
+
+  Span(start, end) catch _ { ends_swapped() }
+}
+
+// These two are for positions up to the replaced span's end.
+fn Edit.move_start(self, start: P) -> P {
+  stays = start < @replaced.start or (start == @replaced.start and @grows(:starting_there))
+  if stays { start } else { @new_end }
+}
+
+fn Edit.move_end(self, end: P) -> P {
+  if end == @replaced.end and @grows(:ending_there) { @new_end } else { min(end, @replaced.start) }
+}
+
+// Whether a span that encloses the replaced one, and shares this edge with it, gets the new text.
+fn Edit.grows(self, edge: Growth) -> Bool { not @replaced.is_empty() or @growth == edge }
+
+internal fn ends_swapped() -> never { panic("an edit put a span's ends out of order") }
