@@ -41,6 +41,7 @@ type Node<K: Key + Copy + Owned, P: Ordered + Copy + Owned> {
 pub type Query<K: Key + Copy + Owned, P: Ordered + Copy + Owned> =
   | at(P)               // Those that have this point.
   | across(P)           // Those that have it, and start before it.
+  | up_to(P)            // Those that start before it, and have it or end there.
   | covering(Span<P>)   // Those that enclose this span.
   | above(Entry<K, P>)  // This entry's ancestors.
 
@@ -48,7 +49,7 @@ pub type Query<K: Key + Copy + Owned, P: Ordered + Copy + Owned> =
 fn Query.is_early_enough(self, entry: Entry<K, P>) -> Bool {
   match self {
     :at(point) => entry.span.start <= point
-    :across(point) => entry.span.start < point
+    :across(point) | :up_to(point) => entry.span.start < point
     :covering(inner) => entry.span.start <= inner.start
     :above(inner) => entry.precedes(inner)
   }
@@ -58,6 +59,7 @@ fn Query.is_early_enough(self, entry: Entry<K, P>) -> Bool {
 fn Query.is_reached_by(self, span: Span<P>) -> Bool {
   match self {
     :at(point) | :across(point) => point < span.end
+    :up_to(point) => point <= span.end
     :covering(inner) => not inner.outlasts(span)
     :above(inner) => not inner.span.outlasts(span)
   }
@@ -164,6 +166,32 @@ pub fn Tree.collect(self, edit found: List<Entry<K, P>>) {
   node.left.collect(edit found)
   found.push(node.entry)
   node.right.collect(edit found)
+}
+
+// Adds the entries that start at a position or after it to found, in order.
+pub fn Tree.collect_from(self, position: P, edit found: List<Entry<K, P>>) {
+  :node(node) = self else return
+  if position <= node.entry.span.start {
+    node.left.collect_from(position, edit found)
+    found.push(node.entry)
+  }
+
+  node.right.collect_from(position, edit found)
+}
+
+// Puts each entry of `after` in the place of the stored one that's at the same index of `before`.
+// Both lists have to be in order, and each new entry has to belong just where the old one was. Then
+// the tree keeps its shape, and only the paths to those entries are visited.
+internal fn Tree.substitute(edit self, before: [Entry<K, P>], after: [Entry<K, P>]) {
+  if before.is_empty() { return }
+  :node(node) = edit self else return
+  on_left = before.partition_point(entry => entry.precedes(node.entry))
+  is_here = on_left < before.size and not node.entry.precedes(before[on_left])
+  on_right = on_left + Int(is_here)
+  node.left.substitute(before[..on_left], after[..on_left])
+  node.right.substitute(before[on_right..], after[on_right..])
+  if is_here { node.entry = after[on_left] }
+  node.refresh()
 }
 
 internal fn Tree.insert(edit self, take entry: Entry<K, P>) {

@@ -1,3 +1,4 @@
+import arrays
 import sim
 
 // With so few positions, generated spans often share an end or are identical.
@@ -56,8 +57,14 @@ test "a search finds what a scan does" (
   expect tree.last_match(:at(a)) == all.last_where(entry => entry.span.has(a))
   expect tree.last_match(:across(a))
     == all.last_where(entry => entry.span.start < a < entry.span.end)
+  expect tree.last_match(:up_to(a))
+    == all.last_where(entry => entry.span.start < a <= entry.span.end)
   expect tree.last_match(:covering(selection))
     == all.last_where(entry => entry.span.encloses(selection))
+
+  var later = List<Entry<Int, Int>>()
+  tree.collect_from(a, edit later)
+  expect later == all.filter(entry => a <= entry.span.start)
 }
 
 test "a removal keeps the balance and the order" (ends: List<(Position, Position)>) {
@@ -67,4 +74,23 @@ test "a removal keeps the balance and the order" (ends: List<(Position, Position
     expect_sound(tree)
     expect listed(tree) == in_outline_order(left)
   }
+}
+
+test "a substitution changes just the entries that it names" (
+  ends: List<(Position, Position)>,
+  gap: Position,
+) {
+  widen = widened(_, gap)
+  var tree = tree_of(entries_for(ends))
+  all = listed(tree)
+  before = all.filter(entry => gap < entry.span.end)
+  tree.substitute(before, before.map(widen))
+  expect_sound(tree)
+  expect listed(tree) == all.map(widen)
+}
+
+// Moves every position that's beyond the gap.
+fn widened(entry: Entry<Int, Int>, gap: Int) -> Entry<Int, Int> {
+  [start, end] = arrays.map([entry.span.start, entry.span.end], at => at + 100 * Int(gap < at))
+  Entry { ..entry, span: Span(start, end) catch _ { panic("the ends stay in order") } }
 }
