@@ -1,8 +1,8 @@
 # Notes
 
 ## Open questions about the spec
-- **Which positions are "ordinary integers"?** Taken as Int. An edit of positions of any other type,
-  such as u32, is given a function.
+- **Which positions are "ordinary integers"?** Taken as Int, i8 to i32 and u8 to u64, each with its
+  own range. An edit of any other type, such as Size or another with a `where`, is given a function.
 
 ## Rules that must always hold
 1. No two stored spans ever partly overlap.

@@ -7,14 +7,62 @@ pub type Growth = ending_there | starting_there | neither
 
 // Why an edit changed nothing.
 pub type EditRefusal =
-  | bad_end  // The new end is before the replaced span's start, or is a NaN.
+  | bad_end       // The new end is before the replaced span's start, or is a NaN.
+  | out_of_range  // A stored position would move past the largest that its type has.
 
 EditRefusal is Shown {
   fn text(self) -> Text {
     match self {
       :bad_end => "the edit's new end is before its start, or is a NaN"
+      :out_of_range => "the edit would move a position out of range"
     }
   }
+}
+
+// The positions that an edit can move without being told how.
+pub trait Integer {
+  widened(self) -> i128
+  narrowed(wide: i128) -> Self?
+}
+
+pub Int is Integer {
+  fn widened(self) -> i128 { i128(self) }
+  fn narrowed(wide: i128) -> Int? { Int.of(wide) }
+}
+
+pub i8 is Integer {
+  fn widened(self) -> i128 { i128(self) }
+  fn narrowed(wide: i128) -> i8? { i8.of(wide) }
+}
+
+pub i16 is Integer {
+  fn widened(self) -> i128 { i128(self) }
+  fn narrowed(wide: i128) -> i16? { i16.of(wide) }
+}
+
+pub i32 is Integer {
+  fn widened(self) -> i128 { i128(self) }
+  fn narrowed(wide: i128) -> i32? { i32.of(wide) }
+}
+
+pub u8 is Integer {
+  fn widened(self) -> i128 { i128(self) }
+  fn narrowed(wide: i128) -> u8? { u8.of(wide) }
+}
+
+pub u16 is Integer {
+  fn widened(self) -> i128 { i128(self) }
+  fn narrowed(wide: i128) -> u16? { u16.of(wide) }
+}
+
+pub u32 is Integer {
+  fn widened(self) -> i128 { i128(self) }
+  fn narrowed(wide: i128) -> u32? { u32.of(wide) }
+}
+
+pub u64 is Integer {
+  fn widened(self) -> i128 { i128(self) }
+  fn narrowed(wide: i128) -> u64? { u64.of(wide) }
 }
 
 // The text in `replaced` gives way to new text, which runs from the same start up to new_end.
@@ -54,13 +102,20 @@ pub fn Edit.move<P: Ordered + Copy + Owned, E>(
   Span(start, end) catch _ { ends_swapped() }
 }
 
+// Moves a later position as far as the replaced span's end moves. That distance may not fit in a
+// P, even if the answer does.
+pub fn Edit.shift<P: Ordered + Copy + Owned + Integer>(self, position: P) -> P {
+  moved = position.widened() - @replaced.end.widened() + @new_end.widened()
+  P.narrowed(moved) else fail EditRefusal.out_of_range
+}
+
 // These two are for positions up to the replaced span's end.
 fn Edit.move_start(self, start: P) -> P {
   stays = start < @replaced.start or (start == @replaced.start and @grows(:starting_there))
   if stays { start } else { @new_end }
 }
 
-fn Edit.move_end(self, end: P) -> P {
+pub fn Edit.move_end(self, end: P) -> P {
   if end == @replaced.end and @grows(:ending_there) { @new_end } else { min(end, @replaced.start) }
 }
 

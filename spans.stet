@@ -11,12 +11,15 @@ pub module
 // `never panics` leaves out "deep recursion", since it can't see how much stack a caller has left,
 // but Tree.stays_shallow proves that the tree has at most 113 levels.
 
+import ./edits { Edit, Integer }
 import ./geometry
-import ./search_tree { Tree }
+import ./search_tree { Query, Tree }
 
 pub type Span<P: Ordered + Copy + Owned> = geometry.Span<P>
 pub type OutOfOrder = geometry.OutOfOrder
 pub type Entry<K: Key + Copy + Owned, P: Ordered + Copy + Owned> = search_tree.Entry<K, P>
+pub type Growth = edits.Growth
+pub type EditRefusal = edits.EditRefusal
 
 // Spans over positions of type P, each under its own key of type K.
 pub type Spans<K: Key + Copy + Owned, P: Ordered + Copy + Owned> {
@@ -425,6 +428,78 @@ pub fn Spans.remove(edit self, key: K) -> Entry<K, P>? {
   entry = try @by_key.swap_remove(key)
   @tree.remove(entry)
   entry
+}
+
+// Makes the spans follow an edit of the text under them, in which `replaced` gives way to new text
+// that ends at new_end. Later positions move as far as the replaced span's end did. If the replaced
+// span is empty, growth says who gets the new text. Returns the removed spans, in outline order.
+pub fn Spans.follow_edit<K: Key + Copy + Owned, P: Ordered + Copy + Owned + Integer>(
+  edit self,
+  replaced: Span<P>,
+  new_end: P,
+  growth: Growth = :neither,
+) -> List<Entry<K, P>> fails EditRefusal {
+  change = Edit(replaced, new_end, growth)
+  @apply(change, @reached_by(change), position => change.shift(position))
+}
+
+// Returns the entries that an edit may change or remove, in order.
+fn Spans.reached_by(self, change: Edit<P>) -> List<Entry<K, P>> {
+  start = change.replaced.start
+  var earlier = List<Entry<K, P>>(), later = List<Entry<K, P>>()
+  @tree.collect_matches(@earlier_spans_reached_by(change), edit earlier)
+  @tree.collect_from(start, edit later)
+  earlier + later
+}
+
+// Of the spans that start before an edit, it reaches those that run across its start. Any number
+// may end just there, so those are left out unless they grow or may have to trade arrivals.
+fn Spans.earlier_spans_reached_by(self, change: Edit<P>) -> Query<K, P> {
+  start = change.replaced.start
+  if change.move_end(start) != start { return :up_to(start) }
+  innermost = @tree.last_match(:across(start)) else return :across(start)
+  if change.replaced.end < innermost.span.end or change.move_end(innermost.span.end) != start {
+    return :across(start)
+  }
+
+  // The innermost is trimmed, and so becomes identical to any span that covers just what it keeps.
+  (kept, _) = innermost.span.split_at(start)
+  :covering(kept)
+}
+
+// Carries out an edit, given the entries that it reaches, and returns those that it removes.
+fn Spans.apply<K: Key + Copy + Owned, P: Ordered + Copy + Owned, E>(
+  edit self,
+  change: Edit<P>,
+  take reached: List<Entry<K, P>>,
+  later: fn(P) -> P fails E,
+) -> List<Entry<K, P>> fails E {
+  removed = reached.filter(entry => change.removes(entry.span))
+  var kept = reached
+  kept.retain(entry => not change.removes(entry.span))
+  var moved = kept.map(entry => Entry { ..entry, span: change.move(entry.span, later) })
+  trade_arrivals(edit moved)
+
+  // Nothing can fail from here on.
+  for entry in removed { _ = @remove(entry.key) }
+  @tree.substitute(kept, moved)
+  for entry in moved { @by_key[entry.key] = entry }
+  removed
+}
+
+// Sorts the arrivals in each run of identical spans, so that they nest in the order of the list.
+fn trade_arrivals<K: Key + Copy + Owned, P: Ordered + Copy + Owned>(edit entries: [Entry<K, P>]) {
+  var first = 0
+  for last in 0..entries.size {
+    if last + 1 < entries.size and entries[last + 1].span == entries[last].span { continue }
+    if first < last { sort_arrivals(edit entries[first..last + 1]) }
+    first = last + 1
+  }
+}
+
+fn sort_arrivals<K: Key + Copy + Owned, P: Ordered + Copy + Owned>(edit twins: [Entry<K, P>]) {
+  arrivals = twins.map(entry => entry.arrival).sorted()
+  for at, arrival in arrivals { twins[at].arrival = arrival }
 }
 
 // Returns a stored span that this one partly overlaps, if there is any. Of several, it's the
