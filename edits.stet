@@ -9,12 +9,14 @@ pub type Growth = ending_there | starting_there | neither
 pub type EditRefusal =
   | bad_end       // The new end is before the replaced span's start, or is a NaN.
   | out_of_range  // A stored position would move past the largest that its type has.
+  | bad_answers   // The function gave a NaN, or didn't keep positions in order and beyond the end.
 
 EditRefusal is Shown {
   fn text(self) -> Text {
     match self {
       :bad_end => "the edit's new end is before its start, or is a NaN"
       :out_of_range => "the edit would move a position out of range"
+      :bad_answers => "the edit's function didn't keep positions in order and beyond the new end"
     }
   }
 }
@@ -107,6 +109,34 @@ pub fn Edit.move<P: Ordered + Copy + Owned, E>(
 pub fn Edit.shift<P: Ordered + Copy + Owned + Integer>(self, position: P) -> P {
   moved = position.widened() - @replaced.end.widened() + @new_end.widened()
   P.narrowed(moved) else fail EditRefusal.out_of_range
+}
+
+// What a caller's function said about the positions beyond a replaced span's end. It's asked once
+// about each, so spans that share a position still do, whatever the function is like.
+pub type Answers<P: Ordered + Copy + Owned> { asked: List<P>, given: List<P> }
+
+// Asks about these spans' later positions, in rising order.
+pub fn Edit.ask<P: Ordered + Copy + Owned, E>(
+  self,
+  spans: [Span<P>],
+  new_position: fn(P) -> P fails E,
+) -> Answers<P> fails EditRefusal | E {
+  var asked = spans.map(span => span.start) + spans.map(span => span.end)
+  asked.retain(position => @replaced.end < position)
+  asked.sort()
+  asked.dedup()
+  given = asked.map(new_position)
+  for at, answer in given {
+    previous = if at == 0 { @new_end } else { given[at - 1] }
+    if not (previous < answer and answer == answer) { fail EditRefusal.bad_answers }
+  }
+
+  Answers { asked, given }
+}
+
+// The position has to be one that was asked about.
+pub fn Answers.given_for(self, position: P) -> P {
+  @given[@asked.partition_point(asked => asked < position)]
 }
 
 // These two are for positions up to the replaced span's end.

@@ -443,6 +443,22 @@ pub fn Spans.follow_edit<K: Key + Copy + Owned, P: Ordered + Copy + Owned + Inte
   @apply(change, @reached_by(change), position => change.shift(position))
 }
 
+// Does what follow_edit does, for any type of position. new_position is asked once about each
+// stored position beyond the replaced span's end, in rising order. Its answers have to rise too,
+// starting beyond new_end.
+pub fn Spans.follow_edit_by<K: Key + Copy + Owned, P: Ordered + Copy + Owned, E>(
+  edit self,
+  replaced: Span<P>,
+  new_end: P,
+  new_position: fn(P) -> P fails E,
+  growth: Growth = :neither,
+) -> List<Entry<K, P>> fails EditRefusal | E {
+  change = Edit(replaced, new_end, growth)
+  reached = @reached_by(change)
+  answers = change.ask(reached.map(entry => entry.span), new_position)
+  @apply(change, reached, position => answers.given_for(position))
+}
+
 // Returns the entries that an edit may change or remove, in order.
 fn Spans.reached_by(self, change: Edit<P>) -> List<Entry<K, P>> {
   start = change.replaced.start

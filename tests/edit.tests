@@ -123,3 +123,77 @@ test "each type of integer has its own range" {
   expect offsets.get("a")?.span.end == u64.max_value()
   expect offsets.follow_edit(Span<u64>.new(1, 1), 2) fails :out_of_range
 }
+
+type Place = (Int, Int)  // A line and a column.
+
+fn three_lines() -> Spans<Text, Place> {
+  var all = Spans<Text, Place>.new()
+  all.insert("first", Span((1, 0), (1, 8)))
+  all.insert("word", Span((2, 5), (2, 9)))
+  all.insert("last", Span((3, 0), (3, 4)))
+  all
+}
+
+fn after_joining(place: Place) -> Place {
+  (line, column) = place
+  if line == 2 { (1, column + 3) } else { (line - 1, column) }
+}
+
+test "a function moves lines and columns" {
+  var all = three_lines()
+  expect all.follow_edit_by(Span((1, 4), (2, 3)), (1, 6), after_joining).is_empty()
+  expect listed(all.entries()) == "first (1, 0)..(1, 4), word (1, 8)..(1, 12), last (2, 0)..(2, 4)"
+}
+
+data NoSuchLine {}
+
+test "a function's bad answers are refused, and its failure is passed on" {
+  var all = three_lines()
+  joined = Span((1, 4), (2, 3))
+  expect all.follow_edit_by(joined, (1, 6), _ => (1, 9)) fails :bad_answers
+  expect all.follow_edit_by(joined, (1, 6), place => {
+    if place.0 == 3 { fail NoSuchLine {} }
+    after_joining(place)
+  }) fails NoSuchLine {}
+
+  expect all.follow_edit_by(joined, (1, 6), place => {
+    if place.0 == 3 { fail NoSuchLine {} }
+    (0, 0)
+  }) fails NoSuchLine {}
+
+  expect all.follow_edit_by(joined, (1, 3), _ => fail NoSuchLine {}) fails :bad_end
+  expect all.entries() == three_lines().entries()
+}
+
+test "answers have to be distinct, in order and beyond the new end, even across spans" {
+  var all = spans_of([("gone", 0, 1), ("a", 3, 4), ("b", 5, 6)])
+  before = all.entries()
+  answers = each([2, 4, 5, 6], [1, 4, 5, 6], [3, 4, 4, 6], [3, 5, 4, 6], [7, 8, 3, 4], [3, 4, 5, 5])
+  expect all.follow_edit_by(Span(0, 2), 2, position => answers[position - 3]) fails :bad_answers
+  expect all.entries() == before and all.has("gone")
+}
+
+test "an answer that holds a NaN is refused" {
+  nan = 0.0 / 0.0
+  var times = Spans<Text, F64>.new()
+  times.insert("a", Span(0.0, 5.0))
+  expect times.follow_edit_by(Span(1.0, 2.0), 3.0, _ => nan) fails :bad_answers
+  expect times.follow_edit_by(Span(1.0, 2.0), nan, time => time) fails :bad_end
+  expect listed(times.entries()) == "a 0..5"
+
+  var pages = Spans<Text, (Int, F64)>.new()
+  pages.insert("a", Span((1, 0.0), (2, 0.0)))
+  expect pages.follow_edit_by(Span((1, 1.0), (1, 2.0)), (1, 1.0), _ => (2, nan)) fails :bad_answers
+}
+
+test "a function is asked once about each later position, and about no other" {
+  var all = spans_of([("doc", 0, 9), ("a", 1, 4), ("b", 4, 7), ("mark", 7, 7), ("c", 7, 9)])
+  var asked = List<Int>()
+  _ = all.follow_edit_by(Span(2, 4), 2, position => {
+    asked.push(position)
+    10 * asked.size
+  })
+
+  expect asked == [7, 9]
+  expect listed(all.entries()) == "doc 0..20, a 1..2, b 2..10, c 10..20, mark 10..10"
+}
