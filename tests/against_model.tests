@@ -1,5 +1,5 @@
 import random
-import spans { Entry, Span, Spans }
+import spans { Entry, Growth, Span, Spans }
 import ./model { Model, Range }
 import ./positions
 
@@ -12,6 +12,7 @@ type Step =
   | insert(SmallKey, Position, Position)
   | cut(SmallKey, KeyCount, Position, Position)
   | remove(SmallKey)
+  | follow_edit(Position, Position, Position, Growth)
 
 // The package and the model, which are given the same steps. The model only knows Ints, and
 // position_at turns those into the package's positions, in the same order.
@@ -81,6 +82,25 @@ fn Pair.remove(edit self, key: Int) {
   if @model.ranges.has(key) { @model.remove(key) }
 }
 
+fn Pair.follow_edit(edit self, replaced: Range, new_end: Int, growth: Growth) {
+  before = @real.entries()
+  later = @model.ranges.values()
+    .flat_map(range => [range.start, range.end].list())
+    .filter(position => replaced.end < position)
+  position_at = @position_at
+  removed = @real.follow_edit_by(@span_of(replaced), position_at(new_end), asked => {
+    position = later.first_where(n => position_at(n) == asked) else panic("it's a later position")
+    position_at(position + new_end - replaced.end)
+  }, growth) catch :bad_end {
+    expect new_end < replaced.start and @real.entries() == before
+    return
+  }
+
+  expect replaced.start <= new_end
+  expect keys_of(removed) == @model.follow_edit(replaced, new_end, growth)
+  expect removed.all(entry => before.has(entry) and not @real.has(entry.key))
+}
+
 fn Pair.expect_same_nesting(self) {
   expect @real.size() == @model.ranges.size
   expect keys_of(@real.roots()) == @model.children(none)
@@ -88,6 +108,7 @@ fn Pair.expect_same_nesting(self) {
   expect @real.outline() == @real.entries().map(entry => (Size(@model.depth(entry.key)), entry))
   for key, range in @model.ranges {
     expect @real.get(key)?.span == @span_of(range)
+    expect @real.get(key)?.arrival == @model.arrivals[key]
     expect @real.parent(key)?.key == @model.parent(key)
     expect keys_of(@real.children(key)) == @model.children(key)
   }
@@ -113,6 +134,7 @@ fn compare_steps<P: Ordered + Copy + Owned>(steps: [Step], take position_at: fn(
       :insert(key, a, b) => pair.insert(key, between(a, b))
       :cut(key, key_count, a, b) => pair.insert_cut(key, key_count, between(a, b))
       :remove(key) => pair.remove(key)
+      :follow_edit(a, b, new_end, growth) => pair.follow_edit(between(a, b), new_end, growth)
     }
 
     pair.expect_same_nesting()
@@ -136,6 +158,11 @@ fn compare_long_run<P: Ordered + Copy + Owned>(seed: Int, take position_at: fn(I
       else => pair.insert(key, range)
     }
 
+    if step % 25 == 0 {
+      replaced = Range { start, end: start + rng.below(4) }
+      pair.follow_edit(replaced, start + rng.below(4), Growth.all[rng.below(3)])
+    }
+
     pair.expect_same_answers(range)
     if step % 100 == 99 { pair.expect_same_nesting() }
   }
@@ -149,6 +176,25 @@ test "the package agrees with the model" (steps: List<Step>) {
 
 test "the package agrees with the model over a long run" {
   compare_long_run(each(1..=4), positions.integer(_))
+}
+
+test "both kinds of edit agree with the model, wherever they fall" {
+  var rng = random.new(each(1..=12)), pair = Pair<Int>.new(positions.integer(_))
+  for key in 0..14 { pair.insert(key, between(rng.below(7), rng.below(7))) }
+  for end in 0..7 {
+    for start in 0..=end {
+      for new_end in start..start + 3 {
+        for growth in Growth.all {
+          var by_function = copy pair, shifted = copy pair.real
+          by_function.follow_edit(Range { start, end }, new_end, growth)
+          by_function.expect_same_nesting()
+          removed = shifted.follow_edit(Span(start, end), new_end, growth)
+          expect shifted.entries() == by_function.real.entries()
+          expect removed == pair.real.entries().filter(entry => not shifted.has(entry.key))
+        }
+      }
+    }
+  }
 }
 
 test "it agrees on floats" (steps: List<Step>) { compare_steps(steps, positions.float(_)) }

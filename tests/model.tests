@@ -1,10 +1,13 @@
-// A plain version of the package, written from SPEC.md. It stores each span's children, and moves
-// them about just as the spec says. It calls nothing of the package's.
+// A plain version of the package, written from SPEC.md and NOTES.md. It stores each span's
+// children, and moves them about just as those say. It calls nothing of the package's.
+import spans { Growth }
 
 pub data Range { start: Int, end: Int }
 
 pub type Model {
   pub readonly ranges: Map<Int, Range> = Map(),
+  pub readonly arrivals: Map<Int, Int> = Map(),
+  inserts: Int = 0,
   // The children of each key, and under none, the outermost spans.
   families: Map<Int?, List<Int>> = Map.of_pairs([(none, [])]),
 }
@@ -74,6 +77,8 @@ pub fn Model.insert(edit self, key: Int, range: Range) {
   parent = @smallest_covering(range)
   siblings = @children(parent)
   @ranges[key] = range
+  @arrivals[key] = @inserts
+  @inserts += 1
   @families[key] = siblings.filter(sibling => range.holds(@ranges[sibling]))
   stayed = siblings.filter(sibling => not range.holds(@ranges[sibling]))
   @families[parent] = (stayed + [key]).sorted_by(sibling => @ranges[sibling].start)
@@ -86,6 +91,65 @@ pub fn Model.remove(edit self, key: Int) {
   @families[parent] = siblings[..at] + @children(key) + siblings[at + 1..]
   _ = @families.swap_remove(key)
   _ = @ranges.swap_remove(key)
+  _ = @arrivals.swap_remove(key)
+}
+
+// Returns none if the range is removed.
+fn Range.after_replacing(self, replaced: Range, new_end: Int) -> Range? {
+  distance = new_end - replaced.end
+  if self == replaced and new_end != @start { return Range { ..self, end: new_end } }
+  if replaced.holds(self) { return none }
+  if @holds(replaced) { return Range { ..self, end: @end + distance } }
+  if @partly_overlaps(replaced) and @start < replaced.start {
+    return Range { ..self, end: replaced.start }
+  }
+
+  if @partly_overlaps(replaced) { return Range { start: new_end, end: @end + distance } }
+  if @end <= replaced.start { self } else { @moved_by(distance) }
+}
+
+fn Range.after_inserting(self, at: Int, size: Int, growth: Growth) -> Range {
+  grown = Range { ..self, end: @end + size }
+  if @start < at < @end { return grown }
+  if @start < at and @end == at and growth == :ending_there { return grown }
+  if @start == at and growth == :starting_there {
+    return if @end == at { self } else { grown }
+  }
+
+  if @start < at { self } else { @moved_by(size) }
+}
+
+fn Range.moved_by(self, distance: Int) -> Range {
+  Range { start: @start + distance, end: @end + distance }
+}
+
+// Returns the keys that are removed. The rest stay in the families that they were in, so the
+// package only agrees with the model if its own nesting comes through the edit.
+pub fn Model.follow_edit(edit self, replaced: Range, new_end: Int, growth: Growth) -> List<Int> {
+  var removed = List<Int>()
+  for key in @descendants(none) {
+    if replaced.start == replaced.end {
+      @ranges[key] = @ranges[key].after_inserting(replaced.start, new_end - replaced.start, growth)
+    } else if @ranges[key].after_replacing(replaced, new_end) is some(range) {
+      @ranges[key] = range
+    } else {
+      removed.push(key)
+    }
+  }
+
+  for key in removed { @remove(key) }
+  outline = @descendants(none)
+  for at, outer in outline {
+    for inner in outline[at + 1..] {
+      if @ranges[outer] == @ranges[inner] and @arrivals[inner] < @arrivals[outer] {
+        earlier = @arrivals[inner]
+        @arrivals[inner] = @arrivals[outer]
+        @arrivals[outer] = earlier
+      }
+    }
+  }
+
+  removed
 }
 
 // The keys below a parent, each followed by its own descendants.
