@@ -26,6 +26,12 @@ internal fn Entry.precedes(self, other: Entry<K, P>) -> Bool {
   @arrival < other.arrival
 }
 
+// Takes the span and arrival of another entry with the same key. It's quicker than copying the key.
+internal fn Entry.move_to(edit self, moved: Entry<K, P>) {
+  @span = moved.span
+  @arrival = moved.arrival
+}
+
 pub type Tree<K: Key + Copy + Owned, P: Ordered + Copy + Owned> = empty | node(Node<K, P>)
 
 type Node<K: Key + Copy + Owned, P: Ordered + Copy + Owned> {
@@ -190,7 +196,7 @@ internal fn Tree.substitute(edit self, before: [Entry<K, P>], after: [Entry<K, P
   on_right = on_left + Int(is_here)
   node.left.substitute(before[..on_left], after[..on_left])
   node.right.substitute(before[on_right..], after[on_right..])
-  if is_here { node.entry = after[on_left] }
+  if is_here { node.entry.move_to(after[on_left]) }
   node.refresh()
 }
 

@@ -32,6 +32,11 @@ fn side_by_side(keys: [Int]) {
     all.parent(n)?.key == -1 and all.remove(-1) is not none
   }))
 
+  timed("side by side: move them all, by a function", () => {
+    _ = all.follow_edit_by(Span(0, 0), 1, position => position + 1)
+    all.get(count - 1)?.span.end == 2 * count + 1
+  })
+
   timed("side by side: remove in random order", () => keys.all(n => all.remove(n) is not none))
 }
 
@@ -59,6 +64,12 @@ fn identical() {
   timed("identical: insert", () => {
     for n in 0..count { all.insert(n, Span(0, 1)) }
     all.innermost_at(0)?.key == count - 1
+  })
+
+  timed("identical: trade arrivals with one more", () => {
+    all.insert(-1, Span(0, 2))
+    _ = all.follow_edit(Span(1, 2), 1)
+    all.get(-1)?.arrival == 0 and all.get(count - 1)?.arrival == count
   })
 }
 
