@@ -2,7 +2,7 @@
 A collection of keyed spans that nest or stay apart, such as code regions, document sections or
 timed phases. Insert them in any order: each goes under the smallest span that encloses it, and
 adopts those that it encloses. A span that would cross another is refused or, on request, cut into
-pieces that fit.
+pieces that fit. When the text under them is edited, one call moves them all.
 
 Add it to a project with `stet add DIR local/spans`, where DIR is this folder.
 
@@ -23,9 +23,13 @@ fn main() {
 
   _ = book.remove("paragraph")
   Console.print(book.children("chapter").map(entry => entry.key).join(", "))  // bold 0, bold 1
+
+  gone = book.follow_edit(Span(3, 6), 4)  // The text at 3..6 is replaced, and is now 3..4.
+  Console.print(gone.map(entry => entry.key).join(", "))  // bold 0
+  Console.print("{book.entries().map(entry => entry.span)}")  // [0..8, 4..6]
 }
 ```
-demo/main.stet is a longer example, which draws the structure of a line of code.
+demo/main.stet is a longer example, which draws the structure of a line of code as it's edited.
 
 ## Spans
 `Span(start, end)` includes its start but not its end, so 0..5 and 5..9 stay apart. Positions can be
@@ -44,6 +48,8 @@ Answers are entries, which have a `key`, a `span` and an `arrival` number.
 | `insert_cut(span, key_for)` | Stores a span as the fewest pieces that fit, and returns them. `key_for` gets each piece's number, from 0. If a key is in use or repeats, it fails with `:key_in_use(key)` and stores nothing. |
 | `crossed_by(span)`, `pieces_of(span)` | Say what a span would cross, and how it would be cut, without storing it. |
 | `remove(key)` | Removes a span and returns it. Its children take its place. |
+| `follow_edit(replaced, new_end, growth)` | Moves spans with integer positions to follow an edit of the text, and returns those that it removes. See below. |
+| `follow_edit_by(replaced, new_end, new_position, growth)` | The same for any type of position, given a function from old position to new. |
 | `innermost_at(point)`, `chain_at(point)` | The smallest span around a point, or all of them, outermost first. |
 | `smallest_covering(selection)` | The smallest span that encloses a selection. |
 | `parent(key)`, `children(key)` | The spans directly above and below one. They fail with `UnknownKey` if there's no such span. |
@@ -57,6 +63,42 @@ different types has to catch the refusals of at least one.
 Inserts, removals and lookups take logarithmic time, however deep the nesting is and however many
 children change hands. A list takes at most that for each item. With a million spans in random
 order, a call took 2 to 7 microseconds, depending on the machine (test/million.stet).
+
+### Edits
+An edit names the span that's replaced and where its new text ends. So `follow_edit(Span(6, 10), 13)`
+makes that text 6..13, and an end of 6 deletes it. The replaced span may cross stored ones.
+
+| A stored span that | |
+|-|-|
+| is identical to the replaced one | becomes the new text, or is removed if there is none |
+| is inside it, even if empty and at its start | is removed |
+| encloses it | keeps its start, and its end moves |
+| crosses it | keeps just its part outside |
+| lies before it, or after it | stays, or moves |
+
+If the replaced span is empty, the edit is an insertion, and removes nothing. Spans that run across
+the position grow, and `growth` says who else does: the nonempty spans `:ending_there`, those
+`:starting_there`, or `:neither`, which is the default. A span that starts there and doesn't grow
+moves past the new text. An empty span there stays empty, and goes where those starts go.
+
+The removed spans are returned as they were, in outline order. The rest keep their keys, parents
+and order. They keep their arrival numbers too, except that spans which become identical trade
+theirs, so that the earliest is outermost.
+
+`follow_edit` takes Int, i8 to i32 and u8 to u64, and moves later positions as far as the replaced
+span's end moved. `follow_edit_by` asks `new_position` instead, once about each stored position
+beyond that end, in rising order. If that fails, its failure is passed on. A failure changes nothing,
+and nor does an `EditRefusal`:
+
+| Refusal | Why |
+|-|-|
+| `:bad_end` | The new end is before the replaced span's start, or is a NaN. |
+| `:out_of_range` | A stored position would move past the largest integer of its type. |
+| `:bad_answers` | The function's answers hold a NaN, or aren't distinct, in order and beyond the new end. |
+
+An edit takes time for the spans that it changes or makes identical, and none for the others before
+it. With 100,000 spans and text keys, an edit at the very start took about 30 ms, or 45 ms if it
+removed them all, and one near the end took 3 microseconds (test/keystrokes.stet).
 
 ### If your program has claims
 Most of the package's claims begin with `if @is_valid()`. That's true of every collection, but your

@@ -1,10 +1,10 @@
 // A program that uses the package. It finds the structure of one line of code from the inside out,
-// as a parser does, and then lays a search highlight over it.
+// as a parser does, lays a search highlight over it, and then edits the line.
 import spans { Span, Spans }
 
-const code = "total = price(tea, 2) + tax(rate)"
+const line = "total = price(tea, 2) + tax(rate)"
 
-fn print_outline(regions: Spans<Text, Int>) {
+fn print_outline(code: Str, regions: Spans<Text, Int>) {
   Console.print(code)
   for (depth, entry) in regions.outline() {
     underline = " ".repeat(entry.span.start) + "^".repeat(entry.span.end - entry.span.start)
@@ -19,7 +19,7 @@ fn main() {
   regions.insert("tax call", Span(24, 33))
   regions.insert("statement", Span(0, 33))
   regions.insert("sum", Span(8, 33))  // This goes under the statement, and adopts both calls.
-  print_outline(regions)
+  print_outline(line, regions)
 
   around = regions.chain_at(15).map(entry => entry.key)
   Console.print("\nAround position 15: {around.join(" > ")}")
@@ -39,5 +39,13 @@ fn main() {
     Console.print("Without the sum, the {root.key} has: {parts.join(", ")}\n")
   }
 
-  print_outline(regions)
+  print_outline(line, regions)
+
+  (replaced, typed) = (Span(13, 21), "(coffee, 12)")
+  Console.print("\nThe user types \"{typed}\" over {replaced}.")
+  for entry in regions.follow_edit(replaced, replaced.start + typed.size) {
+    Console.print("That removes {entry.key}, which was at {entry.span}.")
+  }
+
+  print_outline("{line[..replaced.start]}{typed}{line[replaced.end..]}", regions)
 }

@@ -50,12 +50,24 @@ fn answers<P: Ordered + Copy + Owned>(at: [P]) -> Text {
   said.push(keys_of(all.entries()))
   said.push(all.outline().map(((depth, _)) => "{depth}").join(","))
   said.push("{all.size()},{all.has("inner")},{all.get("outer") is not none}")
+  said.push(keys_of(all.follow_edit_by(Span(at[1], at[3]), at[2], _ => at[3])))
+  said.push("{all.get("bold1")?.span == Span(at[2], at[3])}")
   said.join(" ")
+}
+
+// Integers need no function.
+fn follows_a_keystroke() -> Bool {
+  var ints = Spans<Text, Int>.new(), bytes = Spans<Text, u8>.new()
+  ints.insert("word", Span(0, 4)) catch _ { return false }
+  bytes.insert("word", Span<u8>.new(0, 4)) catch _ { return false }
+  _ = ints.follow_edit(Span(4, 4), 5, :ending_there)
+  _ = bytes.follow_edit(Span<u8>.new(4, 4), 5, :ending_there)
+  ints.get("word")?.span.end == 5 and bytes.get("word")?.span.end == 5
 }
 
 fn is_right<P: Ordered + Copy + Owned>(label: Str, at: [P]) -> Bool {
   expected = "inner inner 2 bold0,bold1 outer,inner,bold0 bold1 outer inner outer bold0,bold1 "
-    + "outer outer,bold0,bold1 0,1,1 3,false,true"
+    + "outer outer,bold0,bold1 0,1,1 3,false,true bold0 true"
   found = answers(at) catch _ { "a failure" }
   Console.print("{label}: {found}")
   found == expected
@@ -64,6 +76,7 @@ fn is_right<P: Ordered + Copy + Owned>(label: Str, at: [P]) -> Bool {
 fn main() -> u8 {
   steps: List<Int> = [0, 1, 2, 3, 4]
   results = [
+    follows_a_keystroke(),
     is_right("integers", steps),
     is_right("bytes", steps.map(n => u8(n))),
     is_right("floats", steps.map(n => F64(n) / 4.0)),
@@ -121,9 +134,14 @@ fn mark(edit regions: Spans<Text, Int>, key: Text, span: Span<Int>) {
   regions.insert(key, span)
 }
 
+fn type_at(edit document: Document, at: Span<Int>, new_end: Int) {
+  _ = document.regions.follow_edit(at, new_end)
+}
+
 fn main() {
   var document = Document { regions: Spans.new() }
   mark(edit document.regions, "title", Span(0, 5))
+  type_at(edit document, Span(2, 2), 3)
 }
 STET
 
