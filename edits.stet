@@ -68,11 +68,7 @@ pub u64 is Integer {
 }
 
 // The text in `replaced` gives way to new text, which runs from the same start up to new_end.
-pub type Edit<P: Ordered + Copy + Owned> {
-  pub readonly replaced: Span<P>,
-  pub readonly new_end: P,
-  growth: Growth,
-}
+pub data Edit<P: Ordered + Copy + Owned> { replaced: Span<P>, new_end: P, growth: Growth }
 
 pub fn Edit.new(take replaced: Span<P>, take new_end: P, growth: Growth) -> Edit<P> {
   // A tuple that holds a NaN can be greater than another, but it never equals itself.
@@ -85,9 +81,111 @@ pub fn Edit.removes(self, span: Span<P>) -> Bool {
   if span == @replaced { @new_end == @replaced.start } else { @replaced.encloses(span) }
 }
 
-// Returns what becomes of a span that isn't removed. `later` moves the positions beyond the
-// replaced span's end, and has to keep them in order and beyond the new end.
-pub fn Edit.move<P: Ordered + Copy + Owned, E>(
+// Returns what becomes of spans that aren't removed, if later positions move as far as the replaced
+// span's end does.
+pub fn Edit.shift_all<P: Ordered + Copy + Owned + Integer>(
+  self,
+  spans: [Span<P>],
+) -> List<Span<P>> {
+  spec is_ready = @has_good_end() and @keeps_all(spans)
+
+  claim before ends_swapped() { not is_ready }
+  claim if is_ready {
+    fails == any span in spans { @overflows(span.end) }
+  }
+
+  claim if fails { fails :out_of_range }
+  claim if succeeds { result.size == spans.size }
+  claim if is_ready and succeeds { @turns_all(spans, result) }
+  claim if is_ready and succeeds {
+    every at, span in spans {
+      @shifts(span.start, result[at].start) and @shifts(span.end, result[at].end)
+    }
+  }
+
+  spans.map(span => @move(span, position => @shift(position)))
+}
+
+// The distance may not fit in a P, even if the answer does.
+fn Edit.shift<P: Ordered + Copy + Owned + Integer>(self, position: P) -> P {
+  moved = position.widened() - @replaced.end.widened() + @new_end.widened()
+  P.narrowed(moved) else fail EditRefusal.out_of_range
+}
+
+// Returns what becomes of spans that aren't removed, if a function moves the later positions. It's
+// asked once about each, so spans that share a position still do, whatever the function is like.
+pub fn Edit.move_all<P: Ordered + Copy + Owned, E>(
+  self,
+  spans: [Span<P>],
+  new_position: fn(P) -> P fails E,
+) -> List<Span<P>> fails EditRefusal | E {
+  spec is_ready = @has_good_end() and @keeps_all(spans)
+
+  claim before ends_swapped() { not is_ready }
+  claim succeeds == every a: P {
+    every b: P {
+      if @is_later_in(spans, a) and @is_later_in(spans, b) {
+        new_position(a) returns new_a
+          and new_position(b) returns new_b
+          and @accepts(a, new_a, b, new_b)
+      }
+    }
+  }
+
+  claim if succeeds { result.size == spans.size }
+  claim if is_ready and succeeds { @turns_all(spans, result) }
+  claim if is_ready and succeeds {
+    every at, span in spans {
+      (if @replaced.end < span.start { new_position(span.start) == result[at].start })
+        and if @replaced.end < span.end { new_position(span.end) == result[at].end }
+    }
+  }
+
+  asked = @later_positions(spans)
+  answers = asked.map(new_position)
+  if not rise_beyond(@new_end, answers) { fail EditRefusal.bad_answers }
+  spans.map(span => @move(span, position => answers[index_of(position, asked)]))
+}
+
+// Returns the positions that are beyond the replaced span's end, once each and in rising order.
+fn Edit.later_positions(self, spans: [Span<P>]) -> List<P> {
+  claim rise(result)
+  claim every position: P { result.has(position) == @is_later_in(spans, position) }
+
+  var positions = spans.map(span => span.start) + spans.map(span => span.end)
+  positions.retain(position => @replaced.end < position)
+  positions.sort()
+  positions.dedup()
+  positions
+}
+
+fn rise_beyond<P: Ordered + Copy + Owned>(floor: P, positions: [P]) -> Bool {
+  claim result
+    == (rise(positions)
+      and every position in positions { floor < position and position == position })
+
+  for at, position in positions {
+    invariant rise(positions[..at])
+      and every i in 0..at { floor < positions[i] and positions[i] == positions[i] }
+
+    previous = if at == 0 { floor } else { positions[at - 1] }
+    if not (previous < position and position == position) { return false }
+  }
+
+  true
+}
+
+fn index_of<P: Ordered + Copy + Owned>(position: P, rising: [P]) -> Int {
+  claim if rise(rising) and rising.has(position) {
+    0 <= result < rising.size and rising[result] == position
+  }
+
+  rising.partition_point(other => other < position)
+}
+
+// `later` moves the positions beyond the replaced span's end, and has to keep them in order and
+// beyond the new end.
+fn Edit.move<P: Ordered + Copy + Owned, E>(
   self,
   span: Span<P>,
   later: fn(P) -> P fails E,
@@ -104,41 +202,6 @@ pub fn Edit.move<P: Ordered + Copy + Owned, E>(
   Span(start, end) catch _ { ends_swapped() }
 }
 
-// Moves a later position as far as the replaced span's end moves. That distance may not fit in a
-// P, even if the answer does.
-pub fn Edit.shift<P: Ordered + Copy + Owned + Integer>(self, position: P) -> P {
-  moved = position.widened() - @replaced.end.widened() + @new_end.widened()
-  P.narrowed(moved) else fail EditRefusal.out_of_range
-}
-
-// What a caller's function said about the positions beyond a replaced span's end. It's asked once
-// about each, so spans that share a position still do, whatever the function is like.
-pub type Answers<P: Ordered + Copy + Owned> { asked: List<P>, given: List<P> }
-
-// Asks about these spans' later positions, in rising order.
-pub fn Edit.ask<P: Ordered + Copy + Owned, E>(
-  self,
-  spans: [Span<P>],
-  new_position: fn(P) -> P fails E,
-) -> Answers<P> fails EditRefusal | E {
-  var asked = spans.map(span => span.start) + spans.map(span => span.end)
-  asked.retain(position => @replaced.end < position)
-  asked.sort()
-  asked.dedup()
-  given = asked.map(new_position)
-  for at, answer in given {
-    previous = if at == 0 { @new_end } else { given[at - 1] }
-    if not (previous < answer and answer == answer) { fail EditRefusal.bad_answers }
-  }
-
-  Answers { asked, given }
-}
-
-// The position has to be one that was asked about.
-pub fn Answers.given_for(self, position: P) -> P {
-  @given[@asked.partition_point(asked => asked < position)]
-}
-
 // These two are for positions up to the replaced span's end.
 fn Edit.move_start(self, start: P) -> P {
   stays = start < @replaced.start or (start == @replaced.start and @grows(:starting_there))
@@ -153,3 +216,115 @@ pub fn Edit.move_end(self, end: P) -> P {
 fn Edit.grows(self, edge: Growth) -> Bool { not @replaced.is_empty() or @growth == edge }
 
 internal fn ends_swapped() -> never { panic("an edit put a span's ends out of order") }
+
+// The claims about edits are written in terms of these definitions, which follow README.md and call
+// none of the code above.
+
+pub spec fn Edit.has_good_end(self) -> Bool { @replaced.start <= @new_end and @new_end == @new_end }
+
+pub spec fn Edit.drops(self, span: Span<P>) -> Bool {
+  not @replaced.is_empty()
+    and @replaced.encloses(span)
+    and (span != @replaced or @new_end == @replaced.start)
+}
+
+// Whether the edit turns a span that it doesn't drop into `now`. Of a position beyond the replaced
+// span's end, this only says that it stays beyond the new end.
+pub spec fn Edit.turns(self, was: Span<P>, now: Span<P>) -> Bool {
+  at = @replaced.start
+  keeps_start = now.start == was.start
+  start_follows = @follows(was.start, now.start)
+  end_follows = @follows(was.end, now.end)
+  if was.is_empty() != now.is_empty() { return false }
+  if @replaced.is_empty() {
+    if was.start < at and was.end == at and @growth == :ending_there {
+      return keeps_start and end_follows
+    }
+
+    if was.start == at and @growth == :starting_there {
+      return keeps_start and (was.is_empty() or end_follows)
+    }
+  } else {
+    if was.encloses(@replaced) { return keeps_start and end_follows }
+    if was.crosses(@replaced) and was.start < at { return keeps_start and now.end == at }
+    if was.crosses(@replaced) { return now.start == @new_end and end_follows }
+  }
+
+  if at <= was.start { return start_follows and end_follows }
+  if was.end <= at { now == was } else { keeps_start and end_follows }
+}
+
+spec fn Edit.follows(self, was: P, now: P) -> Bool {
+  if was == @replaced.end { now == @new_end } else { @new_end < now }
+}
+
+pub spec fn Edit.keeps_all(self, spans: [Span<P>]) -> Bool {
+  every span in spans { not @drops(span) }
+}
+
+// Whether the edit turns each span into the one at its index, and keeps later positions in order.
+pub spec fn Edit.turns_all(self, before: [Span<P>], after: [Span<P>]) -> Bool {
+  before.size == after.size and every i in 0..before.size {
+    @turns(before[i], after[i])
+      and every j in 0..before.size { @keeps_order(before[i], after[i], before[j], after[j]) }
+  }
+}
+
+// Whether the positions of two spans that are beyond the replaced span's end compare as they did.
+spec fn Edit.keeps_order(self, a: Span<P>, new_a: Span<P>, b: Span<P>, new_b: Span<P>) -> Bool {
+  @compare_alike(a.start, new_a.start, b.start, new_b.start)
+    and @compare_alike(a.start, new_a.start, b.end, new_b.end)
+    and @compare_alike(a.end, new_a.end, b.start, new_b.start)
+    and @compare_alike(a.end, new_a.end, b.end, new_b.end)
+}
+
+spec fn Edit.compare_alike(self, a: P, new_a: P, b: P, new_b: P) -> Bool {
+  if @replaced.end < a and @replaced.end < b {
+    (a < b) == (new_a < new_b) and (b < a) == (new_b < new_a)
+  }
+}
+
+// Whether a new span encloses another if the old one did, and lies before it if the old one did.
+pub spec fn lie_alike<P: Ordered + Copy + Owned>(
+  a: Span<P>,
+  new_a: Span<P>,
+  b: Span<P>,
+  new_b: Span<P>,
+) -> Bool {
+  (if a.encloses(b) { new_a.encloses(new_b) })
+    and (if b.encloses(a) { new_b.encloses(new_a) })
+    and (if a.end <= b.start and a.start < b.start {
+      new_a.end <= new_b.start and new_a.start < new_b.start
+    })
+    and if b.end <= a.start and b.start < a.start {
+      new_b.end <= new_a.start and new_b.start < new_a.start
+    }
+}
+
+// Whether a position that's beyond the replaced span's end has moved just as far as that did.
+pub spec fn Edit.shifts<P: Ordered + Copy + Owned + Integer>(self, was: P, now: P) -> Bool {
+  if @replaced.end < was {
+    now.widened() - was.widened() == @new_end.widened() - @replaced.end.widened()
+  }
+}
+
+// Whether a position would move to a number that its type doesn't have.
+pub spec fn Edit.overflows<P: Ordered + Copy + Owned + Integer>(self, position: P) -> Bool {
+  @replaced.end < position and not any now: P { @shifts(position, now) }
+}
+
+// Whether a span starts or ends at a position that's beyond the replaced span's end.
+pub spec fn Edit.is_later_in(self, spans: [Span<P>], position: P) -> Bool {
+  @replaced.end < position and any span in spans { span.start == position or span.end == position }
+}
+
+// Whether a function may give these answers for two later positions, which may be the same one.
+pub spec fn Edit.accepts(self, a: P, new_a: P, b: P, new_b: P) -> Bool {
+  @new_end < new_a and new_a == new_a and if a < b { new_a < new_b }
+}
+
+spec fn rise<P: Ordered + Copy + Owned>(positions: [P]) -> Bool {
+  every j in 0..positions.size {
+    every i in 0..j { positions[i] < positions[j] }
+  }
+}

@@ -1,7 +1,7 @@
 fn after(change: Edit<Int>, start: Int, end: Int) -> Text {
   span = Span(start, end)
   if change.removes(span) { return "removed" }
-  "{change.move(span, position => change.shift(position))}"
+  "{change.shift_all([span])[0]}"
 }
 
 test "a replacement removes, trims, stretches or moves a span, whatever the choice" {

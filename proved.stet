@@ -1,7 +1,8 @@
 // Laws about the package, worded by points and by its public calls. This file is only here for its
 // proofs, and users can't import it.
+import ./edits
 import ./search_tree
-import ./spans { Entry, Span, Spans }
+import ./spans { Entry, Growth, Span, Spans }
 
 // The package's claims rest on `crosses` and `encloses`, so these two say what those mean for the
 // points of a span.
@@ -126,6 +127,81 @@ pub fn cut_with_any_keys(edit all: Spans<Text, Int>, span: Span<Int>, keys: [Tex
   claim if fails { identical(all, old all) }
 
   _ = all.insert_cut(span, number => keys.get(number) else fail OutOfKeys {})
+}
+
+// Every span that an edit leaves has the parent that it had.
+pub fn edit_keeps_parents(
+  edit all: Spans<Text, Int>,
+  replaced: Span<Int>,
+  new_end: Int,
+  growth: Growth,
+  watched: Text,
+) -> Bool {
+  require all.has(watched)
+  proved require all.is_valid()
+  claim if succeeds { result }
+
+  parent = copy all.parent(watched)
+  _ = all.follow_edit(replaced, new_end, growth)
+  not all.has(watched) or all.parent(watched)?.key == parent?.key
+}
+
+// A point outside the replaced span is, at its new position, in just the spans that had it.
+pub fn edit_keeps_points(
+  edit all: Spans<Text, Int>,
+  replaced: Span<Int>,
+  new_end: Int,
+  growth: Growth,
+) {
+  proved require all.is_valid()
+  claim if succeeds {
+    every key: Text {
+      every point: Int {
+        (if point < replaced.start { has_point(all, key, point) == has_point(old all, key, point) })
+          and if replaced.end <= point {
+            has_point(all, key, point - replaced.end + new_end) == has_point(old all, key, point)
+          }
+      }
+    }
+  }
+
+  _ = all.follow_edit(replaced, new_end, growth)
+}
+
+pub data NoAnswer {}
+
+// A table can stand for any function from old position to new, even one that fails.
+pub fn edit_by_table(
+  edit all: Spans<Text, Int>,
+  replaced: Span<Int>,
+  new_end: Int,
+  growth: Growth,
+  answers: Map<Int, Int>,
+) {
+  proved require all.is_valid()
+  claim terminates
+  claim never panics except ["deep recursion", search_tree.broken, edits.ends_swapped]
+  claim before search_tree.broken(_) { not (old all).is_valid() }
+  claim before edits.ends_swapped() { not (old all).is_valid() }
+  claim if fails { identical(all, old all) }
+  claim (fails :bad_end) == (new_end < replaced.start)
+  claim succeeds
+    == (replaced.start <= new_end and every a: Int {
+      every b: Int {
+        if (old all).has_later(replaced, a) and (old all).has_later(replaced, b) {
+          answers.has(a)
+            and answers.has(b)
+            and new_end < answers[a]
+            and if a < b { answers[a] < answers[b] }
+        }
+      }
+    })
+
+  _ = all.follow_edit_by(replaced, new_end, at => answers.get(at) else fail NoAnswer {}, growth)
+}
+
+spec fn has_point(all: Spans<Text, Int>, key: Text, point: Int) -> Bool {
+  all.get(key) is some(entry) and entry.span.start <= point < entry.span.end
 }
 
 spec fn share_a_point(a: Span<Int>, b: Span<Int>) -> Bool {

@@ -176,6 +176,15 @@ pub fn Tree.collect(self, edit found: List<Entry<K, P>>) {
 
 // Adds the entries that start at a position or after it to found, in order.
 pub fn Tree.collect_from(self, position: P, edit found: List<Entry<K, P>>) {
+  spec is_ready = @is_valid() and @can_follow(old found)
+
+  claim if is_ready { is_in_order(found) }
+  claim if is_ready {
+    every entry: Entry<K, P> {
+      found.has(entry) == ((old found).has(entry) or (@has(entry) and position <= entry.span.start))
+    }
+  }
+
   :node(node) = self else return
   if position <= node.entry.span.start {
     node.left.collect_from(position, edit found)
@@ -189,6 +198,20 @@ pub fn Tree.collect_from(self, position: P, edit found: List<Entry<K, P>>) {
 // Both lists have to be in order, and each new entry has to belong just where the old one was. Then
 // the tree keeps its shape, and only the paths to those entries are visited.
 internal fn Tree.substitute(edit self, before: [Entry<K, P>], after: [Entry<K, P>]) {
+  spec is_ready = (old self).can_be_edited() and (old self).has_places_for(before, after)
+
+  require before.size == after.size
+  claim never panics except ["deep recursion", broken]
+  claim before broken(_) { not is_ready }
+  claim if is_ready { @is_valid() and @height() == (old self).height() }
+  claim if is_ready {
+    every entry: Entry<K, P> {
+      @has(entry) == (after.has(entry) or ((old self).has(entry) and not before.has(entry)))
+    }
+  }
+
+  claim @count() == (old self).count()
+
   if before.is_empty() { return }
   :node(node) = edit self else return
   on_left = before.partition_point(entry => entry.precedes(node.entry))
@@ -390,7 +413,7 @@ spec fn Node.has_same_entries(self, before: Node<K, P>) -> Bool {
 
 pub spec fn Tree.is_valid(self) -> Bool { @is_searchable() and @is_balanced() }
 
-spec fn Tree.can_be_edited(self) -> Bool { @is_valid() and @height() <= max_height }
+pub spec fn Tree.can_be_edited(self) -> Bool { @is_valid() and @height() <= max_height }
 
 spec fn Tree.is_searchable(self) -> Bool {
   if self is :node(node) { node.is_searchable() }
@@ -448,6 +471,22 @@ spec fn Tree.can_follow(self, found: [Entry<K, P>]) -> Bool {
       if @has(entry) { earlier.precedes(entry) }
     }
   }
+}
+
+// Whether each entry of `after` has the key of the stored one at its index of `before`, and belongs
+// just where that one is.
+pub spec fn Tree.has_places_for(self, before: [Entry<K, P>], after: [Entry<K, P>]) -> Bool {
+  before.size == after.size
+    and is_in_order(before)
+    and is_in_order(after)
+    and (every at, entry in before { @has(entry) and after[at].key == entry.key })
+    and every other: Entry<K, P> {
+      if @has(other) and not before.has(other) {
+        every at, entry in before {
+          if other.precedes(entry) { other.precedes(after[at]) } else { after[at].precedes(other) }
+        }
+      }
+    }
 }
 
 spec fn Tree.lacks_arrival(self, arrival: Int) -> Bool {
