@@ -217,9 +217,49 @@ internal fn Tree.substitute(edit self, before: [Entry<K, P>], after: [Entry<K, P
   on_left = before.partition_point(entry => entry.precedes(node.entry))
   is_here = on_left < before.size and not node.entry.precedes(before[on_left])
   on_right = on_left + Int(is_here)
+
+  // These steps spare a user's release a long search, and text positions need them.
+  prove if is_ready {
+    every at, entry in before {
+      node.left.has(entry) == (at < on_left)
+        and node.right.has(entry) == (on_right <= at)
+        and (entry == node.entry) == (on_left <= at < on_right)
+    }
+  }
+
+  prove if is_ready {
+    node.left.has_places_for(before[..on_left], after[..on_left])
+  }
+
+  prove if is_ready {
+    node.right.has_places_for(before[on_right..], after[on_right..])
+  }
+
+  spec middle = if is_here { after[on_left] } else { node.entry }
+  prove if is_ready {
+    every entry in after[..on_left] { entry.precedes(middle) }
+  }
+
+  prove if is_ready {
+    every entry in after[on_right..] { middle.precedes(entry) }
+  }
+
+  prove every entry: Entry<K, P> {
+    if is_ready and node.left.has(entry) and not before[..on_left].has(entry) {
+      entry.precedes(middle)
+    }
+  }
+
+  prove every entry: Entry<K, P> {
+    if is_ready and node.right.has(entry) and not before[on_right..].has(entry) {
+      middle.precedes(entry)
+    }
+  }
+
   node.left.substitute(before[..on_left], after[..on_left])
   node.right.substitute(before[on_right..], after[on_right..])
   if is_here { node.entry.move_to(after[on_left]) }
+  prove if is_ready { node.entry == middle and node.is_ordered() }
   node.refresh()
 }
 

@@ -598,6 +598,7 @@ fn Spans.store(
   }
 
   prove if is_ready { are_ready_to_trade(moved) }
+  spec untraded = moved
   trade_arrivals(edit moved)
   @remove_all(removed)
   prove if is_ready { @tree.has_places_for(kept, moved) }
@@ -606,6 +607,29 @@ fn Spans.store(
     every at, entry in kept {
       @get(entry.key) == moved[at] and (old self).get(entry.key) == entry
     }
+  }
+
+  prove if is_ready { @is_made_from(old self, kept, moved) }
+  prove if is_ready { @lies_like(old self) }
+  proof if is_ready { @nesting_survives(old self) }
+  prove every entry: Entry<K, P> {
+    if is_ready and @holds(entry) { @has_twins_arrival(entry, old self) }
+  } by {
+    @arrival_survives(old self, entry, kept, untraded)
+  }
+
+  prove every a: Entry<K, P> {
+    if is_ready and @holds(a) { a.arrival < @next_arrival }
+  } by {
+    @arrivals_stay_distinct(old self, a, a)
+  }
+
+  prove every a: Entry<K, P> {
+    every b: Entry<K, P> {
+      if is_ready and @holds(a) and @holds(b) and a.arrival == b.arrival { a.span == b.span }
+    }
+  } by {
+    @arrivals_stay_distinct(old self, a, b)
   }
 }
 
@@ -992,11 +1016,15 @@ pub spec fn Spans.nests_like(self, before: Spans<K, P>) -> Bool {
 // Whether each span has the arrival that it had, or that of one which is now identical to it.
 pub spec fn Spans.has_arrivals_of(self, before: Spans<K, P>) -> Bool {
   every entry: Entry<K, P> {
-    if @holds(entry) {
-      any was: Entry<K, P> {
-        before.holds(was) and was.arrival == entry.arrival and @get(was.key)?.span == entry.span
-      }
-    }
+    if @holds(entry) { @has_twins_arrival(entry, before) }
+  }
+}
+
+spec fn Spans.has_twins_arrival(self, entry: Entry<K, P>, before: Spans<K, P>) -> Bool {
+  opaque
+
+  any was: Entry<K, P> {
+    before.holds(was) and was.arrival == entry.arrival and @get(was.key)?.span == entry.span
   }
 }
 
@@ -1052,8 +1080,80 @@ spec fn have_traded<K: Key + Copy + Owned, P: Ordered + Copy + Owned>(
   before: [Entry<K, P>],
 ) -> Bool {
   entries.size == before.size and every at, entry in entries {
-    entry.key == before[at].key
-      and entry.span == before[at].span
-      and any twin in before { twin.span == entry.span and twin.arrival == entry.arrival }
+    entry.key == before[at].key and entry.span == before[at].span and has_twin_in(entry, before)
   }
+}
+
+spec fn has_twin_in<K: Key + Copy + Owned, P: Ordered + Copy + Owned>(
+  entry: Entry<K, P>,
+  entries: [Entry<K, P>],
+) -> Bool {
+  opaque
+
+  any twin in entries { twin.span == entry.span and twin.arrival == entry.arrival }
+}
+
+// Whether each entry is one of `moved`, in the place of its old self in `kept`, or else is as it
+// was.
+spec fn Spans.is_made_from(
+  self,
+  before: Spans<K, P>,
+  kept: [Entry<K, P>],
+  moved: [Entry<K, P>],
+) -> Bool {
+  kept.size == moved.size
+    and (every at, was in kept {
+      before.holds(was) and @holds(moved[at]) and moved[at].key == was.key
+    })
+    and every entry: Entry<K, P> {
+      if @holds(entry) {
+        moved.has(entry) or (before.holds(entry) and not kept.has(entry))
+      }
+    }
+}
+
+// Whether any two entries are in the order that they were, and their spans lie as they did.
+spec fn Spans.lies_like(self, before: Spans<K, P>) -> Bool {
+  every a: Entry<K, P> {
+    every b: Entry<K, P> {
+      if @holds(a) and @holds(b) {
+        before.get(a.key) is some(old_a)
+          and before.get(b.key) is some(old_b)
+          and edits.lie_alike(old_a.span, a.span, old_b.span, b.span)
+          and if old_a.precedes(old_b) { a.precedes(b) }
+      }
+    }
+  }
+}
+
+proof fn Spans.nesting_survives(self, before: Spans<K, P>) {
+  require before.is_valid()
+    and @lies_like(before)
+    and every key, entry in @by_key { entry.key == key }
+  claim @nests() and @nests_like(before)
+}
+
+// `untraded` is `moved` as it was before the arrivals were traded.
+proof fn Spans.arrival_survives(
+  self,
+  before: Spans<K, P>,
+  entry: Entry<K, P>,
+  kept: [Entry<K, P>],
+  untraded: [Entry<K, P>],
+) {
+  require @holds(entry) and (before.holds(entry) or has_twin_in(entry, untraded))
+  require kept.size == untraded.size and every at, was in kept {
+    before.holds(was)
+      and was.arrival == untraded[at].arrival
+      and @get(was.key)?.span == untraded[at].span
+  }
+
+  claim @has_twins_arrival(entry, before)
+}
+
+proof fn Spans.arrivals_stay_distinct(self, before: Spans<K, P>, a: Entry<K, P>, b: Entry<K, P>) {
+  require before.has_distinct_arrivals() and before.map_and_tree_agree()
+  require @has_twins_arrival(a, before) and @has_twins_arrival(b, before)
+  claim a.arrival < before.next_arrival
+  claim if a.arrival == b.arrival { a.span == b.span }
 }
