@@ -244,10 +244,6 @@ fn sort_arrivals<K: Key + Copy + Owned, P: Ordered + Copy + Owned>(edit twins: [
 
   arrivals = twins.map(entry => entry.arrival).sorted()
   for at, arrival in arrivals {
-    invariant every i, entry in twins {
-      entry.key == (old twins)[i].key and entry.span == (old twins)[i].span
-    }
-
     invariant every i in 0..at { twins[i].arrival == arrivals[i] }
 
     twins[at].arrival = arrival

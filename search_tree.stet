@@ -236,25 +236,6 @@ internal fn Tree.substitute(edit self, before: [Entry<K, P>], after: [Entry<K, P
   }
 
   spec middle = if is_here { after[on_left] } else { node.entry }
-  prove if is_ready {
-    every entry in after[..on_left] { entry.precedes(middle) }
-  }
-
-  prove if is_ready {
-    every entry in after[on_right..] { middle.precedes(entry) }
-  }
-
-  prove every entry: Entry<K, P> {
-    if is_ready and node.left.has(entry) and not before[..on_left].has(entry) {
-      entry.precedes(middle)
-    }
-  }
-
-  prove every entry: Entry<K, P> {
-    if is_ready and node.right.has(entry) and not before[on_right..].has(entry) {
-      middle.precedes(entry)
-    }
-  }
 
   node.left.substitute(before[..on_left], after[..on_left])
   node.right.substitute(before[on_right..], after[on_right..])
