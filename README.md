@@ -98,7 +98,8 @@ and nor does an `EditRefusal`:
 
 An edit takes time for the spans that it changes or makes identical, and none for the others before
 it. With 100,000 spans and text keys, an edit at the very start took about 30 ms, or 45 ms if it
-removed them all, and one near the end took 3 microseconds (test/keystrokes.stet).
+removed them all, and one near the end took 3 microseconds (test/keystrokes.stet). Most of that is
+waiting for memory, so on a busy machine it took two to four times as long.
 
 ### If your program has claims
 Most of the package's claims begin with `if @is_valid()`. That's true of every collection, but your
@@ -106,9 +107,9 @@ proofs have to be told: put `claim @regions.is_valid()` on the type that holds o
 `proved require regions.is_valid()` on a function that's given one.
 
 Your release proves the claims that yours rest on again, for your own types. That takes seconds with
-Ints or text as positions, and can fail with some types, such as lists of text. A claim that doesn't
-rest on them isn't held up, though if its function calls the package, the first release can take a
-minute.
+Ints or text as positions, or about a minute if it covers edits, and can fail with some types, such
+as lists of text. A claim that doesn't rest on them isn't held up, though if its function calls the
+package, the first release can take a minute.
 
 ## What's proved
 - No two stored spans ever partly overlap.
@@ -127,11 +128,21 @@ minute.
 - `entries` gives each stored span once, in order, with parents before their children, and `size` is
   their number. `outline` gives the same entries, each one deeper than its parent, or at depth 0 if
   it has none.
+- An edit removes just the spans that "Edits" says, and returns them as they were, in order. Each of
+  the others becomes what it says, with later positions shifted or set to the function's answers.
+- Every span that an edit leaves has the same parent, and is on the same side of each other span. It
+  has its own arrival number, or that of a span which is now identical to it.
+- After `follow_edit`, each point outside the replaced span is, at its new position, in exactly the
+  spans that had it.
+- An edit succeeds unless its end is bad, a stored position would leave the range, or the function
+  fails or answers badly. Then it changes nothing. `:bad_end` and `:out_of_range` are given exactly
+  for their causes.
 - Every call in the table ends, and none panics, with the exceptions below.
 
 ### Where the proofs stop
 - They're for Int positions, with Text or Int keys.
 - `insert_cut` is proved for a `key_for` that reads a list of keys. Your own could panic or loop.
+  The same goes for `follow_edit_by`, which is proved for a function that reads a Map.
 - A call can still run out of memory or stack. The calls recurse down a search tree that's proved to
   have at most 113 levels, however deep the spans nest.
 - A collection's 2^63rd insert panics, since it has run out of arrival numbers.
@@ -143,8 +154,10 @@ So a program that says `must not panic` can't use the package. `must only panic 
 
 ### What's only tested
 - Other types of position. Floats, tuples, tuples that hold a float, text, times, lists and records
-  are compared with a plain model, as Ints are, on generated inserts, cuts, removals and queries.
-- The refusal of NaNs, rebuilding from `entries`, how `key_for` is called, and a refusal's words.
-- Speed, with a million spans (test/million.stet).
+  are compared with a plain model, as Ints are, on generated inserts, cuts, removals, edits and
+  queries. `follow_edit` on other integers has a few examples.
+- The refusal of NaNs, rebuilding from `entries`, how `key_for` and `new_position` are called, and a
+  refusal's words. So is telling `:bad_answers` from a function's own failure.
+- Speed, with a million spans (test/million.stet), and of edits (test/keystrokes.stet).
 - That a program which imports the package can be released, with twelve types of position, even if
   it has a claim of its own or says `must terminate` (test/importer.sh).

@@ -57,6 +57,8 @@ fn Spans.store(
   }
 
   var moved = List.filled_by(kept.size, at => Entry { ..kept[at], span: spans[at] })
+
+  // Each moved span lies as it did to the others that move, and to those that stay.
   prove if is_ready {
     every i in 0..kept.size {
       every j in 0..kept.size {
@@ -86,6 +88,7 @@ fn Spans.store(
     }
   }
 
+  // These steps spare a user's release a long search, and text positions need them.
   prove if is_ready { @is_made_from(old self, kept, moved) }
   prove if is_ready { @lies_like(old self) }
   proof if is_ready { @nesting_survives(old self) }

@@ -236,7 +236,6 @@ internal fn Tree.substitute(edit self, before: [Entry<K, P>], after: [Entry<K, P
   }
 
   spec middle = if is_here { after[on_left] } else { node.entry }
-
   node.left.substitute(before[..on_left], after[..on_left])
   node.right.substitute(before[on_right..], after[on_right..])
   if is_here { node.entry.move_to(after[on_left]) }

@@ -123,8 +123,8 @@ out/main
 cat > src/main.stet <<'STET'
 import local/spans { Span, Spans }
 
-type Document { regions: Spans<Text, Int> }
-  claim @regions.is_valid()
+type Document { regions: Spans<Text, Int>, volumes: Spans<Text, Text> }
+  claim @regions.is_valid() and @volumes.is_valid()
 
 fn mark(edit regions: Spans<Text, Int>, key: Text, span: Span<Int>) {
   proved require regions.is_valid()
@@ -138,8 +138,13 @@ fn type_at(edit document: Document, at: Span<Int>, new_end: Int) {
   _ = document.regions.follow_edit(at, new_end)
 }
 
+fn refile(edit document: Document) {
+  _ = document.volumes.follow_edit_by(Span<Text>.new("a", "b"), "c", word => "z{word}")
+}
+
 fn main() {
-  var document = Document { regions: Spans.new() }
+  var document = Document { regions: Spans.new(), volumes: Spans.new() }
+  refile(edit document)
   mark(edit document.regions, "title", Span(0, 5))
   type_at(edit document, Span(2, 2), 3)
 }

@@ -18,11 +18,14 @@ fn spans_by(ends_of: fn(Int) -> (Int, Int)) -> Spans<Text, Int> {
   all
 }
 
-// The best of several tries is what counts, since the machine may be busy with other tests.
+// The best try is what counts. The other scripts can keep every core busy for a minute or two,
+// which makes an edit several times slower, so this keeps trying until they've had time to end.
 fn timed<E>(label: Str, all: Spans<Text, Int>, work: fn(edit Spans<Text, Int>) -> Bool fails E)
     fails E {
-  var best = 1h
-  for _ in 0..7 {
+  deadline = Clock.monotonic() + 4m
+  var best = 1h, tries = 0
+  while tries < 5 or (best >= limit and Clock.monotonic() < deadline) {
+    tries += 1
     var edited = copy all
     start = Clock.monotonic()
     if not work(edit edited) { panic("wrong answer: {label}") }
