@@ -33,13 +33,14 @@ fn Spans.earlier_spans_reached_by(self, change: Edit<P>) -> Query<K, P> {
 }
 
 // Carries out an edit whose outcome is known, so that nothing can fail midway. Each kept entry gets
-// the span at its index.
+// the span at its index. Only the claims read `change`, but making it ProofOnly would have each
+// user's release try these proofs for their own types, which takes minutes.
 fn Spans.store(
   edit self,
   removed: [Entry<K, P>],
   kept: [Entry<K, P>],
   spans: [Span<P>],
-  change: ProofOnly<Edit<P>>,
+  change: Edit<P>,
 ) {
   spec is_ready = (old self).is_valid()
     and change.has_good_end()

@@ -472,7 +472,7 @@ pub fn Spans.follow_edit<K: Key + Copy + Owned, P: Ordered + Copy + Owned + Inte
   change = Edit(replaced, new_end, growth)
   (removed, kept) = @reached_by(change)
   spans = change.shift_all(kept.map(entry => entry.span))
-  @store(removed, kept, spans, proof_only(change))
+  @store(removed, kept, spans, change)
   removed
 }
 
@@ -525,7 +525,7 @@ pub fn Spans.follow_edit_by<K: Key + Copy + Owned, P: Ordered + Copy + Owned, E>
   }
 
   spans = change.move_all(kept.map(entry => entry.span), new_position)
-  @store(removed, kept, spans, proof_only(change))
+  @store(removed, kept, spans, change)
   removed
 }
 
