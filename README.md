@@ -147,8 +147,8 @@ package, the first release can take a minute.
   have at most 113 levels, however deep the spans nest.
 - A collection's 2^63rd insert panics, since it has run out of arrival numbers.
 
-`stet add` reports 4 calls of `panic` and 10 unproved guards, since it counts them without the
-claims. One panic is that last insert, and 7 guards are on the stack. For Int positions, the claims
+`stet add` reports 5 calls of `panic` and 15 unproved guards, since it counts them without the
+claims. One panic is that last insert, and 9 guards are on the stack. For Int positions, the claims
 rule out the rest. For any type, the panics and guards stay in your program as checks at run time.
 So a program that says `must not panic` can't use the package. `must only panic explicitly` is fine.
 

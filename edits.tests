@@ -37,3 +37,10 @@ test "a new end that's before the start, or holds a NaN, is refused" {
   expect Edit(Span(3.0, 4.0), nan, :neither) fails :bad_end
   expect Edit(Span((1, 0.0), (1, 4.0)), (2, nan), :neither) fails :bad_end
 }
+
+test "each refusal says what was wrong" {
+  expect "{EditRefusal.bad_end}" == "the edit's new end is before its start, or is a NaN"
+  expect "{EditRefusal.out_of_range}" == "the edit would move a position out of range"
+  expect "{EditRefusal.bad_answers}"
+    == "the edit's function didn't keep positions in order and beyond the new end"
+}
