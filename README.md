@@ -65,8 +65,9 @@ children change hands. A list takes at most that for each item. With a million s
 order, a call took 2 to 7 microseconds, depending on the machine (test/million.stet).
 
 ### Edits
-An edit names the span that's replaced and where its new text ends. So `follow_edit(Span(6, 10), 13)`
-makes that text 6..13, and an end of 6 deletes it. The replaced span may cross stored ones.
+An edit names the span that's replaced and where its new text ends. So
+`follow_edit(Span(6, 10), 13)` makes that text 6..13, and an end of 6 deletes it. The replaced span
+may cross stored ones.
 
 | A stored span that | |
 |-|-|
@@ -87,8 +88,8 @@ theirs, so that the earliest is outermost.
 
 `follow_edit` takes Int, i8 to i32 and u8 to u64, and moves later positions as far as the replaced
 span's end moved. `follow_edit_by` asks `new_position` instead, once about each stored position
-beyond that end, in rising order. If that fails, its failure is passed on. A failure changes nothing,
-and nor does an `EditRefusal`:
+beyond that end, in rising order. If that fails, its failure is passed on. A failure changes
+nothing, and nor does an `EditRefusal`:
 
 | Refusal | Why |
 |-|-|

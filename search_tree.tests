@@ -1,4 +1,3 @@
-import arrays
 import sim
 
 // With so few positions, generated spans often share an end or are identical.
@@ -91,6 +90,7 @@ test "a substitution changes just the entries that it names" (
 
 // Moves every position that's beyond the gap.
 fn widened(entry: Entry<Int, Int>, gap: Int) -> Entry<Int, Int> {
-  [start, end] = arrays.map([entry.span.start, entry.span.end], at => at + 100 * Int(gap < at))
+  start = entry.span.start + 100 * Int(gap < entry.span.start)
+  end = entry.span.end + 100 * Int(gap < entry.span.end)
   Entry { ..entry, span: Span(start, end) catch _ { panic("the ends stay in order") } }
 }
