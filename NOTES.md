@@ -1,8 +1,7 @@
 # Notes
 
 ## Open questions about the spec
-- **Which positions are "ordinary integers"?** Taken as Int, i8 to i32 and u8 to u64, each with its
-  own range. An edit of any other type, such as Size or another with a `where`, is given a function.
+None.
 
 ## Rules that must always hold
 1. No two stored spans ever partly overlap.
@@ -22,6 +21,9 @@
 11. An edit happens wholly or not at all: a refusal or a failure changes nothing.
 12. With 100,000 spans and Int positions, an edit at the very start takes under a tenth of a second.
     An edit near the end doesn't pay for the spans that lie wholly before it.
+13. After an append, the named span has all of the new text, and no span inside it has any.
+14. An append is an edit that replaces nothing, so rules 9 to 12 hold for it. Each point of the old
+    text is, at its new position, in exactly the spans that had it before.
 
 ## Other rules
 - A span doesn't include its end. So 0..5 and 5..9 stay apart, and cut pieces can meet without
@@ -45,7 +47,16 @@
   choice to the nonempty ones that end there, those that start there, or neither. With no choice
   given, it's neither. An empty span there goes where the starts go.
 - Spans that an edit makes identical trade arrival numbers, the earliest going to the outermost.
+- The ordinary integers, which move by themselves, are Int, i8 to i32 and u8 to u64, each with its
+  own range. An edit of any other type, such as Size or another with a `where`, is given a function.
 - An edit with a bad end is refused for that, before any later position is looked at.
 - An edit's function is asked once about each stored position beyond the replaced span's end, in
   rising order. Its answers are judged after the last, so its failure is passed on even if an
   earlier answer was bad.
+- An append's text goes to the named span and to every span above it, since they would otherwise
+  lose it as a child. That includes one that ends where it did, an identical one that arrived
+  earlier, and one that starts just where an empty named span is.
+- An append leaves the spans inside the named one and before it as they are, and moves those after
+  it. It removes nothing, and keeps every arrival number.
+- An append is refused for an unknown key first, and then as an edit is. One that adds no text is
+  allowed, and its function is still asked about the later positions, and may move them.
