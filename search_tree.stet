@@ -194,6 +194,27 @@ pub fn Tree.collect_from(self, position: P, edit found: List<Entry<K, P>>) {
   node.right.collect_from(position, edit found)
 }
 
+// Adds the entries that come wholly after this one to found, in order. It doesn't visit those
+// inside it, however many there are.
+pub fn Tree.collect_right_of(self, first: Entry<K, P>, edit found: List<Entry<K, P>>) {
+  spec is_ready = @is_valid() and @can_follow(old found)
+
+  claim if is_ready { is_in_order(found) }
+  claim if is_ready {
+    every entry: Entry<K, P> {
+      found.has(entry) == ((old found).has(entry) or (@has(entry) and first.is_left_of(entry)))
+    }
+  }
+
+  :node(node) = self else return
+  if first.span.end <= node.entry.span.start and first.span.start < node.entry.span.start {
+    node.left.collect_right_of(first, edit found)
+    found.push(node.entry)
+  }
+
+  node.right.collect_right_of(first, edit found)
+}
+
 // Puts each entry of `after` in the place of the stored one that's at the same index of `before`.
 // Both lists have to be in order, and each new entry has to belong just where the old one was. Then
 // the tree keeps its shape, and only the paths to those entries are visited.

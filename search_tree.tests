@@ -66,6 +66,20 @@ test "a search finds what a scan does" (
   expect later == all.filter(entry => a <= entry.span.start)
 }
 
+test "the entries right of one are those that follow it, and aren't inside it" (
+  ends: List<(Position, Position)>,
+) {
+  tree = tree_of(entries_for(ends))
+  all = listed(tree)
+  for at, first in all {
+    var later = List<Entry<Int, Int>>()
+    tree.collect_right_of(first, edit later)
+    expect later == all[at + 1..].filter(entry => {
+      not first.span.encloses(entry.span) and not first.span.crosses(entry.span)
+    })
+  }
+}
+
 test "a removal keeps the balance and the order" (ends: List<(Position, Position)>) {
   var left = entries_for(ends), tree = tree_of(left)
   while not left.is_empty() {
