@@ -50,6 +50,9 @@ internal fn Span.outlasts(self, other: Span<P>) -> Bool {
   other.end < @end or (other.end == @end and @is_empty() and not other.is_empty())
 }
 
+// Returns the empty span at this one's end.
+internal fn Span.at_end(self) -> Span<P> { Span { start: @end, end: @end } }
+
 internal fn Span.split_at(self, point: P) -> (Span<P>, Span<P>) {
   require @start < point and point < @end and point == point  // So it holds no NaN.
 

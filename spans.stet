@@ -11,7 +11,7 @@ pub module
 // `never panics` leaves out "deep recursion", since it can't see how much stack a caller has left,
 // but Tree.stays_shallow proves that the tree has at most 113 levels.
 
-part following
+part following, appending
 
 import ./edits { Edit, Integer }
 import ./geometry
@@ -527,6 +527,21 @@ pub fn Spans.follow_edit_by<K: Key + Copy + Owned, P: Ordered + Copy + Owned, E>
   spans = change.move_all(kept.map(entry => entry.span), new_position)
   @store(removed, kept, spans, change)
   removed
+}
+
+// Makes the spans follow an insertion at the end of one of them, which now ends at new_end. The new
+// text goes to that span and those above it, and to none inside it. Later positions move as far as
+// its end did.
+pub fn Spans.follow_append<K: Key + Copy + Owned, P: Ordered + Copy + Owned + Integer>(
+  edit self,
+  key: K,
+  new_end: P,
+) fails UnknownKey | EditRefusal {
+  named = @get(key) else fail UnknownKey {}
+  change = Edit(named.span.at_end(), new_end, :ending_there)
+  reached = @reached_by_append(named)
+  spans = change.shift_all(reached.map(entry => entry.span))
+  @store_append(named, reached, spans)
 }
 
 // Returns a stored span that this one partly overlaps, if there is any. Of several, it's the

@@ -1,11 +1,5 @@
-import spans { Entry, Growth, Span, Spans }
-import ./samples { shape_of, spans_of }
-
-fn listed<P: Ordered + Copy + Owned + Shown>(entries: [Entry<Text, P>]) -> Text {
-  entries.map(entry => "{entry.key} {entry.span}").join(", ")
-}
-
-fn arrivals_of(all: Spans<Text, Int>) -> List<Int> { all.entries().map(entry => entry.arrival) }
+import spans { Growth, Span, Spans }
+import ./samples { arrivals_of, listed, shape_of, spans_of }
 
 fn three_parts() -> Spans<Text, Int> {
   spans_of([("doc", 0, 20), ("a", 2, 6), ("b", 6, 10), ("c", 12, 18)])

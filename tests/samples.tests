@@ -10,6 +10,12 @@ pub fn spans_of(rows: [(Str, Int, Int)]) -> Spans<Text, Int> {
 
 pub fn keys_of(entries: [Entry<Text, Int>]) -> Text { entries.map(entry => entry.key).join(" ") }
 
+pub fn listed<P: Ordered + Copy + Owned + Shown>(entries: [Entry<Text, P>]) -> Text {
+  entries.map(entry => "{entry.key} {entry.span}").join(", ")
+}
+
+pub fn arrivals_of(all: Spans<Text, Int>) -> List<Int> { all.entries().map(entry => entry.arrival) }
+
 // Writes out the whole nesting, as in "file(f(loop) g)".
 pub fn shape_of(all: Spans<Text, Int>) -> Text { shape_of_siblings(all, all.roots()) }
 
