@@ -544,6 +544,21 @@ pub fn Spans.follow_append<K: Key + Copy + Owned, P: Ordered + Copy + Owned + In
   @store_append(named, reached, spans)
 }
 
+// Does what follow_append does, for any type of position. new_position is asked as it is by
+// follow_edit_by, about the stored positions beyond the named span's end.
+pub fn Spans.follow_append_by<K: Key + Copy + Owned, P: Ordered + Copy + Owned, E>(
+  edit self,
+  key: K,
+  new_end: P,
+  new_position: fn(P) -> P fails E,
+) fails UnknownKey | EditRefusal | E {
+  named = @get(key) else fail UnknownKey {}
+  change = Edit(named.span.at_end(), new_end, :ending_there)
+  reached = @reached_by_append(named)
+  spans = change.move_all(reached.map(entry => entry.span), new_position)
+  @store_append(named, reached, spans)
+}
+
 // Returns a stored span that this one partly overlaps, if there is any. Of several, it's the
 // innermost that's crossed at this one's start, or else the innermost at its end.
 pub fn Spans.crossed_by(self, span: Span<P>) -> read Entry<K, P>? {

@@ -78,3 +78,52 @@ test "an append may reach the end of its type's range, from any distance" {
   bytes.follow_append("word", 249)
   expect listed(bytes.entries()) == "line 0..255, word 0..249"
 }
+
+type Place = (Int, Int)  // A line and a column.
+
+fn two_lines() -> Spans<Text, Place> {
+  var all = Spans<Text, Place>.new()
+  all.insert("first", Span((1, 0), (1, 8)))
+  all.insert("word", Span((1, 5), (1, 8)))
+  all.insert("last", Span((2, 0), (2, 4)))
+  all
+}
+
+test "a function moves the lines after an append" {
+  var all = two_lines()
+  all.follow_append_by("first", (2, 3), ((line, column)) => (line + 1, column))
+  expect listed(all.entries()) == "first (1, 0)..(2, 3), word (1, 5)..(1, 8), last (3, 0)..(3, 4)"
+}
+
+data NoSuchLine {}
+
+test "an append's bad answers are refused, and its function's failure is passed on" {
+  var all = two_lines()
+  expect all.follow_append_by("first", (2, 3), place => place) fails :bad_answers
+  expect all.follow_append_by("first", (2, 3), _ => fail NoSuchLine {}) fails NoSuchLine {}
+  expect all.follow_append_by("first", (1, 7), _ => fail NoSuchLine {}) fails :bad_end
+  expect all.follow_append_by("nobody", (1, 7), _ => fail NoSuchLine {}) fails UnknownKey {}
+  expect all.entries() == two_lines().entries()
+}
+
+test "an append refuses a NaN, as its end or as an answer" {
+  nan = 0.0 / 0.0
+  var times = Spans<Text, F64>.new()
+  times.insert("run", Span(0.0, 5.0))
+  times.insert("setup", Span(0.0, 2.0))
+  expect times.follow_append_by("setup", nan, time => time) fails :bad_end
+  expect times.follow_append_by("setup", 3.0, _ => nan) fails :bad_answers
+  expect listed(times.entries()) == "run 0..5, setup 0..2"
+}
+
+test "an append's function is asked once about each later position, even if no text is added" {
+  var all = spans_of([("doc", 0, 9), ("a", 1, 4), ("b", 4, 7), ("mark", 7, 7), ("c", 7, 9)])
+  var asked = List<Int>()
+  all.follow_append_by("a", 4, position => {
+    asked.push(position)
+    10 * asked.size
+  })
+
+  expect asked == [7, 9]
+  expect listed(all.entries()) == "doc 0..20, a 1..4, b 4..10, c 10..20, mark 10..10"
+}
