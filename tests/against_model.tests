@@ -7,12 +7,14 @@ import ./positions
 type SmallKey = Int where 0 <= it <= 11
 type Position = Int where 0 <= it <= 8
 type KeyCount = Int where 1 <= it <= 9
+type AddedSize = Int where -1 <= it <= 3
 
 type Step =
   | insert(SmallKey, Position, Position)
   | cut(SmallKey, KeyCount, Position, Position)
   | remove(SmallKey)
   | follow_edit(Position, Position, Position, Growth)
+  | follow_append(SmallKey, AddedSize)
 
 // The package and the model, which are given the same steps. The model only knows Ints, and
 // position_at turns those into the package's positions, in the same order.
@@ -101,6 +103,30 @@ fn Pair.follow_edit(edit self, replaced: Range, new_end: Int, growth: Growth) {
   expect removed.all(entry => before.has(entry) and not @real.has(entry.key))
 }
 
+// The new end is `size` past the present one, so a negative size makes it a bad end.
+fn Pair.follow_append(edit self, key: Int, size: Int) {
+  before = @real.entries()
+  positions = @model.ranges.values().flat_map(range => [range.start, range.end].list())
+  new_end = (@model.ranges.get(key)?.end else 0) + size
+  position_at = @position_at
+  @real.follow_append_by(key, position_at(new_end), asked => {
+    position = positions.first_where(n => position_at(n) == asked) else panic("it's stored")
+    position_at(position + size)
+  }) catch refusal {
+    match refusal {
+      spans.UnknownKey(_) => expect not @model.ranges.has(key)
+      spans.EditRefusal(reason) => expect reason == :bad_end and size < 0 and @model.ranges.has(key)
+      else => expect false
+    }
+
+    expect @real.entries() == before
+    return
+  }
+
+  expect size >= 0
+  @model.follow_append(key, new_end)
+}
+
 fn Pair.expect_same_nesting(self) {
   expect @real.size() == @model.ranges.size
   expect keys_of(@real.roots()) == @model.children(none)
@@ -135,6 +161,7 @@ fn compare_steps<P: Ordered + Copy + Owned>(steps: [Step], take position_at: fn(
       :cut(key, key_count, a, b) => pair.insert_cut(key, key_count, between(a, b))
       :remove(key) => pair.remove(key)
       :follow_edit(a, b, new_end, growth) => pair.follow_edit(between(a, b), new_end, growth)
+      :follow_append(key, size) => pair.follow_append(key, size)
     }
 
     pair.expect_same_nesting()
@@ -163,6 +190,7 @@ fn compare_long_run<P: Ordered + Copy + Owned>(seed: Int, take position_at: fn(I
       pair.follow_edit(replaced, start + rng.below(4), Growth.all[rng.below(3)])
     }
 
+    if step % 25 == 12 { pair.follow_append(key, rng.below(4)) }
     pair.expect_same_answers(range)
     if step % 100 == 99 { pair.expect_same_nesting() }
   }
@@ -193,6 +221,20 @@ test "both kinds of edit agree with the model, wherever they fall" {
           expect removed == pair.real.entries().filter(entry => not shifted.has(entry.key))
         }
       }
+    }
+  }
+}
+
+test "both kinds of append agree with the model, whichever span is named" {
+  var rng = random.new(each(1..=40)), pair = Pair<Int>.new(positions.integer(_))
+  for key in 0..14 { pair.insert(key, between(rng.below(5), rng.below(5))) }
+  for key, range in pair.model.ranges {
+    for size in 0..3 {
+      var by_function = copy pair, shifted = copy pair.real
+      by_function.follow_append(key, size)
+      by_function.expect_same_nesting()
+      shifted.follow_append(key, range.end + size)
+      expect shifted.entries() == by_function.real.entries()
     }
   }
 }

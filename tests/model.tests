@@ -152,6 +152,22 @@ pub fn Model.follow_edit(edit self, replaced: Range, new_end: Int, growth: Growt
   removed
 }
 
+// Who grows and who moves is decided by the families alone, without comparing any positions. They
+// stay as they are, and so do the arrivals.
+pub fn Model.follow_append(edit self, key: Int, new_end: Int) {
+  size = new_end - @ranges[key].end
+  var growing: Int? = key
+  while growing is some(grown) {
+    @ranges[grown].end += size
+    growing = @parent(grown)
+    siblings = @children(growing)
+    at = siblings.find(grown) else panic("a key is among its parent's children")
+    for moved in siblings[at + 1..].flat_map(sibling => [sibling] + @descendants(sibling)) {
+      @ranges[moved] = @ranges[moved].moved_by(size)
+    }
+  }
+}
+
 // The keys below a parent, each followed by its own descendants.
 pub fn Model.descendants(self, parent: Int?) -> List<Int> {
   @children(parent).flat_map(child => [child] + @descendants(child))
