@@ -1,9 +1,12 @@
-// Times edits of 100,000 spans in the shapes that are hardest for them, and checks the answers.
+// Times edits and appends among 100,000 spans, in the shapes that are hardest for them, and checks
+// the answers.
 import random
 import spans { Span, Spans }
 
 const count = 100_000
 const limit = 100ms
+
+fn key_of(n: Int) -> Text { "a region of the document, number {n}" }
 
 // The spans arrive in random order, so that neighbors aren't near each other in memory.
 fn spans_by(ends_of: fn(Int) -> (Int, Int)) -> Spans<Text, Int> {
@@ -12,7 +15,7 @@ fn spans_by(ends_of: fn(Int) -> (Int, Int)) -> Spans<Text, Int> {
   var all = Spans<Text, Int>.new()
   for n in numbers {
     (start, end) = ends_of(n)
-    all.insert("a region of the document, number {n}", Span(start, end))
+    all.insert(key_of(n), Span(start, end))
   }
 
   all
@@ -49,6 +52,13 @@ fn type_at(edit all: Spans<Text, Int>, at: Int) -> Bool {
   all.size() == count
 }
 
+// Types 2,000 characters at the end of a span. As above, there's no time to look at the others.
+fn type_into(edit all: Spans<Text, Int>, key: Text) -> Bool {
+  end = all.get(key)?.span.end else return false
+  for typed in 1..=2000 { all.follow_append(key, end + typed) }
+  all.innermost_at(end + 1999)?.key == key
+}
+
 fn side_by_side() {
   row = spans_by(n => (2 * n, 2 * n + 2))
   timed("side by side: insert at the start", row, all => {
@@ -60,12 +70,25 @@ fn side_by_side() {
   })
 
   timed("side by side: 2,000 edits near the end", row, all => type_at(edit all, 2 * count - 5))
+  timed("side by side: append to the first", row, all => {
+    all.follow_append(key_of(0), 3)
+    innermost_end(all, 2) == 3 and innermost_end(all, 2 * count) == 2 * count + 1
+  })
+
+  timed("side by side: 2,000 appends near the end", row, all => {
+    type_into(edit all, key_of(count - 3))
+  })
 }
 
 fn nested() {
   nest = spans_by(n => (n, 2 * count - n))
   timed("nested: insert at the start", nest, all => {
     all.follow_edit(Span(0, 0), 1).is_empty() and innermost_end(all, count) == count + 2
+  })
+
+  timed("nested: append to the innermost", nest, all => {
+    all.follow_append(key_of(count - 1), count + 2)
+    innermost_end(all, count + 1) == count + 2 and innermost_end(all, 2 * count) == 2 * count + 1
   })
 
   ending_together = spans_by(n => (n, count))
@@ -78,6 +101,21 @@ fn nested() {
     ending_together,
     all => type_at(edit all, count),
   )
+
+  timed("ending together: 2,000 appends to the outermost", ending_together, all => {
+    type_into(edit all, key_of(0))
+  })
+
+  timed("ending together: 2,000 appends to a slot there", ending_together, all => {
+    all.insert("slot", Span(count, count))
+    type_into(edit all, "slot")
+  })
+
+  placeholders = spans_by(_ => (0, 0))
+  outermost = placeholders.roots()[0].key
+  timed("all empty: 2,000 appends to the outermost", placeholders, all => {
+    type_into(edit all, outermost)
+  })
 }
 
 fn main() {
