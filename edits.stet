@@ -254,7 +254,7 @@ pub spec fn Edit.turns(self, was: Span<P>, now: Span<P>) -> Bool {
   if was.end <= at { now == was } else { keeps_start and end_follows }
 }
 
-spec fn Edit.follows(self, was: P, now: P) -> Bool {
+pub spec fn Edit.follows(self, was: P, now: P) -> Bool {
   if was == @replaced.end { now == @new_end } else { @new_end < now }
 }
 

@@ -200,6 +200,95 @@ pub fn edit_by_table(
   _ = all.follow_edit_by(replaced, new_end, at => answers.get(at) else fail NoAnswer {}, growth)
 }
 
+// The named span has all of the new text, and no span inside it has any.
+pub fn append_gives_text_to_its_span(edit all: Spans<Text, Int>, key: Text, new_end: Int) {
+  proved require all.is_valid()
+  claim if succeeds { has_new_text(all, old all, key, new_end) }
+
+  all.follow_append(key, new_end)
+}
+
+// Each point of the old text is, at its new position, in just the spans that had it.
+pub fn append_keeps_points(edit all: Spans<Text, Int>, key: Text, new_end: Int) {
+  proved require all.is_valid()
+  claim if succeeds and (old all).get(key) is some(named) {
+    every other: Text {
+      every point: Int {
+        moved = if point < named.span.end { point } else { point - named.span.end + new_end }
+        has_point(all, other, moved) == has_point(old all, other, point)
+      }
+    }
+  }
+
+  all.follow_append(key, new_end)
+}
+
+// Every span has the parent that it had.
+pub fn append_keeps_parents(
+  edit all: Spans<Text, Int>,
+  key: Text,
+  new_end: Int,
+  watched: Text,
+) -> Bool {
+  require all.has(watched)
+  proved require all.is_valid()
+  claim if succeeds { result }
+
+  parent = copy all.parent(watched)
+  all.follow_append(key, new_end)
+  all.has(watched) and all.parent(watched)?.key == parent?.key
+}
+
+// As in edit_by_table, the table stands for any function.
+pub fn append_by_table(
+  edit all: Spans<Text, Int>,
+  key: Text,
+  new_end: Int,
+  answers: Map<Int, Int>,
+) {
+  proved require all.is_valid()
+  claim terminates
+  claim never panics except ["deep recursion", search_tree.broken, edits.ends_swapped]
+  claim before search_tree.broken(_) { not (old all).is_valid() }
+  claim before edits.ends_swapped() { not (old all).is_valid() }
+  claim if fails { identical(all, old all) }
+  claim (fails spans.UnknownKey {}) == not (old all).has(key)
+  claim if (old all).get(key) is some(named) { (fails :bad_end) == (new_end < named.span.end) }
+  claim if (old all).get(key) is some(named) {
+    succeeds
+      == (named.span.end <= new_end and every a: Int {
+        every b: Int {
+          if (old all).has_later(named.span, a) and (old all).has_later(named.span, b) {
+            answers.has(a)
+              and answers.has(b)
+              and new_end < answers[a]
+              and if a < b { answers[a] < answers[b] }
+          }
+        }
+      })
+  }
+
+  claim if succeeds { has_new_text(all, old all, key, new_end) }
+
+  all.follow_append_by(key, new_end, at => answers.get(at) else fail NoAnswer {})
+}
+
+// Whether each point of an append's text is in the named span, and in none that was inside it.
+spec fn has_new_text(
+  all: Spans<Text, Int>,
+  before: Spans<Text, Int>,
+  key: Text,
+  new_end: Int,
+) -> Bool {
+  before.get(key) is some(named) and every point in named.span.end..new_end {
+    has_point(all, key, point) and every other: Text {
+      if before.get(other) is some(inner) and named.is_above(inner) {
+        not has_point(all, other, point)
+      }
+    }
+  }
+}
+
 spec fn has_point(all: Spans<Text, Int>, key: Text, point: Int) -> Bool {
   all.get(key) is some(entry) and entry.span.start <= point < entry.span.end
 }

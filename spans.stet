@@ -537,11 +537,48 @@ pub fn Spans.follow_append<K: Key + Copy + Owned, P: Ordered + Copy + Owned + In
   key: K,
   new_end: P,
 ) fails UnknownKey | EditRefusal {
+  spec was_valid = (old self).is_valid()
+
+  claim terminates
+  claim never panics except ["deep recursion", search_tree.broken, edits.ends_swapped]
+  claim before search_tree.broken(_) { not was_valid }
+  claim before edits.ends_swapped() { not was_valid }
+  claim (fails UnknownKey {}) == not (old self).has(key)
+  claim if (old self).get(key) is some(target) {
+    (fails :bad_end) == not insertion_after(target, new_end).has_good_end()
+  }
+
+  claim if was_valid and (old self).get(key) is some(target) {
+    wanted = insertion_after(target, new_end)
+    if wanted.has_good_end() {
+      if (any entry: Entry<K, P> { (old self).holds(entry) and wanted.overflows(entry.span.end) }) {
+        fails :out_of_range
+      } else {
+        succeeds
+      }
+    }
+  }
+
+  claim if fails { identical(self, old self) }
+  claim if was_valid and succeeds and (old self).get(key) is some(target) {
+    @has_appended(old self, target, new_end)
+  }
+
+  claim if was_valid and succeeds { @nests_like(old self) }
+  claim if was_valid and succeeds and (old self).get(key) is some(target) {
+    wanted = insertion_after(target, new_end)
+    every other: K {
+      if (old self).get(other) is some(was) and @get(other) is some(now) {
+        wanted.shifts(was.span.start, now.span.start) and wanted.shifts(was.span.end, now.span.end)
+      }
+    }
+  }
+
   named = @get(key) else fail UnknownKey {}
   change = Edit(named.span.at_end(), new_end, :ending_there)
   reached = @reached_by_append(named)
   spans = change.shift_all(reached.map(entry => entry.span))
-  @store_append(named, reached, spans)
+  @store_append(named, reached, spans, new_end)
 }
 
 // Does what follow_append does, for any type of position. new_position is asked as it is by
@@ -552,11 +589,52 @@ pub fn Spans.follow_append_by<K: Key + Copy + Owned, P: Ordered + Copy + Owned, 
   new_end: P,
   new_position: fn(P) -> P fails E,
 ) fails UnknownKey | EditRefusal | E {
+  spec was_valid = (old self).is_valid()
+
+  claim before search_tree.broken(_) { not was_valid }
+  claim before edits.ends_swapped() { not was_valid }
+  claim if was_valid and (old self).get(key) is some(target) {
+    wanted = insertion_after(target, new_end)
+    if wanted.has_good_end() {
+      succeeds == every a: P {
+        every b: P {
+          if (old self).has_later(target.span, a) and (old self).has_later(target.span, b) {
+            new_position(a) returns new_a
+              and new_position(b) returns new_b
+              and wanted.accepts(a, new_a, b, new_b)
+          }
+        }
+      }
+    }
+  }
+
+  claim if fails { identical(self, old self) }
+  claim if was_valid and succeeds {
+    (old self).get(key) is some(target) and @has_appended(old self, target, new_end)
+  }
+
+  claim if was_valid and succeeds { @nests_like(old self) }
+  claim if was_valid and succeeds and (old self).get(key) is some(target) {
+    every other: K {
+      if (old self).get(other) is some(was) and @get(other) is some(now) {
+        (if target.span.end < was.span.start { new_position(was.span.start) == now.span.start })
+          and if target.span.end < was.span.end { new_position(was.span.end) == now.span.end }
+      }
+    }
+  }
+
   named = @get(key) else fail UnknownKey {}
   change = Edit(named.span.at_end(), new_end, :ending_there)
   reached = @reached_by_append(named)
+  prove every position: P {
+    if was_valid {
+      change.is_later_in(reached.map(entry => entry.span), position)
+        == @has_later(named.span, position)
+    }
+  }
+
   spans = change.move_all(reached.map(entry => entry.span), new_position)
-  @store_append(named, reached, spans)
+  @store_append(named, reached, spans, new_end)
 }
 
 // Returns a stored span that this one partly overlaps, if there is any. Of several, it's the
