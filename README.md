@@ -27,6 +27,10 @@ fn main() {
   gone = book.follow_edit(Span(3, 6), 4)  // The text at 3..6 is replaced, and is now 3..4.
   Console.print(gone.map(entry => entry.key).join(", "))  // bold 0
   Console.print("{book.entries().map(entry => entry.span)}")  // [0..8, 4..6]
+
+  book.insert("link", Span(5, 6))
+  book.follow_append("bold 1", 7)  // Text is typed at its end, and the link doesn't get it.
+  Console.print("{book.entries().map(entry => entry.span)}")  // [0..9, 4..7, 5..6]
 }
 ```
 demo/main.stet is a longer example, which draws the structure of a line of code as it's edited.
@@ -50,6 +54,8 @@ Answers are entries, which have a `key`, a `span` and an `arrival` number.
 | `remove(key)` | Removes a span and returns it. Its children take its place. |
 | `follow_edit(replaced, new_end, growth)` | Moves spans with integer positions to follow an edit of the text, and returns those that it removes. See below. |
 | `follow_edit_by(replaced, new_end, new_position, growth)` | The same for any type of position, given a function from old position to new. |
+| `follow_append(key, new_end)` | Gives new text to the end of one span, even an empty one, and moves later integer positions. See below. |
+| `follow_append_by(key, new_end, new_position)` | The same for any type of position. |
 | `innermost_at(point)`, `chain_at(point)` | The smallest span around a point, or all of them, outermost first. |
 | `smallest_covering(selection)` | The smallest span that encloses a selection. |
 | `parent(key)`, `children(key)` | The spans directly above and below one. They fail with `UnknownKey` if there's no such span. |
@@ -101,6 +107,35 @@ An edit takes time for the spans that it changes or makes identical, and none fo
 it. With 100,000 spans and text keys, an edit at the very start took about 30 ms, or 45 ms if it
 removed them all, and one near the end took 3 microseconds (test/keystrokes.stet). Most of that is
 waiting for memory, so on a busy machine it took two to four times as long.
+
+### Appends
+An insertion goes to all the spans that end at its position or to none, and never to an empty one.
+An append names the one span that the text belongs to, such as a sentence and not the link that ends
+it, or a placeholder. The new text runs from that span's present end to `new_end`, which may be the
+same.
+
+| A stored span that | |
+|-|-|
+| is the named one | keeps its start and gets the text, even if it was empty |
+| is above it, as is any that runs across the position | keeps its start and gets the text too |
+| is inside it, even if it ends there too | stays |
+| lies before it | stays |
+| lies after it, even if it starts just there | moves |
+
+The nesting decides the close cases. Of identical spans, an earlier arrival is above the named one,
+and a later one is inside. A placeholder at 5..5 is inside 5..9, so that span grows with it.
+
+Nothing is removed, and every span keeps its key, arrival number, parent and order.
+
+Later positions move as in an edit: by themselves in `follow_append`, which takes the same integers
+as `follow_edit`, and by `new_position` in `follow_append_by`. An append fails with `UnknownKey` if
+there's no such span, before anything else is checked. Otherwise it's refused as an edit is, with
+`:bad_end` if the new end is before the present one, and a function's failure is passed on. None of
+those changes anything.
+
+An append takes time for the spans that grow or move, and none for those inside the named one or
+before it. With 100,000 spans and text keys, one at the very start took about 40 ms, and one near
+the end took 3 microseconds.
 
 ### If your program has claims
 Most of the package's claims begin with `if @is_valid()`. That's true of every collection, but your

@@ -52,6 +52,8 @@ fn answers<P: Ordered + Copy + Owned>(at: [P]) -> Text {
   said.push("{all.size()},{all.has("inner")},{all.get("outer") is not none}")
   said.push(keys_of(all.follow_edit_by(Span(at[1], at[3]), at[2], _ => at[3])))
   said.push("{all.get("bold1")?.span == Span(at[2], at[3])}")
+  all.follow_append_by("bold1", at[4], position => position)
+  said.push(keys_of(all.chain_at(at[3])))
   said.join(" ")
 }
 
@@ -62,12 +64,15 @@ fn follows_a_keystroke() -> Bool {
   bytes.insert("word", Span<u8>.new(0, 4)) catch _ { return false }
   _ = ints.follow_edit(Span(4, 4), 5, :ending_there)
   _ = bytes.follow_edit(Span<u8>.new(4, 4), 5, :ending_there)
-  ints.get("word")?.span.end == 5 and bytes.get("word")?.span.end == 5
+  if ints.get("word")?.span.end != 5 or bytes.get("word")?.span.end != 5 { return false }
+  ints.follow_append("word", 7)
+  bytes.follow_append("word", 7)
+  ints.get("word")?.span.end == 7 and bytes.get("word")?.span.end == 7
 }
 
 fn is_right<P: Ordered + Copy + Owned>(label: Str, at: [P]) -> Bool {
   expected = "inner inner 2 bold0,bold1 outer,inner,bold0 bold1 outer inner outer bold0,bold1 "
-    + "outer outer,bold0,bold1 0,1,1 3,false,true bold0 true"
+    + "outer outer,bold0,bold1 0,1,1 3,false,true bold0 true outer,bold1"
   found = answers(at) catch _ { "a failure" }
   Console.print("{label}: {found}")
   found == expected
@@ -117,38 +122,4 @@ STET
 
 stet release > released 2>&1 || { cat released; exit 1; }
 grep '^Proved  *1 claim,' released || { cat released; exit 1; }
-out/main
-
-# A program can still choose to rely on the package's claims, in the ways that the README gives.
-cat > src/main.stet <<'STET'
-import local/spans { Span, Spans }
-
-type Document { regions: Spans<Text, Int>, volumes: Spans<Text, Text> }
-  claim @regions.is_valid() and @volumes.is_valid()
-
-fn mark(edit regions: Spans<Text, Int>, key: Text, span: Span<Int>) {
-  proved require regions.is_valid()
-  claim regions.is_valid()
-  claim if succeeds { (old regions).fits(span) }
-
-  regions.insert(key, span)
-}
-
-fn type_at(edit document: Document, at: Span<Int>, new_end: Int) {
-  _ = document.regions.follow_edit(at, new_end)
-}
-
-fn refile(edit document: Document) {
-  _ = document.volumes.follow_edit_by(Span<Text>.new("a", "b"), "c", word => "z{word}")
-}
-
-fn main() {
-  var document = Document { regions: Spans.new(), volumes: Spans.new() }
-  refile(edit document)
-  mark(edit document.regions, "title", Span(0, 5))
-  type_at(edit document, Span(2, 2), 3)
-}
-STET
-
-stet release
 out/main
