@@ -143,9 +143,9 @@ proofs have to be told: put `claim @regions.is_valid()` on the type that holds o
 `proved require regions.is_valid()` on a function that's given one.
 
 Your release proves the claims that yours rest on again, for your own types. That takes seconds with
-Ints or text as positions, or about a minute if it covers edits, and can fail with some types, such
-as lists of text. A claim that doesn't rest on them isn't held up, though if its function calls the
-package, the first release can take a minute.
+Ints or text as positions, or a minute or two if it covers edits or appends, and can fail with some
+types, such as lists of text. A claim that doesn't rest on them isn't held up, though if its
+function calls the package, the first release can take a minute.
 
 ## What's proved
 - No two stored spans ever partly overlap.
@@ -173,27 +173,37 @@ package, the first release can take a minute.
 - An edit succeeds unless its end is bad, a stored position would leave the range, or the function
   fails or answers badly. Then it changes nothing. `:bad_end` and `:out_of_range` are given exactly
   for their causes.
+- After an append, the named span has all of the new text, and no span inside it has any. Each span
+  becomes what "Appends" says, with later positions shifted or set to the function's answers. It
+  keeps its key, arrival number and parent, and is on the same side of each other span.
+- After `follow_append`, each point of the old text is, at its new position, in exactly the spans
+  that had it.
+- An append succeeds unless its key is unknown, its end is bad, a stored position would leave the
+  range, or the function fails or answers badly. Then it changes nothing. `UnknownKey`, `:bad_end`
+  and `:out_of_range` are given exactly for their causes, and in that order.
 - Every call in the table ends, and none panics, with the exceptions below.
 
 ### Where the proofs stop
 - They're for Int positions, with Text or Int keys.
 - `insert_cut` is proved for a `key_for` that reads a list of keys. Your own could panic or loop.
-  The same goes for `follow_edit_by`, which is proved for a function that reads a Map.
+  The same goes for `follow_edit_by` and `follow_append_by`, which are proved for a function that
+  reads a Map.
 - A call can still run out of memory or stack. The calls recurse down a search tree that's proved to
   have at most 113 levels, however deep the spans nest.
 - A collection's 2^63rd insert panics, since it has run out of arrival numbers.
 
-`stet add` reports 5 calls of `panic` and 15 unproved guards, since it counts them without the
-claims. One panic is that last insert, and 9 guards are on the stack. For Int positions, the claims
+`stet add` reports 5 calls of `panic` and 16 unproved guards, since it counts them without the
+claims. One panic is that last insert, and 10 guards are on the stack. For Int positions, the claims
 rule out the rest. For any type, the panics and guards stay in your program as checks at run time.
 So a program that says `must not panic` can't use the package. `must only panic explicitly` is fine.
 
 ### What's only tested
 - Other types of position. Floats, tuples, tuples that hold a float, text, times, lists and records
-  are compared with a plain model, as Ints are, on generated inserts, cuts, removals, edits and
-  queries. `follow_edit` on other integers has a few examples.
+  are compared with a plain model, as Ints are, on generated inserts, cuts, removals, edits, appends
+  and queries. `follow_edit` and `follow_append` on other integers have a few examples.
 - The refusal of NaNs, rebuilding from `entries`, how `key_for` and `new_position` are called, and a
   refusal's words. So is telling `:bad_answers` from a function's own failure.
-- Speed, with a million spans (test/million.stet), and of edits (test/keystrokes.stet).
+- Speed, with a million spans (test/million.stet), and of edits and appends (test/keystrokes.stet).
 - That a program which imports the package can be released, with twelve types of position, even if
-  it has a claim of its own or says `must terminate` (test/importer.sh).
+  it has a claim of its own or says `must terminate` (test/importer.sh). So can one whose claims
+  rest on the package's, with Int or text positions (slow/importer_claims.sh, which is run by hand).
