@@ -134,8 +134,8 @@ there's no such span, before anything else is checked. Otherwise it's refused as
 those changes anything.
 
 An append takes time for the spans that grow or move, and none for those inside the named one or
-before it. With 100,000 spans and text keys, one at the very start took about 40 ms, and one near
-the end took 3 microseconds.
+before it. With 100,000 spans and text keys, one at the very start took about 30 ms, and one near
+the end took 2 microseconds.
 
 ### If your program has claims
 Most of the package's claims begin with `if @is_valid()`. That's true of every collection, but your
