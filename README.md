@@ -148,61 +148,62 @@ types, such as lists of text. A claim that doesn't rest on them isn't held up, t
 function calls the package, the first release can take a minute.
 
 ## What's proved
+These are proved for Int positions. "Where the proofs stop", below, has the other limits.
+
+Storing and finding spans:
 - No two stored spans ever partly overlap.
 - `insert` refuses a span exactly when its key is in use or it crosses a stored span, and then
   changes nothing. The refusal names the key if that's in use. Otherwise it names what `crossed_by`
   does: the innermost span that's crossed at the start, or else the innermost at the end.
 - A span's parent is the innermost span that encloses it, and identical spans nest by arrival.
-  `children` and `roots` agree with that, and are in order. A new span adopts just those that it
-  encloses and that had its own parent.
+  `children` and `roots` agree with that, and are in order of position.
+- A new span adopts the spans that it encloses and that would otherwise be its siblings. Removing a
+  span hands its children to its parent. Either way, every other span keeps its parent.
 - `chain_at` gives exactly the spans around a point, outermost first. `innermost_at` and
   `smallest_covering` give the innermost span that qualifies, and none only if none does.
 - Cut pieces hold each point of the requested span once, and no other point. They cross nothing, and
-  no cut could be left out. `insert_cut` stores all of them or none, even if `key_for` fails. Given
-  a list of keys, it fails only if one is in use or repeats, and names the first such key.
-- Removing a span hands its children to its parent, and every other span keeps its parent.
+  no cut could be left out. `insert_cut` stores all of them or none, even if `key_for` fails. If
+  `key_for` gives every key, the cut fails only if one is in use or repeats, and names the first.
 - `entries` gives each stored span once, in order, with parents before their children, and `size` is
-  their number. `outline` gives the same entries, each one deeper than its parent, or at depth 0 if
-  it has none.
-- An edit removes just the spans that "Edits" says, and returns them as they were, in order. Each of
-  the others becomes what it says, with later positions shifted or set to the function's answers.
-- Every span that an edit leaves has the same parent, and is on the same side of each other span. It
-  has its own arrival number, or that of a span which is now identical to it.
-- After `follow_edit`, each point outside the replaced span is, at its new position, in exactly the
-  spans that had it.
-- An edit succeeds unless its end is bad, a stored position would leave the range, or the function
-  fails or answers badly. Then it changes nothing. `:bad_end` and `:out_of_range` are given exactly
-  for their causes.
-- After an append, the named span has all of the new text, and no span inside it has any. Each span
-  becomes what "Appends" says, with later positions shifted or set to the function's answers. It
-  keeps its key, arrival number and parent, and is on the same side of each other span.
-- After `follow_append`, each point of the old text is, at its new position, in exactly the spans
-  that had it.
-- An append succeeds unless its key is unknown, its end is bad, a stored position would leave the
-  range, or the function fails or answers badly. Then it changes nothing. `UnknownKey`, `:bad_end`
-  and `:out_of_range` are given exactly for their causes, and in that order.
-- Every call in the table ends, and none panics, with the exceptions below.
+  their number. `outline` gives the same entries, with roots at depth 0 and each child one level
+  below its parent.
+
+Edits and appends:
+- Each span stays, moves, grows or shrinks as "Edits" and "Appends" say. An edit removes just the
+  spans that it should, and returns them as they were, in order. An append removes none.
+- Every span that remains keeps its key, its parent and its order among the others. It keeps its
+  arrival number too, except that after an edit it may have that of a span now identical to it.
+- After an append, the named span has all of the new text, and no span inside it has any.
+- After `follow_edit` or `follow_append`, each point of the old text that wasn't replaced is, at its
+  new position, in exactly the spans that had it.
+- An edit or an append fails exactly when the key is unknown, the new end is bad, a stored position
+  would leave the range, or the function fails or answers badly. Then nothing changes.
+- An unknown key, a bad end and a position out of range each get their own reason, and are checked
+  in that order. The reason that's given when the function fails or answers badly is only tested.
+
+Every call listed under "Calls" ends, and none panics, with the exceptions below.
 
 ### Where the proofs stop
-- They're for Int positions, with Text or Int keys.
-- `insert_cut` is proved for a `key_for` that reads a list of keys. Your own could panic or loop.
-  The same goes for `follow_edit_by` and `follow_append_by`, which are proved for a function that
-  reads a Map.
+- Each call is proved with one type of key, which is Text for most and Int for the rest.
+- A function that you pass could panic or loop. `insert_cut` is proved with a `key_for` that reads a
+  list of keys, and `follow_edit_by` and `follow_append_by` with a function that reads a Map.
 - A call can still run out of memory or stack. The calls recurse down a search tree that's proved to
   have at most 113 levels, however deep the spans nest.
-- A collection's 2^63rd insert panics, since it has run out of arrival numbers.
+- An insert or a cut panics if the collection has run out of arrival numbers. That takes 2^63
+  inserts, but the proofs don't show that it can't happen sooner.
 
 `stet add` reports 5 calls of `panic` and 16 unproved guards, since it counts them without the
-claims. One panic is that last insert, and 10 guards are on the stack. For Int positions, the claims
-rule out the rest. For any type, the panics and guards stay in your program as checks at run time.
-So a program that says `must not panic` can't use the package. `must only panic explicitly` is fine.
+claims. One panic is for arrival numbers, and 10 guards are for running out of stack. For Int
+positions, the claims rule out the rest. For any type, the panics and guards stay in your program as
+checks at run time. So a program that says `must not panic` can't use the package.
+`must only panic explicitly` is fine.
 
 ### What's only tested
 - Other types of position. Floats, tuples, tuples that hold a float, text, times, lists and records
   are compared with a plain model, as Ints are, on generated inserts, cuts, removals, edits, appends
   and queries. `follow_edit` and `follow_append` on other integers have a few examples.
 - The refusal of NaNs, rebuilding from `entries`, how `key_for` and `new_position` are called, and a
-  refusal's words. So is telling `:bad_answers` from a function's own failure.
+  refusal's words.
 - Speed, with a million spans (test/million.stet), and of edits and appends (test/keystrokes.stet).
 - That a program which imports the package can be released, with twelve types of position, even if
   it has a claim of its own or says `must terminate` (test/importer.sh). So can one whose claims
