@@ -53,8 +53,10 @@ internal fn Span.outlasts(self, other: Span<P>) -> Bool {
 // Returns the empty span at this one's end.
 internal fn Span.at_end(self) -> Span<P> { Span { start: @end, end: @end } }
 
+// A `require` would stop the build of a user whose type has too few values for any point to lie
+// inside a span, since the compiler refuses a guard that could never pass.
 internal fn Span.split_at(self, point: P) -> (Span<P>, Span<P>) {
-  require @start < point and point < @end and point == point  // So it holds no NaN.
-
+  is_inside = @start < point and point < @end and point == point  // So it holds no NaN.
+  if not is_inside { panic("a span is split at a point inside it") }
   (Span { start: @start, end: point }, Span { start: point, end: @end })
 }
