@@ -41,6 +41,15 @@ fn timed<E>(label: Str, all: Spans<Text, Int>, work: fn(edit Spans<Text, Int>) -
 
 fn innermost_end(all: Spans<Text, Int>, point: Int) -> Int? { all.innermost_at(point)?.span.end }
 
+// Comparing every span would take much of the limit, so this looks at one in a hundred.
+fn is_like(all: Spans<Text, Int>, before: Spans<Text, Int>) -> Bool {
+  for n in 0..count by 100 {
+    if all.get(key_of(n)) != before.get(key_of(n)) { return false }
+  }
+
+  all.size() == before.size()
+}
+
 // Types a character and deletes it again, 1,000 times. That can't be done within the limit if each
 // edit so much as looks at the earlier spans.
 fn type_at(edit all: Spans<Text, Int>, at: Int) -> Bool {
@@ -77,6 +86,25 @@ fn side_by_side() {
 
   timed("side by side: 2,000 appends near the end", row, all => {
     type_into(edit all, key_of(count - 3))
+  })
+}
+
+// Edits that keep their end, and so move nothing.
+fn in_place() {
+  row = spans_by(n => (2 * n, 2 * n + 2))
+  timed("side by side: type over the start 2,000 times", row, all => {
+    for _ in 0..2000 { _ = all.follow_edit(Span(0, 1), 1) }
+    is_like(all, row)
+  })
+
+  timed("side by side: 2,000 empty edits at the start", row, all => {
+    for _ in 0..2000 { _ = all.follow_edit(Span(0, 0), 0) }
+    is_like(all, row)
+  })
+
+  timed("side by side: 2,000 empty appends to the first", row, all => {
+    for _ in 0..2000 { all.follow_append(key_of(0), 2) }
+    is_like(all, row)
   })
 }
 
@@ -120,5 +148,6 @@ fn nested() {
 
 fn main() {
   side_by_side()
+  in_place()
   nested()
 }

@@ -45,6 +45,13 @@ test "a span that starts at a placeholder is above it, and so keeps its start" {
   expect listed(all.entries()) == "a 0..5, b 5..11, mark 5..7"
 }
 
+test "a placeholder's text goes to the span that starts there, and not to one that ends there" {
+  var all = spans_of([("first", 0, 5), ("slot", 5, 5), ("second", 5, 9)])
+  all.follow_append("slot", 7)
+  expect listed(all.entries()) == "first 0..5, second 5..11, slot 5..7"
+  expect shape_of(all) == "first second(slot)"
+}
+
 test "of identical spans, the inner one stays as it is" {
   var all = spans_of([("outer", 2, 6), ("inner", 2, 6)])
   all.follow_append("outer", 8)

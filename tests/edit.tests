@@ -80,6 +80,13 @@ test "several groups can trade at once, on both sides of an edit" {
   expect arrivals_of(all) == [0, 2, 4, 5, 1, 3, 6]
 }
 
+test "an edit that keeps its end still removes, trims and trades arrivals" {
+  var all = spans_of([("inner", 6, 10), ("outer", 4, 10), ("word", 3, 4), ("tail", 12, 14)])
+  expect listed(all.follow_edit(Span(3, 6), 6)) == "word 3..4"
+  expect listed(all.entries()) == "outer 6..10, inner 6..10, tail 12..14"
+  expect shape_of(all) == "outer(inner) tail" and arrivals_of(all) == [0, 1, 3]
+}
+
 test "a refused edit changes nothing" {
   largest = Int.max_value()
   var all = spans_of([("a", 0, 5), ("b", 10, largest)])
@@ -190,4 +197,15 @@ test "a function is asked once about each later position, and about no other" {
 
   expect asked == [7, 9]
   expect listed(all.entries()) == "doc 0..20, a 1..2, b 2..10, c 10..20, mark 10..10"
+}
+
+test "a function is asked about each later position, even if the edit keeps its end" {
+  var all = spans_of([("a", 0, 2), ("b", 4, 6)]), asked = List<Int>()
+  _ = all.follow_edit_by(Span(0, 1), 1, position => {
+    asked.push(position)
+    position + 10
+  })
+
+  expect asked == [2, 4, 6]
+  expect listed(all.entries()) == "a 0..12, b 14..16"
 }
