@@ -1,7 +1,7 @@
 // Times edits and appends among 100,000 spans, in the shapes that are hardest for them, and checks
 // the answers.
 import random
-import spans { Span, Spans }
+import spans { Growth, Span, Spans }
 
 const count = 100_000
 const limit = 100ms
@@ -108,6 +108,45 @@ fn in_place() {
   })
 }
 
+// Whatever the spans are like, and wherever an edit that keeps its end falls, there's no time to
+// look at those that it leaves alone. Each span here starts and ends at a multiple of 4, up to
+// `last`, and the edits only change spans that are put there for them.
+fn in_place_among(label: Str, ends_of: fn(Int) -> (Int, Int)) {
+  last = 8 * count
+  before = spans_by(n => {
+    (start, end) = ends_of(n)
+    (4 * start, 4 * end)
+  })
+
+  timed("{label}: 4,000 edits in place", before, all => {
+    var rng = random.new(2)
+    for _ in 0..500 {
+      key = key_of(rng.below(count))
+      span = copy all.get(key)?.span else return false
+      all.follow_append(key, span.end)
+      _ = all.follow_edit(Span(span.start, span.start), span.start, Growth.all[rng.below(3)])
+      _ = all.follow_edit(Span(span.end, span.end), span.end, Growth.all[rng.below(3)])
+
+      at = span.start
+      all.insert("word", Span(at + 1, at + 3))
+      _ = all.follow_edit(Span(at + 2, at + 4), at + 4)
+      if all.get("word")?.span != Span(at + 1, at + 2) { return false }
+      if all.follow_edit(Span(at + 1, at + 3), at + 3).size != 1 { return false }
+      if not span.is_empty() { _ = all.follow_edit(Span(at, at + 1), at + 1) }
+
+      // This is trimmed to where the others may start, and then to where they may end.
+      all.insert("page", Span(-2, last + 2))
+      _ = all.follow_edit(Span(-3, 0), 0)
+      _ = all.remove("page")
+      all.insert("page", Span(-2, last + 2))
+      _ = all.follow_edit(Span(last, last + 3), last + 3)
+      if all.remove("page")?.span != Span(-2, last) { return false }
+    }
+
+    is_like(all, before)
+  })
+}
+
 fn nested() {
   nest = spans_by(n => (n, 2 * count - n))
   timed("nested: insert at the start", nest, all => {
@@ -149,5 +188,11 @@ fn nested() {
 fn main() {
   side_by_side()
   in_place()
+  in_place_among("side by side", n => (2 * n, 2 * n + 2))
+  in_place_among("nested", n => (n, 2 * count - n))
+  in_place_among("starting together", n => (0, count + n + 1))
+  in_place_among("ending together", n => (n, 2 * count))
+  in_place_among("identical", _ => (0, 2 * count))
+  in_place_among("all empty", _ => (0, 0))
   nested()
 }
