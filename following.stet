@@ -32,6 +32,27 @@ fn Spans.earlier_spans_reached_by(self, change: Edit<P>) -> Query<K, P> {
   :covering(kept)
 }
 
+// Does what reached_by does, for an edit that moves no later position. That only changes the spans
+// which it removes or crosses, and those that the innermost crossed ones become identical to.
+fn Spans.reached_in_place_by(self, change: Edit<P>) -> (List<Entry<K, P>>, List<Entry<K, P>>) {
+  replaced = change.replaced
+  var earlier = List<Entry<K, P>>(), inside = List<Entry<K, P>>(), twins = List<Entry<K, P>>()
+  if @crossed_at_start(replaced) is some(crossed) {
+    (kept, _) = crossed.span.split_at(replaced.start)
+    @tree.collect_matches_after(@smallest_covering(replaced)?.span, :covering(kept), edit earlier)
+  }
+
+  @tree.collect_matches_after(replaced, :before(replaced.end), edit inside)
+  if @crossed_at_end(replaced) is some(crossed) {
+    (_, kept) = crossed.span.split_at(replaced.end)
+    @tree.collect_matches_after(crossed.span, :covering(kept), edit twins)
+  }
+
+  removed = inside.filter(entry => change.removes(entry.span))
+  inside.retain(entry => not change.removes(entry.span))
+  (removed, earlier + inside + twins)
+}
+
 // Carries out an edit whose outcome is known, so that nothing can fail midway. Each kept entry gets
 // the span at its index. Only the claims read `change`, but making it ProofOnly would have each
 // user's release try these proofs for their own types, which takes minutes.

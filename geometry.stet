@@ -50,6 +50,12 @@ internal fn Span.outlasts(self, other: Span<P>) -> Bool {
   other.end < @end or (other.end == @end and @is_empty() and not other.is_empty())
 }
 
+// Whether this span starts later than other, or starts with it and is shorter, or there's no other.
+internal fn Span.comes_after(self, other: Span<P>?) -> Bool {
+  earlier = other else return true
+  earlier.start < @start or (earlier.start == @start and @end < earlier.end)
+}
+
 // Returns the empty span at this one's end.
 internal fn Span.at_end(self) -> Span<P> { Span { start: @end, end: @end } }
 

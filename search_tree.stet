@@ -48,6 +48,7 @@ pub type Query<K: Key + Copy + Owned, P: Ordered + Copy + Owned> =
   | at(P)               // Those that have this point.
   | across(P)           // Those that have it, and start before it.
   | up_to(P)            // Those that start before it, and have it or end there.
+  | before(P)           // Those that start before it. These alone may not all nest.
   | covering(Span<P>)   // Those that enclose this span.
   | above(Entry<K, P>)  // This entry's ancestors.
 
@@ -55,7 +56,7 @@ pub type Query<K: Key + Copy + Owned, P: Ordered + Copy + Owned> =
 fn Query.is_early_enough(self, entry: Entry<K, P>) -> Bool {
   match self {
     :at(point) => entry.span.start <= point
-    :across(point) | :up_to(point) => entry.span.start < point
+    :across(point) | :up_to(point) | :before(point) => entry.span.start < point
     :covering(inner) => entry.span.start <= inner.start
     :above(inner) => entry.precedes(inner)
   }
@@ -66,6 +67,7 @@ fn Query.is_reached_by(self, span: Span<P>) -> Bool {
   match self {
     :at(point) | :across(point) => point < span.end
     :up_to(point) => point <= span.end
+    :before(_) => true
     :covering(inner) => not inner.outlasts(span)
     :above(inner) => not inner.span.outlasts(span)
   }
@@ -109,6 +111,36 @@ pub fn Tree.collect_matches(self, query: Query<K, P>, edit found: List<Entry<K, 
   if not query.is_early_enough(node.entry) { return }
   if query.is_reached_by(node.entry.span) { found.push(node.entry) }
   node.right.collect_matches(query, edit found)
+}
+
+// Adds the matches whose spans come after `floor` to found, in order. It doesn't visit the earlier
+// ones, however many there are.
+pub fn Tree.collect_matches_after(
+  self,
+  floor: Span<P>?,
+  query: Query<K, P>,
+  edit found: List<Entry<K, P>>,
+) {
+  spec is_ready = @is_valid() and @can_follow(old found)
+
+  claim if is_ready { is_in_order(found) }
+  claim if is_ready {
+    every entry: Entry<K, P> {
+      found.has(entry)
+        == ((old found).has(entry)
+          or (@has(entry) and query.matches(entry) and entry.span.comes_after(floor)))
+    }
+  }
+
+  :node(node) = self else return
+  if not query.is_reached_by(node.furthest) { return }
+  if node.entry.span.comes_after(floor) {
+    node.left.collect_matches_after(floor, query, edit found)
+    if not query.is_early_enough(node.entry) { return }
+    if query.is_reached_by(node.entry.span) { found.push(node.entry) }
+  }
+
+  node.right.collect_matches_after(floor, query, edit found)
 }
 
 // Adds a parent's children to found, in order, or the outermost entries if there's no parent.

@@ -61,6 +61,12 @@ test "a search finds what a scan does" (
   expect tree.last_match(:covering(selection))
     == all.last_where(entry => entry.span.encloses(selection))
 
+  var inside = List<Entry<Int, Int>>()
+  tree.collect_matches_after(selection, :before(b), edit inside)
+  expect inside == all.filter(entry => {
+    (selection.start, -selection.end) < (entry.span.start, -entry.span.end) and entry.span.start < b
+  })
+
   var later = List<Entry<Int, Int>>()
   tree.collect_from(a, edit later)
   expect later == all.filter(entry => a <= entry.span.start)

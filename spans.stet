@@ -470,7 +470,12 @@ pub fn Spans.follow_edit<K: Key + Copy + Owned, P: Ordered + Copy + Owned + Inte
   }
 
   change = Edit(replaced, new_end, growth)
-  (removed, kept) = @reached_by(change)
+  (removed, kept) = if new_end == replaced.end {
+    @reached_in_place_by(change)
+  } else {
+    @reached_by(change)
+  }
+
   spans = change.shift_all(kept.map(entry => entry.span))
   @store(removed, kept, spans, change)
   removed
@@ -576,6 +581,7 @@ pub fn Spans.follow_append<K: Key + Copy + Owned, P: Ordered + Copy + Owned + In
 
   named = @get(key) else fail UnknownKey {}
   change = Edit(named.span.at_end(), new_end, :ending_there)
+  if new_end == named.span.end { return }
   reached = @reached_by_append(named)
   spans = change.shift_all(reached.map(entry => entry.span))
   @store_append(named, reached, spans, new_end)

@@ -211,7 +211,7 @@ test "both kinds of edit agree with the model, wherever they fall" {
   for key in 0..14 { pair.insert(key, between(rng.below(7), rng.below(7))) }
   for end in 0..7 {
     for start in 0..=end {
-      for new_end in start..start + 3 {
+      for new_end in start..max(start + 3, end + 1) {
         for growth in Growth.all {
           var by_function = copy pair, shifted = copy pair.real
           by_function.follow_edit(Range { start, end }, new_end, growth)
