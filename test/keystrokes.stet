@@ -9,22 +9,30 @@ const limit = 100ms
 fn key_of(n: Int) -> Text { "a region of the document, number {n}" }
 
 // The spans arrive in random order, so that neighbors aren't near each other in memory.
-fn spans_by(ends_of: fn(Int) -> (Int, Int)) -> Spans<Text, Int> {
+fn keyed_spans<K: Key + Copy + Owned>(
+  key_for: fn(Int) -> K,
+  ends_of: fn(Int) -> (Int, Int),
+) -> Spans<K, Int> {
   var numbers = List.filled_by(count, n => Int(n)), rng = random.new(1)
   rng.shuffle(edit numbers)
-  var all = Spans<Text, Int>.new()
+  var all = Spans<K, Int>.new()
   for n in numbers {
     (start, end) = ends_of(n)
-    all.insert(key_of(n), Span(start, end))
+    all.insert(key_for(n), Span(start, end)) catch _ { panic("the spans fit") }
   }
 
   all
 }
 
+fn spans_by(ends_of: fn(Int) -> (Int, Int)) -> Spans<Text, Int> { keyed_spans(key_of, ends_of) }
+
 // The best try is what counts. The other scripts can keep every core busy for a minute or two,
 // which makes an edit several times slower, so this keeps trying until they've had time to end.
-fn timed<E>(label: Str, all: Spans<Text, Int>, work: fn(edit Spans<Text, Int>) -> Bool fails E)
-    fails E {
+fn timed<K: Key + Copy + Owned, E>(
+  label: Str,
+  all: Spans<K, Int>,
+  work: fn(edit Spans<K, Int>) -> Bool fails E,
+) fails E {
   deadline = Clock.monotonic() + 4m
   var best = 1h, tries = 0
   while tries < 5 or (best >= limit and Clock.monotonic() < deadline) {
@@ -185,6 +193,23 @@ fn nested() {
   })
 }
 
+fn path_of(n: Int) -> List<Text> { List.filled_by(8, part => "part {part} of {n}") }
+
+fn with_large_keys<K: Key + Copy + Owned>(label: Str, key_for: fn(Int) -> K) {
+  row = keyed_spans(key_for, n => (2 * n, 2 * n + 2))
+  (first, last) = (key_for(0), key_for(count - 1))
+  timed("{label}: insert at the start", row, all => {
+    all.follow_edit(Span(0, 0), 1).is_empty()
+      and all.get(first)?.span == Span(1, 3)
+      and all.get(last)?.span == Span(199_999, 200_001)
+  })
+
+  timed("{label}: append to the first", row, all => {
+    all.follow_append(first, 3)
+    all.get(first)?.span == Span(0, 3) and all.get(last)?.span == Span(199_999, 200_001)
+  })
+}
+
 fn main() {
   side_by_side()
   in_place()
@@ -195,4 +220,6 @@ fn main() {
   in_place_among("identical", _ => (0, 2 * count))
   in_place_among("all empty", _ => (0, 0))
   nested()
+  with_large_keys("paths of eight texts", path_of)
+  with_large_keys("keys of 500 bytes", n => "{n}".pad_start(500, '.'))
 }
