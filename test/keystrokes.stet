@@ -43,7 +43,7 @@ fn timed<K: Key + Copy + Owned, E>(
     best = min(best, Clock.monotonic() - start)
   }
 
-  Console.print("{label.pad_end(50)}{best.ms()} ms")
+  Console.print("{label.pad_end(60)}{best.ms()} ms")
   if best >= limit { panic("too slow: {label}") }
 }
 
@@ -196,7 +196,21 @@ fn nested() {
 fn path_of(n: Int) -> List<Text> { List.filled_by(8, part => "part {part} of {n}") }
 
 fn with_large_keys<K: Key + Copy + Owned>(label: Str, key_for: fn(Int) -> K) {
-  row = keyed_spans(key_for, n => (2 * n, 2 * n + 2))
+  var row = keyed_spans(key_for, n => (2 * n, 2 * n + 2))
+  time_every_move(label, row, key_for)
+
+  // After this the arrival numbers are scattered, as they are in a long session.
+  var rng = random.new(3)
+  for _ in 0..4 * count {
+    entry = row.remove(key_for(rng.below(count / 2) * 2)) else panic("every key is in use")
+    row.insert(entry.key, entry.span) catch _ { panic("a span fits where it was") }
+  }
+
+  time_every_move("{label}, long used", row, key_for)
+}
+
+// Makes each call that moves spans, on a row of them, and deletes at several places.
+fn time_every_move<K: Key + Copy + Owned>(label: Str, row: Spans<K, Int>, key_for: fn(Int) -> K) {
   (first, last) = (key_for(0), key_for(count - 1))
   timed("{label}: insert at the start", row, all => {
     all.follow_edit(Span(0, 0), 1).is_empty()
@@ -208,6 +222,23 @@ fn with_large_keys<K: Key + Copy + Owned>(label: Str, key_for: fn(Int) -> K) {
     all.follow_append(first, 3)
     all.get(first)?.span == Span(0, 3) and all.get(last)?.span == Span(199_999, 200_001)
   })
+
+  timed("{label}: insert by a function", row, all => {
+    all.follow_edit_by(Span(0, 0), 1, position => position + 1).is_empty()
+      and all.get(last)?.span.end == 200_001
+  })
+
+  timed("{label}: append by a function", row, all => {
+    all.follow_append_by(first, 3, position => position + 1)
+    all.get(last)?.span.end == 200_001
+  })
+
+  for percent in [0, 50, 80] {
+    at = 2 * count * percent / 100
+    timed("{label}: delete {percent}% of the way in", row, all => {
+      all.follow_edit(Span(at, at + 3), at).size == 1 and all.get(last)?.span.end == 199_997
+    })
+  }
 }
 
 fn main() {
@@ -220,6 +251,6 @@ fn main() {
   in_place_among("identical", _ => (0, 2 * count))
   in_place_among("all empty", _ => (0, 0))
   nested()
-  with_large_keys("paths of eight texts", path_of)
-  with_large_keys("keys of 500 bytes", n => "{n}".pad_start(500, '.'))
+  with_large_keys("paths", path_of)
+  with_large_keys("500 bytes", n => "{n}".pad_start(500, '.'))
 }
