@@ -20,9 +20,10 @@ None.
     had it before.
 11. An edit happens wholly or not at all: a refusal or a failure changes nothing.
 12. With 100,000 spans and Int positions, an edit at the very start takes under a tenth of a second.
-    An edit near the end doesn't pay for the spans that lie wholly before it.
-    Where integers move by themselves and the new end is the old one, an edit pays only for the spans
-    that it changes or makes identical.
+    That holds for keys as large as a path of eight short texts or a text of 500 bytes, though an
+    edit may pay extra for the keys of the spans that it removes. An edit near the end doesn't pay
+    for the spans that lie wholly before it. Where integers move by themselves and the new end is
+    the old one, an edit pays only for the spans that it changes or makes identical.
 13. After an append, the named span has all of the new text, and no span inside it has any.
 14. An append is an edit that replaces nothing, so rules 9 to 12 hold for it. Each point of the old
     text is, at its new position, in exactly the spans that had it before.

@@ -6,13 +6,19 @@ part of spans
 
 // Returns the entries above the named one, then itself, and then those after it. The rest stay as
 // they are, and aren't visited.
-fn Spans.reached_by_append(self, named: Entry<K, P>) -> List<Entry<K, P>> {
-  claim if @is_valid() and @holds(named) { @are_reached_by_append(named, result) }
+fn Spans.reached_by_append(self, named: Entry<K, P>) -> List<Stub<P>> {
+  spec is_ready = @is_valid() and @holds(named)
 
-  var above = List<Entry<K, P>>(), later = List<Entry<K, P>>()
-  @tree.collect_matches(:above(named), edit above)
+  claim before search_tree.broken(_) { not is_ready }
+  claim if is_ready { @are_reached_by_append(named, result) }
+
+  var above = List<read Entry<K, P>>(), later = List<read Entry<K, P>>()
+  @tree.collect_matches_after(none, :above(named), edit above)
+  above.push(named)
   @tree.collect_right_of(named, edit later)
-  above + [named] + later
+  reached = above + later
+  guesses = @guess_slots(reached.size)
+  reached.map(entry => @stub_of(entry, guesses))
 }
 
 // Carries out an append whose outcome is known, so that nothing can fail midway. `spans` is what
@@ -20,16 +26,11 @@ fn Spans.reached_by_append(self, named: Entry<K, P>) -> List<Entry<K, P>> {
 fn Spans.store_append(
   edit self,
   named: Entry<K, P>,
-  reached: [Entry<K, P>],
+  reached: [Stub<P>],
   spans: [Span<P>],
   new_end: P,
 ) {
-  spec change = insertion_after(named, new_end)
-  spec is_ready = (old self).is_valid()
-    and (old self).holds(named)
-    and change.has_good_end()
-    and (old self).are_reached_by_append(named, reached)
-    and change.turns_all(reached.map(entry => entry.span), spans)
+  spec is_ready = (old self).is_valid() and (old self).can_append(named, new_end, reached, spans)
 
   require reached.size == spans.size
   claim before search_tree.broken(_) { not is_ready }
@@ -38,7 +39,7 @@ fn Spans.store_append(
   claim if is_ready { @has_appended(old self, named, new_end) }
   claim if is_ready { @nests_like(old self) }
   claim if is_ready {
-    every at, was in reached {
+    every at, was in (old self).with_keys(reached) {
       @get(was.key) is some(now)
         and now.span.end == spans[at].end
         and if named.is_left_of(was) { now.span.start == spans[at].start }
@@ -51,31 +52,12 @@ fn Spans.store_append(
     Entry { ..reached[at], span }
   })
 
-  // Each moved span lies as it did to the others that move, and to those that stay.
-  prove if is_ready {
-    every i in 0..reached.size {
-      every j in 0..reached.size {
-        edits.lie_alike(reached[i].span, moved[i].span, reached[j].span, moved[j].span)
-          and if reached[i].precedes(reached[j]) { moved[i].precedes(moved[j]) }
-      }
-    }
+  proof if is_ready { @append_keeps_shape(named, new_end, reached, spans, moved) }
+  @rewrite([], reached, moved)
+  proof if is_ready { @nesting_survives(old self, [], reached, moved) }
+  proof if is_ready {
+    @append_is_followed(old self, named, new_end, reached, spans, moved)
   }
-
-  prove every other: Entry<K, P> {
-    if is_ready and @holds(other) and not reached.has(other) {
-      every at, entry in reached { other.precedes(entry) == other.precedes(moved[at]) }
-    }
-  }
-
-  prove if is_ready { @tree.has_places_for(reached, moved) }
-  @substitute(reached, moved)
-  prove if is_ready {
-    every at, entry in reached {
-      @get(entry.key) == moved[at] and (old self).get(entry.key) == entry
-    }
-  }
-
-  prove if is_ready { @is_made_from(old self, reached, moved) }
 }
 
 // The claims about appends are written in terms of these definitions.
@@ -116,9 +98,79 @@ internal spec fn Spans.has_appended(
   }
 }
 
-spec fn Spans.are_reached_by_append(self, named: Entry<K, P>, reached: [Entry<K, P>]) -> Bool {
-  search_tree.is_in_order(reached) and every entry: Entry<K, P> {
-    reached.has(entry)
-      == (@holds(entry) and (entry == named or entry.is_above(named) or named.is_left_of(entry)))
+spec fn Spans.are_reached_by_append(self, named: Entry<K, P>, reached: [Stub<P>]) -> Bool {
+  @has_slots(reached)
+    and search_tree.is_in_order(@with_keys(reached))
+    and every entry: Entry<K, P> {
+      @with_keys(reached).has(entry)
+        == (@holds(entry) and (entry == named or entry.is_above(named) or named.is_left_of(entry)))
+    }
+}
+
+// Whether these are the entries that an append reaches, and what its insertion makes of their
+// spans.
+spec fn Spans.can_append(
+  self,
+  named: Entry<K, P>,
+  new_end: P,
+  reached: [Stub<P>],
+  spans: [Span<P>],
+) -> Bool {
+  change = insertion_after(named, new_end)
+  @holds(named)
+    and change.has_good_end()
+    and @are_reached_by_append(named, reached)
+    and change.turns_all(reached.map(stub => stub.span), spans)
+}
+
+// Whether `moved` gives each reached entry its new end, and those after the named one a new start.
+spec fn have_grown<K: Key + Copy + Owned, P: Ordered + Copy + Owned>(
+  moved: [Stub<P>],
+  named: Entry<K, P>,
+  reached: [Stub<P>],
+  spans: [Span<P>],
+) -> Bool {
+  moved.size == reached.size and spans.size == reached.size and every at, stub in moved {
+    stub.key == reached[at].key
+      and stub.arrival == reached[at].arrival
+      and stub.span.end == spans[at].end
+      and stub.span.start
+        == if named.precedes(reached[at]) { spans[at].start } else { reached[at].span.start }
   }
+}
+
+proof fn Spans.append_keeps_shape(
+  self,
+  named: Entry<K, P>,
+  new_end: P,
+  reached: [Stub<P>],
+  spans: [Span<P>],
+  moved: [Stub<P>],
+) {
+  require @is_valid() and @can_append(named, new_end, reached, spans)
+  require have_grown(moved, named, reached, spans)
+  claim @keeps_shape([], reached, moved)
+  claim @can_rewrite([], reached, moved)
+
+  prove every j in 0..reached.size {
+    every i in 0..j {
+      edits.lie_alike(reached[i].span, moved[i].span, reached[j].span, moved[j].span)
+        and moved[i].precedes(moved[j])
+    }
+  }
+}
+
+proof fn Spans.append_is_followed(
+  self,
+  was: Spans<K, P>,
+  named: Entry<K, P>,
+  new_end: P,
+  reached: [Stub<P>],
+  spans: [Span<P>],
+  moved: [Stub<P>],
+) {
+  require was.is_valid() and was.can_append(named, new_end, reached, spans)
+  require have_grown(moved, named, reached, spans) and @is_made_from(was, [], reached, moved)
+  claim @has_appended(was, named, new_end)
+  claim @has_distinct_arrivals() and every _, entry in @by_key { entry.arrival < was.next_arrival }
 }

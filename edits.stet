@@ -254,6 +254,23 @@ pub spec fn Edit.turns(self, was: Span<P>, now: Span<P>) -> Bool {
   if was.end <= at { now == was } else { keeps_start and end_follows }
 }
 
+// Whether it does so without moving any position that's beyond the replaced span's end.
+pub spec fn Edit.turns_in_place(self, was: Span<P>, now: Span<P>) -> Bool {
+  @turns(was, now)
+    and (if @replaced.end < was.start { now.start == was.start })
+    and if @replaced.end < was.end { now.end == was.end }
+}
+
+// Whether a span crosses the replaced one, and `outside` is the part of it that doesn't overlap.
+pub spec fn Edit.trims(self, span: Span<P>, outside: Span<P>) -> Bool {
+  span.crosses(@replaced)
+    and if span.start < @replaced.start {
+      outside.start == span.start and outside.end == @replaced.start
+    } else {
+      outside.start == @replaced.end and outside.end == span.end
+    }
+}
+
 pub spec fn Edit.follows(self, was: P, now: P) -> Bool {
   if was == @replaced.end { now == @new_end } else { @new_end < now }
 }
@@ -271,7 +288,7 @@ pub spec fn Edit.turns_all(self, before: [Span<P>], after: [Span<P>]) -> Bool {
 }
 
 // Whether the positions of two spans that are beyond the replaced span's end compare as they did.
-spec fn Edit.keeps_order(self, a: Span<P>, new_a: Span<P>, b: Span<P>, new_b: Span<P>) -> Bool {
+pub spec fn Edit.keeps_order(self, a: Span<P>, new_a: Span<P>, b: Span<P>, new_b: Span<P>) -> Bool {
   @compare_alike(a.start, new_a.start, b.start, new_b.start)
     and @compare_alike(a.start, new_a.start, b.end, new_b.end)
     and @compare_alike(a.end, new_a.end, b.start, new_b.start)
@@ -284,7 +301,7 @@ spec fn Edit.compare_alike(self, a: P, new_a: P, b: P, new_b: P) -> Bool {
   }
 }
 
-// Whether a new span encloses another if the old one did, and lies before it if the old one did.
+// Whether the first span still encloses the second if it did, and still lies before it if it did.
 pub spec fn lie_alike<P: Ordered + Copy + Owned>(
   a: Span<P>,
   new_a: Span<P>,
@@ -292,12 +309,8 @@ pub spec fn lie_alike<P: Ordered + Copy + Owned>(
   new_b: Span<P>,
 ) -> Bool {
   (if a.encloses(b) { new_a.encloses(new_b) })
-    and (if b.encloses(a) { new_b.encloses(new_a) })
-    and (if a.end <= b.start and a.start < b.start {
+    and if a.end <= b.start and a.start < b.start {
       new_a.end <= new_b.start and new_a.start < new_b.start
-    })
-    and if b.end <= a.start and b.start < a.start {
-      new_b.end <= new_a.start and new_b.start < new_a.start
     }
 }
 
@@ -327,4 +340,18 @@ spec fn rise<P: Ordered + Copy + Owned>(positions: [P]) -> Bool {
   every j in 0..positions.size {
     every i in 0..j { positions[i] < positions[j] }
   }
+}
+
+// Two spans that an edit keeps lie as they did.
+pub proof fn Edit.keeps_lie(self, a: Span<P>, new_a: Span<P>, b: Span<P>, new_b: Span<P>) {
+  require @has_good_end() and not @drops(a) and not @drops(b) and not a.crosses(b)
+  require @turns(a, new_a) and @turns(b, new_b) and @keeps_order(a, new_a, b, new_b)
+  claim lie_alike(a, new_a, b, new_b) and lie_alike(b, new_b, a, new_a)
+}
+
+// An edit that keeps its end only changes the spans that it drops or crosses.
+pub proof fn Edit.changes_little(self, was: Span<P>, now: Span<P>) {
+  require @new_end == @replaced.end and not @drops(was)
+  claim was.crosses(@replaced) or @turns(was, was)
+  claim if @turns_in_place(was, now) { was == now or @trims(was, now) }
 }

@@ -5,16 +5,16 @@
 part of spans
 
 // Returns the entries that an edit removes, and then those that it may change, each in order.
-fn Spans.reached_by(self, change: Edit<P>) -> (List<Entry<K, P>>, List<Entry<K, P>>) {
-  claim if @is_valid() and change.has_good_end() { @are_reached_by(change, result.0, result.1) }
+fn Spans.reached_by(self, change: Edit<P>) -> (List<Entry<K, P>>, List<Stub<P>>) {
+  spec is_ready = @is_valid() and change.has_good_end()
 
-  start = change.replaced.start
-  var earlier = List<Entry<K, P>>(), later = List<Entry<K, P>>()
-  @tree.collect_matches(@earlier_spans_reached_by(change), edit earlier)
-  @tree.collect_from(start, edit later)
-  removed = later.filter(entry => change.removes(entry.span))
-  later.retain(entry => not change.removes(entry.span))
-  (removed, earlier + later)
+  claim before search_tree.broken(_) { not is_ready }
+  claim if is_ready { @are_reached_by(change, result.0, result.1) }
+
+  var earlier = List<read Entry<K, P>>(), later = List<read Entry<K, P>>()
+  @tree.collect_matches_after(none, @earlier_spans_reached_by(change), edit earlier)
+  @tree.collect_from(change.replaced.start, edit later)
+  @sort_out(change, earlier + later)
 }
 
 // Of the spans that start before an edit, it reaches those that run across its start. Any number
@@ -34,23 +34,82 @@ fn Spans.earlier_spans_reached_by(self, change: Edit<P>) -> Query<K, P> {
 
 // Does what reached_by does, for an edit that moves no later position. That only changes the spans
 // which it removes or crosses, and those that the innermost crossed ones become identical to.
-fn Spans.reached_in_place_by(self, change: Edit<P>) -> (List<Entry<K, P>>, List<Entry<K, P>>) {
+fn Spans.reached_in_place_by(self, change: Edit<P>) -> (List<Entry<K, P>>, List<Stub<P>>) {
+  spec is_ready = @is_valid() and change.new_end == change.replaced.end
+
+  claim before search_tree.broken(_) { not is_ready }
+  claim if is_ready { @are_reached_in_place_by(change, result.0, result.1) }
+
   replaced = change.replaced
-  var earlier = List<Entry<K, P>>(), inside = List<Entry<K, P>>(), twins = List<Entry<K, P>>()
+  var earlier = List<read Entry<K, P>>(), inside = List<read Entry<K, P>>()
+  var twins = List<read Entry<K, P>>()
   if @crossed_at_start(replaced) is some(crossed) {
-    (kept, _) = crossed.span.split_at(replaced.start)
-    @tree.collect_matches_after(@smallest_covering(replaced)?.span, :covering(kept), edit earlier)
+    (outside, _) = crossed.span.split_at(replaced.start)
+    @tree.collect_matches_after(
+      @smallest_covering(replaced)?.span,
+      :covering(outside),
+      edit earlier,
+    )
   }
 
   @tree.collect_matches_after(replaced, :before(replaced.end), edit inside)
   if @crossed_at_end(replaced) is some(crossed) {
-    (_, kept) = crossed.span.split_at(replaced.end)
-    @tree.collect_matches_after(crossed.span, :covering(kept), edit twins)
+    (_, outside) = crossed.span.split_at(replaced.end)
+    @tree.collect_matches_after(crossed.span, :covering(outside), edit twins)
   }
 
-  removed = inside.filter(entry => change.removes(entry.span))
-  inside.retain(entry => not change.removes(entry.span))
-  (removed, earlier + inside + twins)
+  reached = earlier + inside + twins
+  prove if is_ready { @holds_in_order(reached) }
+  prove every entry: Entry<K, P> {
+    if is_ready and @holds(entry) and not reached.has(entry) {
+      not entry.span.crosses(replaced) and not change.drops(entry.span)
+    }
+  }
+
+  prove every other: Entry<K, P> {
+    every entry in reached {
+      if is_ready and @holds(other) and other.span == entry.span { reached.has(other) }
+    }
+  }
+
+  prove every other: Entry<K, P> {
+    every entry: Entry<K, P> {
+      if is_ready and @holds(other) and @holds(entry) and change.trims(entry.span, other.span) {
+        reached.has(other)
+      }
+    }
+  }
+
+  (removed, kept) = @sort_out(change, reached)
+  proof if is_ready { @reach_in_place_is_enough(change, reached, removed, kept) }
+  (removed, kept)
+}
+
+// Returns copies of the entries that an edit removes, and stubs for the rest.
+fn Spans.sort_out(
+  self,
+  change: Edit<P>,
+  reached: [read Entry<K, P>],
+) -> (List<Entry<K, P>>, List<Stub<P>>) {
+  spec is_ready = @is_valid() and @holds_in_order(reached)
+
+  claim before search_tree.broken(_) { not is_ready }
+  claim if is_ready { @are_sorted_out(change, reached, result.0, result.1) }
+
+  guesses = @guess_slots(reached.size)
+  var removed = List<Entry<K, P>>(), kept = List<Stub<P>>()
+  kept.reserve(reached.size)
+  for at, entry in reached {
+    invariant if is_ready { @are_sorted_out(change, reached[..at], removed, kept) }
+
+    if change.removes(entry.span) {
+      removed.push(entry)
+    } else {
+      kept.push(@stub_of(entry, guesses))
+    }
+  }
+
+  (removed, kept)
 }
 
 // Carries out an edit whose outcome is known, so that nothing can fail midway. Each kept entry gets
@@ -59,14 +118,11 @@ fn Spans.reached_in_place_by(self, change: Edit<P>) -> (List<Entry<K, P>>, List<
 fn Spans.store(
   edit self,
   removed: [Entry<K, P>],
-  kept: [Entry<K, P>],
+  kept: [Stub<P>],
   spans: [Span<P>],
   change: Edit<P>,
 ) {
-  spec is_ready = (old self).is_valid()
-    and change.has_good_end()
-    and (old self).are_reached_by(change, removed, kept)
-    and change.turns_all(kept.map(entry => entry.span), spans)
+  spec is_ready = (old self).is_valid() and (old self).is_outcome_of(change, removed, kept, spans)
 
   require kept.size == spans.size
   claim before search_tree.broken(_) { not is_ready }
@@ -74,150 +130,26 @@ fn Spans.store(
   claim if is_ready { @has_followed(old self, change) }
   claim if is_ready { @nests_like(old self) }
   claim if is_ready { @has_arrivals_of(old self) }
-  claim if is_ready {
-    every at, entry in kept { @get(entry.key)?.span == spans[at] }
-  }
+  claim if is_ready { @has_spans_from(old self, kept, spans) }
 
   var moved = List.filled_by(kept.size, at => Entry { ..kept[at], span: spans[at] })
-
-  // Each moved span lies as it did to the others that move, and to those that stay.
-  prove if is_ready {
-    every i in 0..kept.size {
-      every j in 0..kept.size {
-        edits.lie_alike(kept[i].span, moved[i].span, kept[j].span, moved[j].span)
-      }
-    }
+  proof if is_ready {
+    @edit_keeps_shape(change, removed, kept, spans, moved)
+    @edit_keeps_order(change, removed, kept, spans, moved)
   }
 
-  prove every other: Entry<K, P> {
-    if is_ready and @holds(other) and not removed.has(other) and not kept.has(other) {
-      every at, entry in kept {
-        edits.lie_alike(other.span, other.span, entry.span, moved[at].span)
-          and other.span != moved[at].span
-      }
-    }
-  }
-
-  prove if is_ready { are_ready_to_trade(moved) }
   spec untraded = moved
   trade_arrivals(edit moved)
-  @remove_all(removed)
-  prove if is_ready { @tree.has_places_for(kept, moved) }
-  @substitute(kept, moved)
-  prove if is_ready {
-    every at, entry in kept {
-      @get(entry.key) == moved[at] and (old self).get(entry.key) == entry
-    }
+  proof if is_ready {
+    @edit_keeps_shape(change, removed, kept, spans, moved)
+    @edit_keeps_order(change, removed, kept, spans, moved)
   }
 
-  // These steps spare a user's release a long search, and text positions need them.
-  prove if is_ready { @is_made_from(old self, kept, moved) }
-  prove if is_ready { @lies_like(old self) }
-  proof if is_ready { @nesting_survives(old self) }
-  prove every entry: Entry<K, P> {
-    if is_ready and @holds(entry) { @has_twins_arrival(entry, old self) }
-  } by {
-    @arrival_survives(old self, entry, kept, untraded)
-  }
-
-  prove every a: Entry<K, P> {
-    if is_ready and @holds(a) { a.arrival < @next_arrival }
-  } by {
-    @arrivals_stay_distinct(old self, a, a)
-  }
-
-  prove every a: Entry<K, P> {
-    every b: Entry<K, P> {
-      if is_ready and @holds(a) and @holds(b) and a.arrival == b.arrival { a.span == b.span }
-    }
-  } by {
-    @arrivals_stay_distinct(old self, a, b)
-  }
-}
-
-// Puts each entry of `after` in the place of the stored one that's at the same index of `before`.
-fn Spans.substitute(edit self, before: [Entry<K, P>], after: [Entry<K, P>]) {
-  spec is_ready = (old self).is_valid() and (old self).tree.has_places_for(before, after)
-
-  require before.size == after.size
-  claim before search_tree.broken(_) { not is_ready }
-  claim if is_ready { @tree.is_valid() and @tree.count() == @by_key.size }
-  claim if is_ready {
-    every entry: Entry<K, P> { @tree.has(entry) == @holds(entry) }
-  }
-
-  claim if is_ready {
-    every key, entry in @by_key { entry.key == key }
-  }
-
-  claim if is_ready {
-    every entry: Entry<K, P> {
-      @holds(entry) == (after.has(entry) or ((old self).holds(entry) and not before.has(entry)))
-    }
-  }
-
-  proof if is_ready { @tree.stays_shallow() }
-  @tree.substitute(before, after)
-  for at, entry in after {
-    invariant @by_key.size == (old self).size()
-    invariant every key: K { @by_key.has(key) == (old self).has(key) }
-    invariant if is_ready {
-      every key, stored in @by_key { stored.key == key }
-    }
-
-    invariant if is_ready {
-      every other: Entry<K, P> {
-        @holds(other)
-          == (after[..at].has(other) or ((old self).holds(other) and not before[..at].has(other)))
-      }
-    }
-
-    edit stored = @by_key.get(entry.key) else search_tree.broken("the map has the tree's keys")
-    stored.move_to(entry)
-  }
-}
-
-// With a loop for each part, this is a third quicker than calling `remove` on each entry.
-fn Spans.remove_all(edit self, removed: [Entry<K, P>]) {
-  spec is_ready = (old self).is_valid() and (old self).holds_in_order(removed)
-
-  claim never panics except ["deep recursion", search_tree.broken]
-  claim before search_tree.broken(_) { not is_ready }
-  claim if is_ready { @is_valid() }
-  claim if is_ready {
-    every entry: Entry<K, P> {
-      @holds(entry) == ((old self).holds(entry) and not removed.has(entry))
-    }
-  }
-
-  proof if is_ready { @tree.stays_shallow() }
-  for at, entry in removed {
-    invariant if is_ready {
-      @tree.can_be_edited() and @tree.count() == (old self).size() - at
-    }
-
-    invariant if is_ready {
-      every other: Entry<K, P> {
-        @tree.has(other) == ((old self).holds(other) and not removed[..at].has(other))
-      }
-    }
-
-    @tree.remove(entry)
-  }
-
-  for at, entry in removed {
-    invariant if is_ready { @by_key.size == (old self).size() - at }
-    invariant if is_ready {
-      every key, stored in @by_key { (old self).get(key) == stored }
-    }
-
-    invariant if is_ready {
-      every other: Entry<K, P> {
-        @holds(other) == ((old self).holds(other) and not removed[..at].has(other))
-      }
-    }
-
-    @by_key.swap_remove(entry.key)
+  @rewrite(removed, kept, moved)
+  proof if is_ready { @nesting_survives(old self, removed, kept, moved) }
+  proof if is_ready { @arrivals_survive(old self, removed, kept, untraded, moved) }
+  proof if is_ready {
+    @edit_is_followed(old self, change, removed, kept, spans, moved)
   }
 }
 
@@ -336,24 +268,99 @@ spec fn Spans.holds_in_order(self, entries: [Entry<K, P>]) -> Bool {
   search_tree.is_in_order(entries) and every entry in entries { @holds(entry) }
 }
 
+// Whether `removed` has the reached entries that an edit removes and `kept` the rest, each in
+// order.
+spec fn Spans.are_sorted_out(
+  self,
+  change: Edit<P>,
+  reached: [Entry<K, P>],
+  removed: [Entry<K, P>],
+  kept: [Stub<P>],
+) -> Bool {
+  @has_slots(kept)
+    and @holds_in_order(removed)
+    and @holds_in_order(@with_keys(kept))
+    and every entry: Entry<K, P> {
+      removed.has(entry) == (reached.has(entry) and change.drops(entry.span))
+        and @with_keys(kept).has(entry) == (reached.has(entry) and not change.drops(entry.span))
+    }
+}
+
+// Whether `removed` is just what an edit removes, and `kept` is some of the other entries.
+spec fn Spans.are_chosen_for(
+  self,
+  change: Edit<P>,
+  removed: [Entry<K, P>],
+  kept: [Stub<P>],
+) -> Bool {
+  @are_dropped_by(change, removed)
+    and @has_slots(kept)
+    and @holds_in_order(@with_keys(kept))
+    and every stub in kept { not change.drops(stub.span) }
+}
+
 // Whether an edit needn't touch any entry but these: each of the others stays as it is, and no span
 // becomes identical to it.
 spec fn Spans.are_reached_by(
   self,
   change: Edit<P>,
   removed: [Entry<K, P>],
-  kept: [Entry<K, P>],
+  kept: [Stub<P>],
 ) -> Bool {
-  @are_dropped_by(change, removed)
-    and @holds_in_order(kept)
-    and (every entry in kept { not change.drops(entry.span) })
+  @are_chosen_for(change, removed, kept) and every other: Entry<K, P> {
+    if @leaves_out(other, removed, kept) {
+      other.span.start < change.replaced.start
+        and other.span.end <= change.replaced.start
+        and change.turns(other.span, other.span)
+        and every stub in kept { not change.turns(stub.span, other.span) }
+    }
+  }
+}
+
+// The same, if the edit leaves later positions where they are.
+spec fn Spans.are_reached_in_place_by(
+  self,
+  change: Edit<P>,
+  removed: [Entry<K, P>],
+  kept: [Stub<P>],
+) -> Bool {
+  @are_chosen_for(change, removed, kept) and every other: Entry<K, P> {
+    if @leaves_out(other, removed, kept) {
+      change.turns(other.span, other.span)
+        and every stub in kept { not change.turns_in_place(stub.span, other.span) }
+    }
+  }
+}
+
+// Whether an edit removes these entries, gives these spans to those that are kept, and leaves the
+// others as they are, with no span becoming identical to one of them.
+spec fn Spans.is_outcome_of(
+  self,
+  change: Edit<P>,
+  removed: [Entry<K, P>],
+  kept: [Stub<P>],
+  spans: [Span<P>],
+) -> Bool {
+  change.has_good_end()
+    and @are_chosen_for(change, removed, kept)
+    and change.turns_all(kept.map(stub => stub.span), spans)
     and every other: Entry<K, P> {
-      if @holds(other) and not removed.has(other) and not kept.has(other) {
-        other.span.start < change.replaced.start
-          and other.span.end <= change.replaced.start
-          and change.turns(other.span, other.span)
-          and every entry in kept { not change.turns(entry.span, other.span) }
+      if @leaves_out(other, removed, kept) {
+        change.turns(other.span, other.span) and every at, stub in kept {
+          change.keeps_order(other.span, other.span, stub.span, spans[at])
+            and other.span != spans[at]
+        }
       }
+    }
+}
+
+// Whether each kept entry has the span at its index, and any other that's left has the one it had.
+spec fn Spans.has_spans_from(self, was: Spans<K, P>, kept: [Stub<P>], spans: [Span<P>]) -> Bool {
+  was.has_slots(kept)
+    and kept.size == spans.size
+    and (every at, entry in was.with_keys(kept) { @get(entry.key)?.span == spans[at] })
+    and every key: K {
+      if @has(key) and not has_key(was.with_keys(kept), key) { identical(@get(key), was.get(key)) }
     }
 }
 
@@ -397,67 +404,134 @@ spec fn has_twin_in<K: Key + Copy + Owned, P: Ordered + Copy + Owned>(
   any twin in entries { twin.span == entry.span and twin.arrival == entry.arrival }
 }
 
-// Whether each entry is one of `moved`, in the place of its old self in `kept`, or else is as it
-// was.
-spec fn Spans.is_made_from(
-  self,
-  before: Spans<K, P>,
-  kept: [Entry<K, P>],
-  moved: [Entry<K, P>],
+// Whether these are the kept stubs with these spans, whatever their arrivals are.
+spec fn have_places_of<P: Ordered + Copy + Owned>(
+  moved: [Stub<P>],
+  kept: [Stub<P>],
+  spans: [Span<P>],
 ) -> Bool {
-  kept.size == moved.size
-    and (every at, was in kept {
-      before.holds(was) and @holds(moved[at]) and moved[at].key == was.key
-    })
-    and every entry: Entry<K, P> {
-      if @holds(entry) {
-        moved.has(entry) or (before.holds(entry) and not kept.has(entry))
-      }
-    }
+  moved.size == kept.size
+    and spans.size == kept.size
+    and every at, stub in moved { stub.key == kept[at].key and identical(stub.span, spans[at]) }
 }
 
-// Whether any two entries are in the order that they were, and their spans lie as they did.
-spec fn Spans.lies_like(self, before: Spans<K, P>) -> Bool {
-  every a: Entry<K, P> {
-    every b: Entry<K, P> {
-      if @holds(a) and @holds(b) {
-        before.get(a.key) is some(old_a)
-          and before.get(b.key) is some(old_b)
-          and edits.lie_alike(old_a.span, a.span, old_b.span, b.span)
-          and if old_a.precedes(old_b) { a.precedes(b) }
+proof fn Spans.reach_in_place_is_enough(
+  self,
+  change: Edit<P>,
+  reached: [Entry<K, P>],
+  removed: [Entry<K, P>],
+  kept: [Stub<P>],
+) {
+  require change.new_end == change.replaced.end and @holds_in_order(reached)
+  require @are_sorted_out(change, reached, removed, kept)
+  require every other: Entry<K, P> {
+    if @holds(other) and not reached.has(other) {
+      not other.span.crosses(change.replaced)
+        and not change.drops(other.span)
+        and every entry in reached {
+          entry.span != other.span and not change.trims(entry.span, other.span)
+        }
+    }
+  }
+
+  claim @are_reached_in_place_by(change, removed, kept)
+
+  prove every at, stub in kept {
+    reached.has(@with_keys(kept)[at]) and not change.drops(stub.span)
+  }
+
+  prove every was: Span<P> {
+    every now: Span<P> {
+      if not change.drops(was) {
+        (was.crosses(change.replaced) or change.turns(was, was))
+          and if change.turns_in_place(was, now) { was == now or change.trims(was, now) }
       }
     }
+  } by {
+    change.changes_little(was, now)
   }
 }
 
-proof fn Spans.nesting_survives(self, before: Spans<K, P>) {
-  require before.is_valid()
-    and @lies_like(before)
-    and every key, entry in @by_key { entry.key == key }
-  claim @nests() and @nests_like(before)
+proof fn Spans.edit_keeps_shape(
+  self,
+  change: Edit<P>,
+  removed: [Entry<K, P>],
+  kept: [Stub<P>],
+  spans: [Span<P>],
+  moved: [Stub<P>],
+) {
+  require @is_valid() and @is_outcome_of(change, removed, kept, spans)
+  require have_places_of(moved, kept, spans)
+  claim @keeps_shape(removed, kept, moved)
+
+  prove every i in 0..kept.size {
+    every j in 0..kept.size {
+      edits.lie_alike(kept[i].span, spans[i], kept[j].span, spans[j])
+    }
+  } by {
+    change.keeps_lie(kept[i].span, spans[i], kept[j].span, spans[j])
+  }
+
+  prove every other: Entry<K, P> {
+    every at in 0..kept.size {
+      if @leaves_out(other, removed, kept) {
+        edits.lie_alike(other.span, other.span, kept[at].span, spans[at])
+          and edits.lie_alike(kept[at].span, spans[at], other.span, other.span)
+      }
+    }
+  } by {
+    change.keeps_lie(other.span, other.span, kept[at].span, spans[at])
+  }
+}
+
+proof fn Spans.edit_keeps_order(
+  self,
+  change: Edit<P>,
+  removed: [Entry<K, P>],
+  kept: [Stub<P>],
+  spans: [Span<P>],
+  moved: [Stub<P>],
+) {
+  require @is_valid() and @is_outcome_of(change, removed, kept, spans)
+  require have_places_of(moved, kept, spans) and @keeps_shape(removed, kept, moved)
+  claim if search_tree.is_in_order(moved) { @can_rewrite(removed, kept, moved) }
+  claim if (every at, stub in kept { moved[at].arrival == stub.arrival }) {
+    are_ready_to_trade(moved)
+  }
 }
 
 // `untraded` is `moved` as it was before the arrivals were traded.
-proof fn Spans.arrival_survives(
+proof fn Spans.arrivals_survive(
   self,
-  before: Spans<K, P>,
-  entry: Entry<K, P>,
-  kept: [Entry<K, P>],
-  untraded: [Entry<K, P>],
+  was: Spans<K, P>,
+  removed: [Entry<K, P>],
+  kept: [Stub<P>],
+  untraded: [Stub<P>],
+  moved: [Stub<P>],
 ) {
-  require @holds(entry) and (before.holds(entry) or has_twin_in(entry, untraded))
-  require kept.size == untraded.size and every at, was in kept {
-    before.holds(was)
-      and was.arrival == untraded[at].arrival
-      and @get(was.key)?.span == untraded[at].span
+  require was.is_valid() and was.can_rewrite(removed, kept, moved)
+  require @is_made_from(was, removed, kept, moved) and have_traded(moved, untraded)
+  require every at, stub in kept { untraded[at].arrival == stub.arrival }
+  claim @has_arrivals_of(was)
+  claim every _, entry in @by_key { entry.arrival < was.next_arrival }
+  claim every a: Entry<K, P> {
+    every b: Entry<K, P> {
+      if @holds(a) and @holds(b) and a.arrival == b.arrival { a.span == b.span }
+    }
   }
-
-  claim @has_twins_arrival(entry, before)
 }
 
-proof fn Spans.arrivals_stay_distinct(self, before: Spans<K, P>, a: Entry<K, P>, b: Entry<K, P>) {
-  require before.has_distinct_arrivals() and before.map_and_tree_agree()
-  require @has_twins_arrival(a, before) and @has_twins_arrival(b, before)
-  claim a.arrival < before.next_arrival
-  claim if a.arrival == b.arrival { a.span == b.span }
+proof fn Spans.edit_is_followed(
+  self,
+  was: Spans<K, P>,
+  change: Edit<P>,
+  removed: [Entry<K, P>],
+  kept: [Stub<P>],
+  spans: [Span<P>],
+  moved: [Stub<P>],
+) {
+  require was.is_valid() and was.is_outcome_of(change, removed, kept, spans)
+  require have_places_of(moved, kept, spans) and @is_made_from(was, removed, kept, moved)
+  claim @has_followed(was, change)
+  claim @has_spans_from(was, kept, spans)
 }

@@ -19,17 +19,22 @@ pub data Entry<K: Key + Copy + Owned, P: Ordered + Copy + Owned> {
   arrival: Int,
 }
 
+// An entry with a number in place of its key. Edits work on these, since a key may be large.
+pub type Stub<P: Ordered + Copy + Owned> = Entry<Int, P>
+
 // Outline order: by start, then longest first, and then by arrival.
-internal fn Entry.precedes(self, other: Entry<K, P>) -> Bool {
+internal fn Entry.precedes<K: Key + Copy + Owned, P: Ordered + Copy + Owned, J: Key + Copy + Owned>(
+  self,
+  other: Entry<J, P>,
+) -> Bool {
   if @span.start != other.span.start { return @span.start < other.span.start }
   if @span.end != other.span.end { return other.span.end < @span.end }
   @arrival < other.arrival
 }
 
-// Takes the span and arrival of another entry with the same key. It's quicker than copying the key.
-internal fn Entry.move_to(edit self, moved: Entry<K, P>) {
-  @span = moved.span
-  @arrival = moved.arrival
+internal fn Entry.move_to(edit self, stub: Stub<P>) {
+  @span = stub.span
+  @arrival = stub.arrival
 }
 
 pub type Tree<K: Key + Copy + Owned, P: Ordered + Copy + Owned> = empty | node(Node<K, P>)
@@ -119,8 +124,9 @@ pub fn Tree.collect_matches_after(
   self,
   floor: Span<P>?,
   query: Query<K, P>,
-  edit found: List<Entry<K, P>>,
+  edit found: List<read Entry<K, P>>,
 ) {
+  from self
   spec is_ready = @is_valid() and @can_follow(old found)
 
   claim if is_ready { is_in_order(found) }
@@ -207,7 +213,8 @@ pub fn Tree.collect(self, edit found: List<Entry<K, P>>) {
 }
 
 // Adds the entries that start at a position or after it to found, in order.
-pub fn Tree.collect_from(self, position: P, edit found: List<Entry<K, P>>) {
+pub fn Tree.collect_from(self, position: P, edit found: List<read Entry<K, P>>) {
+  from self
   spec is_ready = @is_valid() and @can_follow(old found)
 
   claim if is_ready { is_in_order(found) }
@@ -228,7 +235,8 @@ pub fn Tree.collect_from(self, position: P, edit found: List<Entry<K, P>>) {
 
 // Adds the entries that come wholly after this one to found, in order. It doesn't visit those
 // inside it, however many there are.
-pub fn Tree.collect_right_of(self, first: Entry<K, P>, edit found: List<Entry<K, P>>) {
+pub fn Tree.collect_right_of(self, first: Entry<K, P>, edit found: List<read Entry<K, P>>) {
+  from self
   spec is_ready = @is_valid() and @can_follow(old found)
 
   claim if is_ready { is_in_order(found) }
@@ -247,10 +255,10 @@ pub fn Tree.collect_right_of(self, first: Entry<K, P>, edit found: List<Entry<K,
   node.right.collect_right_of(first, edit found)
 }
 
-// Puts each entry of `after` in the place of the stored one that's at the same index of `before`.
-// Both lists have to be in order, and each new entry has to belong just where the old one was. Then
-// the tree keeps its shape, and only the paths to those entries are visited.
-internal fn Tree.substitute(edit self, before: [Entry<K, P>], after: [Entry<K, P>]) {
+// Moves each entry that has the span and arrival of a stub in `before` to those of the stub at the
+// same index of `after`. Both lists have to be in order, and each entry has to belong just where it
+// was. Then the tree keeps its shape, and only the paths to those entries are visited.
+internal fn Tree.substitute(edit self, before: [Stub<P>], after: [Stub<P>]) {
   spec is_ready = (old self).can_be_edited() and (old self).has_places_for(before, after)
 
   require before.size == after.size
@@ -258,25 +266,24 @@ internal fn Tree.substitute(edit self, before: [Entry<K, P>], after: [Entry<K, P
   claim before broken(_) { not is_ready }
   claim if is_ready { @is_valid() and @height() == (old self).height() }
   claim if is_ready {
-    every entry: Entry<K, P> {
-      @has(entry) == (after.has(entry) or ((old self).has(entry) and not before.has(entry)))
-    }
+    every entry: Entry<K, P> { @has(entry) == (old self).turns_into(entry, before, after) }
   }
 
   claim @count() == (old self).count()
 
   if before.is_empty() { return }
   :node(node) = edit self else return
-  on_left = before.partition_point(entry => entry.precedes(node.entry))
+  on_left = before.partition_point(stub => stub.precedes(node.entry))
   is_here = on_left < before.size and not node.entry.precedes(before[on_left])
   on_right = on_left + Int(is_here)
 
-  // These steps spare a user's release a long search, and text positions need them.
+  // These steps spare a user's release a long search.
   prove if is_ready {
-    every at, entry in before {
-      node.left.has(entry) == (at < on_left)
-        and node.right.has(entry) == (on_right <= at)
-        and (entry == node.entry) == (on_left <= at < on_right)
+    every entry: Entry<K, P> {
+      (if node.left.has(entry) { entry.is_among(before) == entry.is_among(before[..on_left]) })
+        and if node.right.has(entry) {
+          entry.is_among(before) == entry.is_among(before[on_right..])
+        }
     }
   }
 
@@ -288,11 +295,10 @@ internal fn Tree.substitute(edit self, before: [Entry<K, P>], after: [Entry<K, P
     node.right.has_places_for(before[on_right..], after[on_right..])
   }
 
-  spec middle = if is_here { after[on_left] } else { node.entry }
-  node.left.substitute(before[..on_left], after[..on_left])
-  node.right.substitute(before[on_right..], after[on_right..])
+  if on_left > 0 { node.left.substitute(before[..on_left], after[..on_left]) }
+  if on_right < before.size { node.right.substitute(before[on_right..], after[on_right..]) }
   if is_here { node.entry.move_to(after[on_left]) }
-  prove if is_ready { node.entry == middle and node.is_ordered() }
+  prove if is_ready { node.is_ordered() }
   node.refresh()
 }
 
@@ -341,6 +347,36 @@ internal fn Tree.remove(edit self, entry: Entry<K, P>) {
   }
 
   node.rebalance()
+}
+
+// Removes some entries, which have to be in the tree and in order.
+internal fn Tree.remove_all(edit self, removed: [Entry<K, P>]) {
+  spec is_ready = (old self).can_be_edited()
+    and is_in_order(removed)
+    and every entry in removed { (old self).has(entry) }
+
+  claim never panics except ["deep recursion", broken]
+  claim before broken(_) { not is_ready }
+  claim if is_ready {
+    @can_be_edited() and @count() == (old self).count() - removed.size
+  }
+
+  claim if is_ready {
+    every other: Entry<K, P> {
+      @has(other) == ((old self).has(other) and not removed.has(other))
+    }
+  }
+
+  for at, entry in removed {
+    invariant if is_ready { @can_be_edited() and @count() == (old self).count() - at }
+    invariant if is_ready {
+      every other: Entry<K, P> {
+        @has(other) == ((old self).has(other) and not removed[..at].has(other))
+      }
+    }
+
+    @remove(entry)
+  }
 }
 
 fn Tree.remove_first(edit self) -> Entry<K, P> {
@@ -546,20 +582,37 @@ spec fn Tree.can_follow(self, found: [Entry<K, P>]) -> Bool {
   }
 }
 
-// Whether each entry of `after` has the key of the stored one at its index of `before`, and belongs
-// just where that one is.
-pub spec fn Tree.has_places_for(self, before: [Entry<K, P>], after: [Entry<K, P>]) -> Bool {
+// Whether each entry that's at a stub of `before` still belongs there once it's moved to `after`'s.
+pub spec fn Tree.has_places_for(self, before: [Stub<P>], after: [Stub<P>]) -> Bool {
   before.size == after.size
     and is_in_order(before)
     and is_in_order(after)
-    and (every at, entry in before { @has(entry) and after[at].key == entry.key })
     and every other: Entry<K, P> {
-      if @has(other) and not before.has(other) {
-        every at, entry in before {
-          if other.precedes(entry) { other.precedes(after[at]) } else { after[at].precedes(other) }
+      if @has(other) and not other.is_among(before) {
+        every at, stub in before {
+          if other.precedes(stub) { other.precedes(after[at]) } else { after[at].precedes(other) }
         }
       }
     }
+}
+
+// Whether a substitution leaves this entry alone, or moves one of the tree's to it.
+pub spec fn Tree.turns_into(self, entry: Entry<K, P>, before: [Stub<P>], after: [Stub<P>]) -> Bool {
+  (@has(entry) and not entry.is_among(before)) or any at in 0..min(before.size, after.size) {
+    entry.is_at(after[at]) and @has(entry.moved_to(before[at]))
+  }
+}
+
+pub spec fn Entry.is_at(self, stub: Stub<P>) -> Bool {
+  @span == stub.span and @arrival == stub.arrival
+}
+
+pub spec fn Entry.is_among(self, stubs: [Stub<P>]) -> Bool {
+  any stub in stubs { @is_at(stub) }
+}
+
+pub spec fn Entry.moved_to(self, stub: Stub<P>) -> Entry<K, P> {
+  Entry { key: @key, span: stub.span, arrival: stub.arrival }
 }
 
 spec fn Tree.lacks_arrival(self, arrival: Int) -> Bool {

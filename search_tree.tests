@@ -26,6 +26,8 @@ fn listed(tree: Tree<Int, Int>) -> List<Entry<Int, Int>> {
   found
 }
 
+fn copies(found: [read Entry<Int, Int>]) -> List<Entry<Int, Int>> { found.map(entry => copy entry) }
+
 fn in_outline_order(entries: [Entry<Int, Int>]) -> List<Entry<Int, Int>> {
   entries.sorted_by(entry => (entry.span.start, -entry.span.end, entry.arrival))
 }
@@ -61,15 +63,15 @@ test "a search finds what a scan does" (
   expect tree.last_match(:covering(selection))
     == all.last_where(entry => entry.span.encloses(selection))
 
-  var inside = List<Entry<Int, Int>>()
+  var inside = List<read Entry<Int, Int>>()
   tree.collect_matches_after(selection, :before(b), edit inside)
-  expect inside == all.filter(entry => {
+  expect copies(inside) == all.filter(entry => {
     (selection.start, -selection.end) < (entry.span.start, -entry.span.end) and entry.span.start < b
   })
 
-  var later = List<Entry<Int, Int>>()
+  var later = List<read Entry<Int, Int>>()
   tree.collect_from(a, edit later)
-  expect later == all.filter(entry => a <= entry.span.start)
+  expect copies(later) == all.filter(entry => a <= entry.span.start)
 }
 
 test "the entries right of one are those that follow it, and aren't inside it" (
@@ -78,9 +80,9 @@ test "the entries right of one are those that follow it, and aren't inside it" (
   tree = tree_of(entries_for(ends))
   all = listed(tree)
   for at, first in all {
-    var later = List<Entry<Int, Int>>()
+    var later = List<read Entry<Int, Int>>()
     tree.collect_right_of(first, edit later)
-    expect later == all[at + 1..].filter(entry => {
+    expect copies(later) == all[at + 1..].filter(entry => {
       not first.span.encloses(entry.span) and not first.span.crosses(entry.span)
     })
   }

@@ -11,11 +11,11 @@ pub module
 // `never panics` leaves out "deep recursion", since it can't see how much stack a caller has left,
 // but Tree.stays_shallow proves that the tree has at most 113 levels.
 
-part following, appending
+part following, appending, rewriting
 
 import ./edits { Edit, Integer }
 import ./geometry
-import ./search_tree { Query, Tree }
+import ./search_tree { Query, Stub, Tree }
 
 pub type Span<P: Ordered + Copy + Owned> = geometry.Span<P>
 pub type OutOfOrder = geometry.OutOfOrder
@@ -476,6 +476,16 @@ pub fn Spans.follow_edit<K: Key + Copy + Owned, P: Ordered + Copy + Owned + Inte
     @reached_by(change)
   }
 
+  prove every position: P {
+    if new_end == replaced.end { wanted.shifts(position, position) }
+  }
+
+  prove every entry: Entry<K, P> {
+    if was_valid and @holds(entry) and wanted.overflows(entry.span.end) {
+      kept.map(stub => stub.span).has(entry.span)
+    }
+  }
+
   spans = change.shift_all(kept.map(entry => entry.span))
   @store(removed, kept, spans, change)
   removed
@@ -581,8 +591,26 @@ pub fn Spans.follow_append<K: Key + Copy + Owned, P: Ordered + Copy + Owned + In
 
   named = @get(key) else fail UnknownKey {}
   change = Edit(named.span.at_end(), new_end, :ending_there)
+  prove every position: P {
+    if new_end == named.span.end { not insertion_after(named, new_end).overflows(position) }
+  } by {
+    prove insertion_after(named, new_end).shifts(position, position)
+  }
+
   if new_end == named.span.end { return }
   reached = @reached_by_append(named)
+  prove every entry: Entry<K, P> {
+    if was_valid and @holds(entry) and named.span.end < entry.span.end {
+      @with_keys(reached).has(entry) and reached.map(stub => stub.span).has(entry.span)
+    }
+  }
+
+  prove if was_valid {
+    every at, stub in reached {
+      @holds(@with_keys(reached)[at]) and @with_keys(reached)[at].span == stub.span
+    }
+  }
+
   spans = change.shift_all(reached.map(entry => entry.span))
   @store_append(named, reached, spans, new_end)
 }

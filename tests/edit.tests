@@ -209,3 +209,15 @@ test "a function is asked about each later position, even if the edit keeps its 
   expect asked == [2, 4, 6]
   expect listed(all.entries()) == "a 0..12, b 14..16"
 }
+
+test "spans are found by their keys after an edit, however scattered their arrivals are" {
+  var all = spans_of([("gone", 0, 1), ("a", 2, 4)])
+  for _ in 0..each(0..40) {
+    all.insert("passing", Span(0, 0))
+    _ = all.remove("passing")
+  }
+
+  all.insert("b", Span(4, 6))
+  expect listed(all.follow_edit(Span(0, 2), 1)) == "gone 0..1"
+  expect all.get("a")?.span == Span(1, 3) and all.get("b")?.span == Span(3, 5)
+}
