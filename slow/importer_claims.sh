@@ -55,3 +55,31 @@ STET
 
 stet release
 out/main
+
+# Floats are the hardest to prove, since 0.0 and -0.0 are equal without being the same.
+cat > src/main.stet <<'STET'
+import local/spans { Span, Spans }
+
+type Timeline { phases: Spans<Text, F64> }
+  claim @phases.is_valid()
+
+fn stretch(edit timeline: Timeline, replaced: Span<F64>, new_end: F64) {
+  _ = timeline.phases.follow_edit_by(replaced, new_end, time => time + 0.5)
+}
+
+fn prolong(edit timeline: Timeline, key: Text, new_end: F64) {
+  timeline.phases.follow_append_by(key, new_end, time => time + 0.5)
+}
+
+fn main() -> u8 {
+  var timeline = Timeline { phases: Spans.new() }
+  timeline.phases.insert("phase", Span(0.0, 4.0))
+  stretch(edit timeline, Span(1.0, 2.0), 2.5)
+  if timeline.phases.get("phase")?.span != Span(0.0, 4.5) { return 1 }
+  prolong(edit timeline, "phase", 5.0)
+  if timeline.phases.get("phase")?.span == Span(0.0, 5.0) { 0 } else { 1 }
+}
+STET
+
+stet release
+out/main
