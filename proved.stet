@@ -273,6 +273,27 @@ pub fn append_by_table(
   all.follow_append_by(key, new_end, at => answers.get(at) else fail NoAnswer {})
 }
 
+// A user's release proves the claims that theirs rest on again, for their own types. Floats make
+// that hardest, since 0.0 and -0.0 are equal without being the same, so every change to a
+// collection is proved for them here too.
+pub fn timeline_stays_valid(
+  edit all: Spans<Text, F64>,
+  key: Text,
+  span: Span<F64>,
+  new_end: F64,
+  growth: Growth,
+  delay: F64,
+) {
+  proved require all.is_valid()
+  claim all.is_valid()
+
+  all.insert(key, span)
+  _ = all.follow_edit_by(span, new_end, time => time + delay, growth)
+  all.follow_append_by(key, new_end, time => time + delay)
+  _ = all.remove(key)
+  _ = all.insert_cut(span, number => "{key} {number}")
+}
+
 // Whether each point of an append's text is in the named span, and in none that was inside it.
 spec fn has_new_text(
   all: Spans<Text, Int>,
