@@ -16,9 +16,25 @@ fn Spans.reached_by_append(self, named: Entry<K, P>) -> List<Stub<P>> {
   @tree.collect_matches_after(none, :above(named), edit above)
   above.push(named)
   @tree.collect_right_of(named, edit later)
+  proof if is_ready {
+    prove every entry in above { @holds(entry) and (entry == named or entry.is_above(named)) }
+    prove every entry in later { @holds(entry) and named.is_left_of(entry) }
+    @join_in_order(above, later)
+  }
+
   reached = above + later
+  prove every entry: Entry<K, P> {
+    if is_ready {
+      reached.has(entry)
+        == (@holds(entry) and (entry == named or entry.is_above(named) or named.is_left_of(entry)))
+    }
+  }
+
   guesses = @guess_slots(reached.size)
-  reached.map(entry => @stub_of(entry, guesses))
+  stubs = reached.map(entry => @stub_of(entry, guesses))
+  prove if is_ready { @are_stubs_of(stubs, reached) }
+  prove if is_ready { @has_slots(stubs) and identical(@with_keys(stubs), reached) }
+  stubs
 }
 
 // Carries out an append whose outcome is known, so that nothing can fail midway. `spans` is what
@@ -38,13 +54,7 @@ fn Spans.store_append(
   claim if is_ready { @is_valid() }
   claim if is_ready { @has_appended(old self, named, new_end) }
   claim if is_ready { @nests_like(old self) }
-  claim if is_ready {
-    every at, was in (old self).with_keys(reached) {
-      @get(was.key) is some(now)
-        and now.span.end == spans[at].end
-        and if named.is_left_of(was) { now.span.start == spans[at].start }
-    }
-  }
+  claim if is_ready { @has_later_positions_from(old self, named, reached, spans) }
 
   moved = List.filled_by(reached.size, at => {
     start = if named.precedes(reached[at]) { spans[at].start } else { reached[at].span.start }
@@ -70,30 +80,59 @@ internal spec fn insertion_after<K: Key + Copy + Owned, P: Ordered + Copy + Owne
   Edit<P> { replaced: named.span.at_end(), new_end, growth: :ending_there }
 }
 
-// Whether an append has kept every key and arrival, grown the named span and those above it, moved
-// those after it, and left the rest alone. Of a position beyond the old end, this only says that it
-// stays beyond the new one.
+// Whether an append has kept every key, and done what it should to each entry.
 internal spec fn Spans.has_appended(
   self,
   before: Spans<K, P>,
   named: Entry<K, P>,
   new_end: P,
 ) -> Bool {
-  change = insertion_after(named, new_end)
   every key: K {
     if before.get(key) is some(was) {
-      @get(key) is some(now)
-        and now.arrival == was.arrival
-        and if was == named or was.is_above(named) {
-          now.span.start == was.span.start and change.follows(was.span.end, now.span.end)
-        } else if named.is_left_of(was) {
-          change.follows(was.span.start, now.span.start)
-            and change.follows(was.span.end, now.span.end)
-        } else {
-          now.span == was.span
-        }
+      @get(key) is some(now) and is_appended(was, now, named, new_end)
     } else {
       not @has(key)
+    }
+  }
+}
+
+// An append keeps every arrival, grows the named span and those above it, moves those after it, and
+// leaves the rest alone. Of a position beyond the old end, this only says that it stays beyond the
+// new one.
+spec fn is_appended<K: Key + Copy + Owned, P: Ordered + Copy + Owned>(
+  was: Entry<K, P>,
+  now: Entry<K, P>,
+  named: Entry<K, P>,
+  new_end: P,
+) -> Bool {
+  change = insertion_after(named, new_end)
+  now.arrival == was.arrival
+    and if was == named or was.is_above(named) {
+      now.span.start == was.span.start and change.follows(was.span.end, now.span.end)
+    } else if named.is_left_of(was) {
+      change.follows(was.span.start, now.span.start) and change.follows(was.span.end, now.span.end)
+    } else {
+      now.span == was.span
+    }
+}
+
+// Whether each entry with a position beyond the named one's end has it from the span at its index.
+spec fn Spans.has_later_positions_from(
+  self,
+  was: Spans<K, P>,
+  named: Entry<K, P>,
+  reached: [Stub<P>],
+  spans: [Span<P>],
+) -> Bool {
+  every key: K {
+    if was.get(key) is some(earlier)
+        and @get(key) is some(now)
+        and named.span.end < earlier.span.end {
+      any at in 0..min(reached.size, spans.size) {
+        reached[at].span == earlier.span
+          and now.span.end == spans[at].end
+          and if named.span.end < earlier.span.start { now.span.start == spans[at].start }
+      }
     }
   }
 }
@@ -171,6 +210,45 @@ proof fn Spans.append_is_followed(
 ) {
   require was.is_valid() and was.can_append(named, new_end, reached, spans)
   require have_grown(moved, named, reached, spans) and @is_made_from(was, [], reached, moved)
+  require was.can_rewrite([], reached, moved)
   claim @has_appended(was, named, new_end)
+  claim @has_later_positions_from(was, named, reached, spans)
   claim @has_distinct_arrivals() and every _, entry in @by_key { entry.arrival < was.next_arrival }
+
+  prove every key: K { @has_origin(key, was, [], reached, moved) } by {
+    @origin_is_known(key, was, [], reached, moved)
+  }
+
+  prove every key: K {
+    if was.has(key) { @has(key) }
+  }
+
+  prove every key: K {
+    if @get(key) is some(now) {
+      was.get(key) is some(earlier) and is_appended(earlier, now, named, new_end)
+    }
+  } by {
+    @entry_follows_append(key, was, named, new_end, reached, spans, moved)
+  }
+}
+
+proof fn Spans.entry_follows_append(
+  self,
+  key: K,
+  was: Spans<K, P>,
+  named: Entry<K, P>,
+  new_end: P,
+  reached: [Stub<P>],
+  spans: [Span<P>],
+  moved: [Stub<P>],
+) {
+  require was.is_valid() and was.can_append(named, new_end, reached, spans)
+  require have_grown(moved, named, reached, spans) and @has_origin(key, was, [], reached, moved)
+  claim if @get(key) is some(now) {
+    was.get(key) is some(earlier) and is_appended(earlier, now, named, new_end)
+  }
+
+  prove every at, entry in was.with_keys(reached) {
+    is_appended(entry, entry.moved_to(moved[at]), named, new_end)
+  }
 }

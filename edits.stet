@@ -120,9 +120,15 @@ pub fn Edit.move_all<P: Ordered + Copy + Owned, E>(
   new_position: fn(P) -> P fails E,
 ) -> List<Span<P>> fails EditRefusal | E {
   spec is_ready = @has_good_end() and @keeps_all(spans)
+  spec is_consistent = every a: P {
+    every b: P {
+      if a == b and new_position(a) returns new_a {
+        new_position(b) returns new_b and (new_a == new_b or identical(new_a, new_b))
+      }
+    }
+  }
 
-  claim before ends_swapped() { not is_ready }
-  claim succeeds == every a: P {
+  spec answers_well = every a: P {
     every b: P {
       if @is_later_in(spans, a) and @is_later_in(spans, b) {
         new_position(a) returns new_a
@@ -132,9 +138,11 @@ pub fn Edit.move_all<P: Ordered + Copy + Owned, E>(
     }
   }
 
+  claim before ends_swapped() { not is_ready }
   claim if succeeds { result.size == spans.size }
   claim if is_ready and succeeds { @turns_all(spans, result) }
-  claim if is_ready and succeeds {
+  claim if is_consistent { succeeds == answers_well }
+  claim if is_consistent and is_ready and succeeds {
     every at, span in spans {
       (if @replaced.end < span.start { new_position(span.start) == result[at].start })
         and if @replaced.end < span.end { new_position(span.end) == result[at].end }
@@ -142,8 +150,48 @@ pub fn Edit.move_all<P: Ordered + Copy + Owned, E>(
   }
 
   asked = @later_positions(spans)
+  prove every position in asked { @is_later_in(spans, position) }
   answers = asked.map(new_position)
+  prove if answers_well {
+    every j in 0..asked.size {
+      every i in 0..j + 1 { @accepts(asked[i], answers[i], asked[j], answers[j]) }
+    }
+  }
+
+  prove if answers_well {
+    rise(answers) and every answer in answers { @new_end < answer and answer == answer }
+  }
+
   if not rise_beyond(@new_end, answers) { fail EditRefusal.bad_answers }
+  prove @are_answers_for(spans, asked, answers)
+  prove every position: P {
+    every at in 0..asked.size {
+      if is_consistent and asked[at] == position {
+        new_position(position) returns answer and answer == answers[at]
+      }
+    }
+  }
+
+  @move_all_to(spans, asked, answers)
+}
+
+// Moves each position that was asked about to the answer at its index.
+fn Edit.move_all_to(self, spans: [Span<P>], asked: [P], answers: [P]) -> List<Span<P>> {
+  spec is_ready = @has_good_end() and @keeps_all(spans)
+
+  require asked.size == answers.size
+  claim before ends_swapped() { not (is_ready and @are_answers_for(spans, asked, answers)) }
+  claim result.size == spans.size
+  claim if is_ready and @are_answers_for(spans, asked, answers) {
+    every at, span in spans {
+      @turns(span, result[at])
+        and @is_answered(span.start, result[at].start, asked, answers)
+        and @is_answered(span.end, result[at].end, asked, answers)
+    }
+  }
+
+  claim if is_ready and @are_answers_for(spans, asked, answers) { @turns_all(spans, result) }
+
   spans.map(span => @move(span, position => answers[index_of(position, asked)]))
 }
 
@@ -154,7 +202,9 @@ fn Edit.later_positions(self, spans: [Span<P>]) -> List<P> {
 
   var positions = spans.map(span => span.start) + spans.map(span => span.end)
   positions.retain(position => @replaced.end < position)
+  prove every position: P { positions.has(position) == @is_later_in(spans, position) }
   positions.sort()
+  prove every position: P { positions.has(position) == @is_later_in(spans, position) }
   positions.dedup()
   positions
 }
@@ -336,6 +386,24 @@ pub spec fn Edit.accepts(self, a: P, new_a: P, b: P, new_b: P) -> Bool {
   @new_end < new_a and new_a == new_a and if a < b { new_a < new_b }
 }
 
+// Whether `asked` has every later position, in order, and `answers` has good answers for them.
+spec fn Edit.are_answers_for(self, spans: [Span<P>], asked: [P], answers: [P]) -> Bool {
+  rise(asked)
+    and rise(answers)
+    and (every answer in answers { @new_end < answer and answer == answer })
+    and every span in spans {
+      (if @replaced.end < span.start { asked.has(span.start) })
+        and if @replaced.end < span.end { asked.has(span.end) }
+    }
+}
+
+// Whether a position, if it's a later one, has moved to its answer.
+spec fn Edit.is_answered(self, was: P, now: P, asked: [P], answers: [P]) -> Bool {
+  if @replaced.end < was {
+    any at in 0..min(asked.size, answers.size) { asked[at] == was and answers[at] == now }
+  }
+}
+
 spec fn rise<P: Ordered + Copy + Owned>(positions: [P]) -> Bool {
   every j in 0..positions.size {
     every i in 0..j { positions[i] < positions[j] }
@@ -354,4 +422,14 @@ pub proof fn Edit.changes_little(self, was: Span<P>, now: Span<P>) {
   require @new_end == @replaced.end and not @drops(was)
   claim was.crosses(@replaced) or @turns(was, was)
   claim if @turns_in_place(was, now) { was == now or @trims(was, now) }
+}
+
+pub proof fn alike_keeps_order<P: Ordered + Copy + Owned>(
+  a: Span<P>,
+  new_a: Span<P>,
+  b: Span<P>,
+  new_b: Span<P>,
+) {
+  require not a.comes_after(b) and not a.crosses(b) and lie_alike(a, new_a, b, new_b)
+  claim not new_a.comes_after(new_b)
 }

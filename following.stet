@@ -14,12 +14,47 @@ fn Spans.reached_by(self, change: Edit<P>) -> (List<Entry<K, P>>, List<Stub<P>>)
   var earlier = List<read Entry<K, P>>(), later = List<read Entry<K, P>>()
   @tree.collect_matches_after(none, @earlier_spans_reached_by(change), edit earlier)
   @tree.collect_from(change.replaced.start, edit later)
-  @sort_out(change, earlier + later)
+  proof if is_ready {
+    prove every entry in earlier { @holds(entry) and entry.span.start < change.replaced.start }
+    prove every entry in later { @holds(entry) and change.replaced.start <= entry.span.start }
+    @join_in_order(earlier, later)
+  }
+
+  reached = earlier + later
+  prove every other: Entry<K, P> {
+    if is_ready and @holds(other) and not reached.has(other) { @is_spared(other.span, change) }
+  }
+
+  prove every other: Entry<K, P> {
+    every entry: Entry<K, P> {
+      if is_ready and @holds(other) and reached.has(entry) and entry.span == other.span {
+        reached.has(other)
+      }
+    }
+  }
+
+  (removed, kept) = @sort_out(change, reached)
+  proof if is_ready { @the_rest_are_spared(change, reached, removed, kept) }
+  (removed, kept)
 }
 
 // Of the spans that start before an edit, it reaches those that run across its start. Any number
 // may end just there, so those are left out unless they grow or may have to trade arrivals.
 fn Spans.earlier_spans_reached_by(self, change: Edit<P>) -> Query<K, P> {
+  claim result is :across(_) | :up_to(_) | :covering(_)
+  claim every entry: Entry<K, P> {
+    if result.matches(entry) { entry.span.start < change.replaced.start }
+  }
+
+  claim every other: Entry<K, P> {
+    if @is_valid()
+        and change.has_good_end()
+        and @holds(other)
+        and other.span.start < change.replaced.start {
+      result.matches(other) or @is_spared(other.span, change)
+    }
+  }
+
   start = change.replaced.start
   if change.move_end(start) != start { return :up_to(start) }
   innermost = @tree.last_match(:across(start)) else return :across(start)
@@ -99,14 +134,27 @@ fn Spans.sort_out(
   guesses = @guess_slots(reached.size)
   var removed = List<Entry<K, P>>(), kept = List<Stub<P>>()
   kept.reserve(reached.size)
+  spec var kept_entries: [Entry<K, P>] = []
   for at, entry in reached {
-    invariant if is_ready { @are_sorted_out(change, reached[..at], removed, kept) }
+    invariant if is_ready { @are_stubs_of(kept, kept_entries) }
+    invariant if is_ready { are_chosen_from(removed, reached, at, change, true) }
+    invariant if is_ready { are_chosen_from(kept_entries, reached, at, change, false) }
+
+    proof if is_ready {
+      one_more_is_chosen(removed, reached, at, change, true)
+      one_more_is_chosen(kept_entries, reached, at, change, false)
+    }
 
     if change.removes(entry.span) {
       removed.push(entry)
     } else {
       kept.push(@stub_of(entry, guesses))
+      spec kept_entries = kept_entries + [entry]
     }
+  }
+
+  prove if is_ready {
+    @has_slots(kept) and identical(@with_keys(kept), kept_entries)
   }
 
   (removed, kept)
@@ -130,7 +178,7 @@ fn Spans.store(
   claim if is_ready { @has_followed(old self, change) }
   claim if is_ready { @nests_like(old self) }
   claim if is_ready { @has_arrivals_of(old self) }
-  claim if is_ready { @has_spans_from(old self, kept, spans) }
+  claim if is_ready { @has_spans_from(old self, removed, kept, spans) }
 
   var moved = List.filled_by(kept.size, at => Entry { ..kept[at], span: spans[at] })
   proof if is_ready {
@@ -146,9 +194,10 @@ fn Spans.store(
   }
 
   @rewrite(removed, kept, moved)
-  proof if is_ready { @nesting_survives(old self, removed, kept, moved) }
-  proof if is_ready { @arrivals_survive(old self, removed, kept, untraded, moved) }
   proof if is_ready {
+    @nesting_survives(old self, removed, kept, moved)
+    @arrivals_survive(old self, removed, kept, untraded, moved)
+    @arrivals_stay_distinct(old self)
     @edit_is_followed(old self, change, removed, kept, spans, moved)
   }
 }
@@ -268,6 +317,24 @@ spec fn Spans.holds_in_order(self, entries: [Entry<K, P>]) -> Bool {
   search_tree.is_in_order(entries) and every entry in entries { @holds(entry) }
 }
 
+// Whether these are the entries before `end` that an edit drops, or else those that it doesn't.
+spec fn are_chosen_from<K: Key + Copy + Owned, P: Ordered + Copy + Owned>(
+  chosen: [Entry<K, P>],
+  reached: [Entry<K, P>],
+  end: Int,
+  change: Edit<P>,
+  are_dropped: Bool,
+) -> Bool {
+  0 <= end <= reached.size
+    and search_tree.is_in_order(chosen)
+    and (every entry in chosen {
+      change.drops(entry.span) == are_dropped and any at in 0..end { identical(reached[at], entry) }
+    })
+    and every at in 0..end {
+      if change.drops(reached[at].span) == are_dropped { chosen.has(reached[at]) }
+    }
+}
+
 // Whether `removed` has the reached entries that an edit removes and `kept` the rest, each in
 // order.
 spec fn Spans.are_sorted_out(
@@ -283,6 +350,18 @@ spec fn Spans.are_sorted_out(
     and every entry: Entry<K, P> {
       removed.has(entry) == (reached.has(entry) and change.drops(entry.span))
         and @with_keys(kept).has(entry) == (reached.has(entry) and not change.drops(entry.span))
+    }
+}
+
+// Whether a span lies before an edit and stays as it is, and no other becomes identical to it.
+spec fn Spans.is_spared(self, span: Span<P>, change: Edit<P>) -> Bool {
+  span.start < change.replaced.start
+    and span.end <= change.replaced.start
+    and change.turns(span, span)
+    and every entry: Entry<K, P> {
+      if @holds(entry) and not change.drops(entry.span) and change.turns(entry.span, span) {
+        entry.span == span
+      }
     }
 }
 
@@ -354,14 +433,22 @@ spec fn Spans.is_outcome_of(
     }
 }
 
-// Whether each kept entry has the span at its index, and any other that's left has the one it had.
-spec fn Spans.has_spans_from(self, was: Spans<K, P>, kept: [Stub<P>], spans: [Span<P>]) -> Bool {
-  was.has_slots(kept)
-    and kept.size == spans.size
-    and (every at, entry in was.with_keys(kept) { @get(entry.key)?.span == spans[at] })
-    and every key: K {
-      if @has(key) and not has_key(was.with_keys(kept), key) { identical(@get(key), was.get(key)) }
+// Whether each entry that's left has the span at its index in `kept`, or else wasn't touched.
+spec fn Spans.has_spans_from(
+  self,
+  was: Spans<K, P>,
+  removed: [Entry<K, P>],
+  kept: [Stub<P>],
+  spans: [Span<P>],
+) -> Bool {
+  every key: K {
+    if was.get(key) is some(earlier) and @get(key) is some(now) {
+      (was.leaves_out(earlier, removed, kept) and identical(now, earlier))
+        or any at in 0..min(kept.size, spans.size) {
+          kept[at].span == earlier.span and now.span == spans[at]
+        }
     }
+  }
 }
 
 // Whether the entries would be in order, if those with identical spans had rising arrivals.
@@ -395,9 +482,9 @@ spec fn have_traded<K: Key + Copy + Owned, P: Ordered + Copy + Owned>(
   }
 }
 
-spec fn has_twin_in<K: Key + Copy + Owned, P: Ordered + Copy + Owned>(
+spec fn has_twin_in<K: Key + Copy + Owned, P: Ordered + Copy + Owned, J: Key + Copy + Owned>(
   entry: Entry<K, P>,
-  entries: [Entry<K, P>],
+  entries: [Entry<J, P>],
 ) -> Bool {
   opaque
 
@@ -413,6 +500,81 @@ spec fn have_places_of<P: Ordered + Copy + Owned>(
   moved.size == kept.size
     and spans.size == kept.size
     and every at, stub in moved { stub.key == kept[at].key and identical(stub.span, spans[at]) }
+}
+
+proof fn one_more_is_chosen<K: Key + Copy + Owned, P: Ordered + Copy + Owned>(
+  chosen: [Entry<K, P>],
+  reached: [Entry<K, P>],
+  at: Int,
+  change: Edit<P>,
+  are_dropped: Bool,
+) {
+  require search_tree.is_in_order(reached) and at < reached.size
+  require are_chosen_from(chosen, reached, at, change, are_dropped)
+  claim if change.drops(reached[at].span) == are_dropped {
+    are_chosen_from(chosen + [reached[at]], reached, at + 1, change, are_dropped)
+  } else {
+    are_chosen_from(chosen, reached, at + 1, change, are_dropped)
+  }
+
+  prove every entry in chosen { entry.precedes(reached[at]) }
+}
+
+proof fn Spans.the_rest_are_spared(
+  self,
+  change: Edit<P>,
+  reached: [Entry<K, P>],
+  removed: [Entry<K, P>],
+  kept: [Stub<P>],
+) {
+  require @holds_in_order(reached) and @are_sorted_out(change, reached, removed, kept)
+  require every other: Entry<K, P> {
+    if @holds(other) and not reached.has(other) {
+      @is_spared(other.span, change) and every entry in reached { entry.span != other.span }
+    }
+  }
+
+  claim @are_reached_by(change, removed, kept)
+
+  prove every at, stub in kept {
+    @holds(@with_keys(kept)[at])
+      and reached.has(@with_keys(kept)[at])
+      and not change.drops(stub.span)
+  }
+}
+
+proof fn Spans.later_positions_are_kept(self, change: Edit<P>, kept: [Stub<P>]) {
+  require @has_slots(kept) and @holds_in_order(@with_keys(kept))
+  require every entry: Entry<K, P> {
+    if @holds(entry) and change.replaced.end < entry.span.end { @with_keys(kept).has(entry) }
+  }
+
+  claim every position: P {
+    change.is_later_in(kept.map(stub => stub.span), position)
+      == @has_later(change.replaced, position)
+  }
+
+  prove every at, stub in kept {
+    @holds(@with_keys(kept)[at]) and @with_keys(kept)[at].span == stub.span
+  }
+
+  prove every entry: Entry<K, P> {
+    if @holds(entry) and change.replaced.end < entry.span.end {
+      kept.map(stub => stub.span).has(entry.span)
+    }
+  }
+}
+
+proof fn Spans.reach_is_enough(
+  self,
+  change: Edit<P>,
+  removed: [Entry<K, P>],
+  kept: [Stub<P>],
+  spans: [Span<P>],
+) {
+  require change.has_good_end() and @are_reached_by(change, removed, kept)
+  require change.turns_all(kept.map(stub => stub.span), spans)
+  claim @is_outcome_of(change, removed, kept, spans)
 }
 
 proof fn Spans.reach_in_place_is_enough(
@@ -498,6 +660,35 @@ proof fn Spans.edit_keeps_order(
   claim if (every at, stub in kept { moved[at].arrival == stub.arrival }) {
     are_ready_to_trade(moved)
   }
+
+  prove every j in 0..kept.size {
+    every i in 0..j {
+      kept[i].arrival != kept[j].arrival and not moved[i].span.comes_after(moved[j].span)
+    }
+  } by {
+    prove @holds(@with_keys(kept)[i]) and @holds(@with_keys(kept)[j]) and kept[i].precedes(kept[j])
+    edits.alike_keeps_order(kept[i].span, moved[i].span, kept[j].span, moved[j].span)
+  }
+
+  prove every other: Entry<K, P> {
+    every at in 0..kept.size {
+      if @leaves_out(other, removed, kept) {
+        if other.precedes(kept[at]) {
+          other.precedes(moved[at])
+        } else {
+          kept[at].precedes(other) and moved[at].precedes(other)
+        }
+      }
+    }
+  } by {
+    prove @holds(@with_keys(kept)[at]) and other != @with_keys(kept)[at]
+    prove not other.span.crosses(kept[at].span) and other.arrival != kept[at].arrival
+    if other.precedes(kept[at]) {
+      edits.alike_keeps_order(other.span, other.span, kept[at].span, moved[at].span)
+    } else {
+      edits.alike_keeps_order(kept[at].span, moved[at].span, other.span, other.span)
+    }
+  }
 }
 
 // `untraded` is `moved` as it was before the arrivals were traded.
@@ -513,12 +704,77 @@ proof fn Spans.arrivals_survive(
   require @is_made_from(was, removed, kept, moved) and have_traded(moved, untraded)
   require every at, stub in kept { untraded[at].arrival == stub.arrival }
   claim @has_arrivals_of(was)
-  claim every _, entry in @by_key { entry.arrival < was.next_arrival }
-  claim every a: Entry<K, P> {
-    every b: Entry<K, P> {
-      if @holds(a) and @holds(b) and a.arrival == b.arrival { a.span == b.span }
-    }
+
+  prove every at, source in was.with_keys(kept) {
+    was.holds(source)
+      and source.arrival == untraded[at].arrival
+      and @get(source.key)?.span == untraded[at].span
   }
+
+  prove every entry: Entry<K, P> {
+    if @holds(entry) { was.holds(entry) or has_twin_in(entry, untraded) }
+  } by {
+    @origin_is_known(entry.key, was, removed, kept, moved)
+  }
+
+  prove every entry: Entry<K, P> {
+    if @holds(entry) { @has_twins_arrival(entry, was) }
+  } by {
+    @arrival_survives(was, entry, was.with_keys(kept), untraded)
+  }
+}
+
+proof fn Spans.arrival_survives(
+  self,
+  was: Spans<K, P>,
+  entry: Entry<K, P>,
+  kept: [Entry<K, P>],
+  untraded: [Stub<P>],
+) {
+  require @holds(entry) and (was.holds(entry) or has_twin_in(entry, untraded))
+  require kept.size == untraded.size and every at, source in kept {
+    was.holds(source)
+      and source.arrival == untraded[at].arrival
+      and @get(source.key)?.span == untraded[at].span
+  }
+
+  claim @has_twins_arrival(entry, was)
+}
+
+proof fn Spans.arrivals_stay_distinct(self, was: Spans<K, P>) {
+  require was.is_valid() and @has_arrivals_of(was) and @nests_like(was)
+  require every key, entry in @by_key { entry.key == key and was.has(key) }
+  claim every _, entry in @by_key { entry.arrival < was.next_arrival }
+  claim @has_distinct_arrivals()
+
+  prove every entry: Entry<K, P> {
+    if @holds(entry) { entry.arrival < was.next_arrival }
+  } by {
+    @arrival_names_a_span(was, entry, entry)
+  }
+
+  prove every a: Entry<K, P> {
+    every b: Entry<K, P> {
+      if @holds(a) and @holds(b) and a.arrival == b.arrival { a.key == b.key }
+    }
+  } by {
+    @arrival_names_a_span(was, a, b)
+    prove was.get(a.key) is some(old_a)
+      and was.get(b.key) is some(old_b)
+      and was.holds(old_a)
+      and was.holds(old_b)
+      and not old_a.is_above(old_b)
+      and not old_b.is_above(old_a)
+      and not old_a.is_left_of(old_b)
+      and not old_b.is_left_of(old_a)
+  }
+}
+
+proof fn Spans.arrival_names_a_span(self, was: Spans<K, P>, a: Entry<K, P>, b: Entry<K, P>) {
+  require was.has_distinct_arrivals() and was.map_and_tree_agree()
+  require @has_twins_arrival(a, was) and @has_twins_arrival(b, was)
+  claim a.arrival < was.next_arrival
+  claim if a.arrival == b.arrival { a.span == b.span }
 }
 
 proof fn Spans.edit_is_followed(
@@ -532,6 +788,11 @@ proof fn Spans.edit_is_followed(
 ) {
   require was.is_valid() and was.is_outcome_of(change, removed, kept, spans)
   require have_places_of(moved, kept, spans) and @is_made_from(was, removed, kept, moved)
+  require was.can_rewrite(removed, kept, moved)
   claim @has_followed(was, change)
-  claim @has_spans_from(was, kept, spans)
+  claim @has_spans_from(was, removed, kept, spans)
+
+  prove every key: K { @has_origin(key, was, removed, kept, moved) } by {
+    @origin_is_known(key, was, removed, kept, moved)
+  }
 }

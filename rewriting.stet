@@ -57,16 +57,18 @@ fn Spans.rewrite(edit self, removed: [Entry<K, P>], before: [Stub<P>], after: [S
   @tree.remove_all(removed)
   proof if is_ready { (old self).stubs_match(before) }
   prove if is_ready { @tree.has_places_for(before, after) }
+  spec pruned = @tree
   @tree.substitute(before, after)
 
   // A removal changes another entry's slot, so in the map the moves come first.
   @move_in_map(after)
+  spec shifted = @by_key
   @remove_from_map(removed)
-  prove if is_ready { @is_made_from(old self, removed, before, after) }
+  proof if is_ready { @map_is_remade(old self, shifted, removed, before, after) }
   prove every entry: Entry<K, P> {
-    if is_ready { @tree.has(entry) == @holds(entry) }
+    if is_ready { @holds(entry) == pruned.turns_into(entry, before, after) }
   } by {
-    @holds_as_tree_does(old self, removed, before, after, entry)
+    @holds_as_tree_does(entry, old self, pruned, removed, before, after)
   }
 }
 
@@ -125,6 +127,12 @@ spec fn Spans.with_keys(self, stubs: [Stub<P>]) -> [Entry<K, P>] {
   require @has_slots(stubs)
 
   stubs.map(stub => @with_key(stub))
+}
+
+spec fn Spans.are_stubs_of(self, stubs: [Stub<P>], entries: [Entry<K, P>]) -> Bool {
+  stubs.size == entries.size and every at, stub in stubs {
+    0 <= stub.key < @size() and identical(@with_key(stub), entries[at])
+  }
 }
 
 spec fn has_key<K: Key + Copy + Owned, P: Ordered + Copy + Owned>(
@@ -216,24 +224,66 @@ spec fn Spans.is_made_from(
     }
 }
 
-proof fn Spans.holds_as_tree_does(
+// `shifted` is the map as it was after the moves.
+proof fn Spans.map_is_remade(
   self,
   was: Spans<K, P>,
+  shifted: Map<K, Entry<K, P>>,
   removed: [Entry<K, P>],
   before: [Stub<P>],
   after: [Stub<P>],
+) {
+  require was.is_valid() and was.can_rewrite(removed, before, after)
+  require has_moved(shifted, was.by_key, after) and every entry in removed { not @has(entry.key) }
+  require every key: K {
+    has_key(removed, key) or identical(@by_key.get(key), shifted.get(key))
+  }
+
+  claim @is_made_from(was, removed, before, after)
+
+  prove every at, stub in after { was.by_key.key_at(stub.key) == was.with_keys(before)[at].key }
+  prove every key: K {
+    has_key(was.with_keys(before), key) or identical(shifted.get(key), was.by_key.get(key))
+  }
+
+  prove every entry in was.with_keys(before) { not has_key(removed, entry.key) }
+}
+
+// `pruned` is the tree as it was after the removals.
+proof fn Spans.holds_as_tree_does(
+  self,
   entry: Entry<K, P>,
+  was: Spans<K, P>,
+  pruned: Tree<K, P>,
+  removed: [Entry<K, P>],
+  before: [Stub<P>],
+  after: [Stub<P>],
 ) {
   require was.is_valid() and was.can_rewrite(removed, before, after)
   require @is_made_from(was, removed, before, after)
-  claim @holds(entry)
-    == ((was.holds(entry) and not removed.has(entry) and not entry.is_among(before))
-      or any at in 0..before.size {
-        source = entry.moved_to(before[at])
-        entry.is_at(after[at]) and was.holds(source) and not removed.has(source)
-      })
+  require every other: Entry<K, P> {
+    pruned.has(other) == (was.holds(other) and not removed.has(other))
+  }
+
+  claim @holds(entry) == pruned.turns_into(entry, before, after)
 
   was.stubs_match(before)
+  @origin_is_known(entry.key, was, removed, before, after)
+  prove if pruned.has(entry) and not entry.is_among(before) { @holds(entry) }
+  prove every at in 0..before.size {
+    if entry.is_at(after[at]) and pruned.has(entry.moved_to(before[at])) { @holds(entry) }
+  } by {
+    prove was.holds(was.with_keys(before)[at]) and was.holds(entry.moved_to(before[at]))
+    prove was.with_keys(before)[at].key == entry.key
+  }
+
+  prove every at in 0..before.size {
+    if was.get(entry.key) is some(earlier) and earlier.is_at(before[at]) {
+      pruned.has(entry.moved_to(before[at]))
+    }
+  }
+
+  prove if @holds(entry) { pruned.turns_into(entry, before, after) }
 }
 
 proof fn Spans.stubs_match(self, before: [Stub<P>]) {
@@ -285,7 +335,7 @@ proof fn Spans.nesting_survives(
 ) {
   require was.is_valid() and was.keeps_shape(removed, kept, moved)
   require was.can_rewrite(removed, kept, moved) and @is_made_from(was, removed, kept, moved)
-  claim every key, entry in @by_key { entry.key == key }
+  claim every key, entry in @by_key { entry.key == key and was.has(key) }
   claim @nests() and @nests_like(was)
 
   prove every key: K { @has_origin(key, was, removed, kept, moved) } by {
@@ -374,5 +424,18 @@ proof fn Spans.order_decides_nesting(self, was: Spans<K, P>) {
         not a.span.crosses(b.span) and (a.precedes(b) or b.precedes(a))
       }
     }
+  }
+}
+
+proof fn Spans.join_in_order(self, first: [Entry<K, P>], second: [Entry<K, P>]) {
+  require search_tree.is_in_order(first) and search_tree.is_in_order(second)
+  require every a in first {
+    @holds(a) and every b in second { a.precedes(b) }
+  }
+
+  require every b in second { @holds(b) }
+  claim @holds_in_order(first + second)
+  claim every entry: Entry<K, P> {
+    (first + second).has(entry) == (first.has(entry) or second.has(entry))
   }
 }

@@ -405,7 +405,16 @@ pub fn Spans.pieces_of(self, span: Span<P>) -> List<Span<P>> {
       }
     }
 
+    invariant span.start <= rest.start and rest.end <= span.end
+    invariant every entry: Entry<K, P> {
+      if @is_valid() and @holds(entry) and entry.span.start < rest.end < entry.span.end {
+        rest.end == span.end or span.end < entry.span.end
+      }
+    }
+
     crossed = @crossed_at_end(rest) else break
+    prove if @is_valid() { @holds(crossed) and crossed.span.crosses(span) }
+    prove if @is_valid() { @forces_cut(span, crossed.span.start) }
     (remainder, piece) = rest.split_at(crossed.span.start)
     trailing.push(piece)
     rest = remainder
@@ -487,13 +496,15 @@ pub fn Spans.follow_edit<K: Key + Copy + Owned, P: Ordered + Copy + Owned + Inte
   }
 
   spans = change.shift_all(kept.map(entry => entry.span))
+  prove if was_valid { @is_outcome_of(change, removed, kept, spans) }
   @store(removed, kept, spans, change)
   removed
 }
 
 // Does what follow_edit does, for any type of position. new_position is asked once about each
 // stored position beyond the replaced span's end, in rising order. Its answers have to rise too,
-// starting beyond new_end.
+// starting beyond new_end. Of positions that are equal but can be told apart, such as 0.0 and -0.0,
+// just one is asked about, so the claims about its answers need it to treat those alike.
 pub fn Spans.follow_edit_by<K: Key + Copy + Owned, P: Ordered + Copy + Owned, E>(
   edit self,
   replaced: Span<P>,
@@ -503,10 +514,17 @@ pub fn Spans.follow_edit_by<K: Key + Copy + Owned, P: Ordered + Copy + Owned, E>
 ) -> List<Entry<K, P>> fails EditRefusal | E {
   spec was_valid = (old self).is_valid()
   spec wanted = Edit<P> { replaced, new_end, growth }
+  spec is_consistent = every a: P {
+    every b: P {
+      if a == b and new_position(a) returns new_a {
+        new_position(b) returns new_b and (new_a == new_b or identical(new_a, new_b))
+      }
+    }
+  }
 
   claim before search_tree.broken(_) { not was_valid }
   claim before edits.ends_swapped() { not was_valid }
-  claim if was_valid and wanted.has_good_end() {
+  claim if is_consistent and was_valid and wanted.has_good_end() {
     succeeds == every a: P {
       every b: P {
         if (old self).has_later(replaced, a) and (old self).has_later(replaced, b) {
@@ -522,7 +540,7 @@ pub fn Spans.follow_edit_by<K: Key + Copy + Owned, P: Ordered + Copy + Owned, E>
   claim if was_valid and succeeds { @has_followed(old self, wanted) }
   claim if was_valid and succeeds { @nests_like(old self) and @has_arrivals_of(old self) }
   claim if was_valid and succeeds { (old self).are_dropped_by(wanted, result) }
-  claim if was_valid and succeeds {
+  claim if is_consistent and was_valid and succeeds {
     every key: K {
       if (old self).get(key) is some(was) and @get(key) is some(now) {
         (if replaced.end < was.span.start { new_position(was.span.start) == now.span.start })
@@ -533,13 +551,9 @@ pub fn Spans.follow_edit_by<K: Key + Copy + Owned, P: Ordered + Copy + Owned, E>
 
   change = Edit(replaced, new_end, growth)
   (removed, kept) = @reached_by(change)
-  prove every position: P {
-    if was_valid {
-      change.is_later_in(kept.map(entry => entry.span), position) == @has_later(replaced, position)
-    }
-  }
-
+  proof if was_valid { @later_positions_are_kept(change, kept) }
   spans = change.move_all(kept.map(entry => entry.span), new_position)
+  proof if was_valid { @reach_is_enough(change, removed, kept, spans) }
   @store(removed, kept, spans, change)
   removed
 }
@@ -612,6 +626,7 @@ pub fn Spans.follow_append<K: Key + Copy + Owned, P: Ordered + Copy + Owned + In
   }
 
   spans = change.shift_all(reached.map(entry => entry.span))
+  prove if was_valid { @can_append(named, new_end, reached, spans) }
   @store_append(named, reached, spans, new_end)
 }
 
@@ -624,10 +639,17 @@ pub fn Spans.follow_append_by<K: Key + Copy + Owned, P: Ordered + Copy + Owned, 
   new_position: fn(P) -> P fails E,
 ) fails UnknownKey | EditRefusal | E {
   spec was_valid = (old self).is_valid()
+  spec is_consistent = every a: P {
+    every b: P {
+      if a == b and new_position(a) returns new_a {
+        new_position(b) returns new_b and (new_a == new_b or identical(new_a, new_b))
+      }
+    }
+  }
 
   claim before search_tree.broken(_) { not was_valid }
   claim before edits.ends_swapped() { not was_valid }
-  claim if was_valid and (old self).get(key) is some(target) {
+  claim if is_consistent and was_valid and (old self).get(key) is some(target) {
     wanted = insertion_after(target, new_end)
     if wanted.has_good_end() {
       succeeds == every a: P {
@@ -648,7 +670,7 @@ pub fn Spans.follow_append_by<K: Key + Copy + Owned, P: Ordered + Copy + Owned, 
   }
 
   claim if was_valid and succeeds { @nests_like(old self) }
-  claim if was_valid and succeeds and (old self).get(key) is some(target) {
+  claim if is_consistent and was_valid and succeeds and (old self).get(key) is some(target) {
     every other: K {
       if (old self).get(other) is some(was) and @get(other) is some(now) {
         (if target.span.end < was.span.start { new_position(was.span.start) == now.span.start })
@@ -660,14 +682,9 @@ pub fn Spans.follow_append_by<K: Key + Copy + Owned, P: Ordered + Copy + Owned, 
   named = @get(key) else fail UnknownKey {}
   change = Edit(named.span.at_end(), new_end, :ending_there)
   reached = @reached_by_append(named)
-  prove every position: P {
-    if was_valid {
-      change.is_later_in(reached.map(entry => entry.span), position)
-        == @has_later(named.span, position)
-    }
-  }
-
+  proof if was_valid { @later_positions_are_kept(change, reached) }
   spans = change.move_all(reached.map(entry => entry.span), new_position)
+  prove if was_valid { @can_append(named, new_end, reached, spans) }
   @store_append(named, reached, spans, new_end)
 }
 
