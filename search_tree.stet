@@ -179,12 +179,61 @@ pub fn Tree.collect_children(self, parent: Entry<K, P>?, edit found: List<Entry<
       }
     }
 
+    prove if is_ready {
+      every earlier in found { earlier.precedes(node.entry) }
+    }
+
+    prove if is_ready and not is_inside_last(node.entry.span, found) {
+      every earlier in found { node.entry.span.outlasts(earlier.span) }
+    } by {
+      last_ends_last(found, node.entry.span)
+    }
+
     // An entry that outlasts the parent is past its end, and so is everything after it.
     if parent is some(around) and node.entry.span.outlasts(around.span) { return }
     if not is_inside_last(node.entry.span, found) { found.push(node.entry) }
   }
 
+  // These steps spare a user's release a long search, and text and float positions need them.
+  prove if is_ready { is_in_order(found) and each_ends_later(found) }
+  prove if is_ready {
+    node.right.can_follow(found) and node.right.nests_with(parent)
+  }
+
+  prove every entry: Entry<K, P> {
+    if is_ready {
+      found.has(entry)
+        == ((old found).has(entry)
+          or (not node.right.has(entry)
+            and @leads(parent, entry)
+            and not is_inside_last(entry.span, old found)))
+    }
+  }
+
+  prove every entry: Entry<K, P> {
+    if is_ready and @has(entry) and not node.right.has(entry) and entry.is_under(parent) {
+      is_inside_last(entry.span, found)
+    }
+  }
+
+  prove every entry: Entry<K, P> {
+    if is_ready and node.right.has(entry) {
+      (node.right.leads(parent, entry) and not is_inside_last(entry.span, found))
+        == (@leads(parent, entry) and not is_inside_last(entry.span, old found))
+    }
+  } by {
+    last_ends_last(found, entry.span)
+    last_ends_last(old found, entry.span)
+  }
+
+  spec so_far = found
   node.right.collect_children(parent, edit found)
+  prove every entry: Entry<K, P> {
+    if is_ready and is_inside_last(entry.span, so_far) { is_inside_last(entry.span, found) }
+  } by {
+    last_ends_last(so_far, entry.span)
+    last_ends_last(found, entry.span)
+  }
 }
 
 // Whether a span that comes after these siblings in the outline is inside the last of them.
@@ -487,6 +536,15 @@ internal proof fn Tree.stays_shallow(self) {
     node.left.stays_shallow()
     node.right.stays_shallow()
   }
+}
+
+proof fn last_ends_last<K: Key + Copy + Owned, P: Ordered + Copy + Owned>(
+  siblings: [Entry<K, P>],
+  span: Span<P>,
+) {
+  require each_ends_later(siblings)
+  claim is_inside_last(span, siblings)
+    == any sibling in siblings { not span.outlasts(sibling.span) }
 }
 
 // The claims above are written in terms of these definitions.

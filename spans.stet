@@ -136,6 +136,27 @@ pub fn Spans.outline(self) -> List<(Size, Entry<K, P>)> {
       spec open_rows = open_rows[..open_rows.size - 1]
     }
 
+    // These steps spare a user's release a long search, and text positions need them.
+    prove if @is_valid() {
+      every row in rows { @holds(row.1) and not entry.is_above(row.1) }
+    }
+
+    prove every other: Entry<K, P> {
+      if @is_valid() and @holds(other) and other.is_above(entry) {
+        any depth in 0..open.size { rows[open_rows[depth]].1 == other }
+      }
+    } by {
+      prove all[..at].has(other)
+    }
+
+    prove if @is_valid() and open_rows.last() is some(i) { rows[i].1.is_above(entry) }
+    prove if @is_valid() {
+      every outer in rows {
+        if @is_parent(outer.1, entry) { open.size == outer.0 + 1 }
+      }
+    }
+
+    prove if @is_valid() and @is_parent(none, entry) { open.size == 0 }
     rows.push((open.size, entry))
     open.push(entry.span)
     spec open_rows = open_rows + [at]

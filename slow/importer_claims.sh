@@ -1,7 +1,7 @@
 #!/bin/sh
-# Releases and runs a program whose claims rest on the package's, so that its release proves those
-# again for its own types. With nothing cached that takes nearly two minutes, so the gate doesn't
-# run it. Run it from the package's folder after changing a claim or a proof step.
+# Releases and runs programs whose claims rest on the package's, so that each release proves those
+# again for its own types. That takes several minutes in all, so the gate only runs the quick one in
+# test/. Run this from the package's folder after changing a claim or a proof step.
 set -eu
 
 package=$PWD
@@ -53,7 +53,7 @@ fn main() {
 }
 STET
 
-stet release
+stet release --fresh
 out/main
 
 # Floats are the hardest to prove, since 0.0 and -0.0 are equal without being the same.
@@ -81,5 +81,78 @@ fn main() -> u8 {
 }
 STET
 
-stet release
+stet release --fresh
 out/main
+
+# This one rests on what's claimed of every call that changes a collection or lists its nesting.
+cat > every_call <<'STET'
+type Document { regions: Spans<Int, Position> }
+  claim @regions.is_valid()
+
+fn mark(edit document: Document, key: Int, span: Span<Position>) {
+  claim if succeeds { (old document).regions.fits(span) }
+
+  document.regions.insert(key, span)
+}
+
+fn remark(edit document: Document, key: Int, span: Span<Position>) {
+  _ = document.regions.remove(key)
+  _ = document.regions.insert_cut(span, _ => key)
+}
+
+fn retype(edit document: Document, replaced: Span<Position>, new_end: Position) {
+  claim if succeeds { document.regions.nests_like((old document).regions) }
+  claim if fails { identical(document, old document) }
+
+  _ = document.regions.follow_edit_by(replaced, new_end, later)
+}
+
+fn extend(edit document: Document, key: Int, new_end: Position) {
+  claim if succeeds { document.regions.nests_like((old document).regions) }
+
+  document.regions.follow_append_by(key, new_end, later)
+}
+
+fn contents(document: Document) -> List<(Size, Entry<Int, Position>)> {
+  claim document.regions.are_right_depths(result)
+
+  document.regions.outline()
+}
+
+fn chapters(document: Document) -> List<Entry<Int, Position>> {
+  claim every chapter in result { document.regions.is_parent(none, chapter) }
+
+  document.regions.roots()
+}
+
+fn main() -> u8 {
+  var document = Document { regions: Spans.new() }
+  span = Span(first(), later(first()))
+  mark(edit document, 1, span)
+  remark(edit document, 1, span)
+  retype(edit document, span, span.end)
+  extend(edit document, 1, span.end)
+  if contents(document).size == 1 and chapters(document).size == 1 { 0 } else { 1 }
+}
+STET
+
+# It's given a type of position, one of its values, and the position that comes after `position`.
+release_with() {
+  cat - every_call > src/main.stet <<STET
+import local/spans { Entry, Span, Spans }
+
+type Position = $1
+
+fn first() -> Position { $2 }
+
+fn later(position: Position) -> Position { $3 }
+
+STET
+  stet release --fresh
+  out/main
+}
+
+release_with F64 0.0 'position + 0.5'
+release_with F32 1.0 'position * 2.0'
+release_with Text '"a"' '"z{position}"'
+release_with u32 0 'position + 1'
