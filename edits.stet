@@ -142,10 +142,16 @@ pub fn Edit.move_all<P: Ordered + Copy + Owned, E>(
   claim if succeeds { result.size == spans.size }
   claim if is_ready and succeeds { @turns_all(spans, result) }
   claim if is_consistent { succeeds == answers_well }
-  claim if is_consistent and is_ready and succeeds {
+  claim if is_ready and succeeds {
     every at, span in spans {
-      (if @replaced.end < span.start { new_position(span.start) == result[at].start })
-        and if @replaced.end < span.end { new_position(span.end) == result[at].end }
+      (if @replaced.end < span.start {
+        any same: P {
+          same == span.start and new_position(same) == result[at].start
+        }
+      })
+        and if @replaced.end < span.end {
+          any same: P { same == span.end and new_position(same) == result[at].end }
+        }
     }
   }
 
@@ -172,6 +178,7 @@ pub fn Edit.move_all<P: Ordered + Copy + Owned, E>(
     }
   }
 
+  prove every at in 0..asked.size { new_position(asked[at]) == answers[at] }
   @move_all_to(spans, asked, answers)
 }
 

@@ -525,7 +525,7 @@ pub fn Spans.follow_edit<K: Key + Copy + Owned, P: Ordered + Copy + Owned + Inte
 // Does what follow_edit does, for any type of position. new_position is asked once about each
 // stored position beyond the replaced span's end, in rising order. Its answers have to rise too,
 // starting beyond new_end. Of positions that are equal but can be told apart, such as 0.0 and -0.0,
-// just one is asked about, so the claims about its answers need it to treat those alike.
+// just one is asked about, so the claim about when this fails needs it to treat those alike.
 pub fn Spans.follow_edit_by<K: Key + Copy + Owned, P: Ordered + Copy + Owned, E>(
   edit self,
   replaced: Span<P>,
@@ -561,11 +561,17 @@ pub fn Spans.follow_edit_by<K: Key + Copy + Owned, P: Ordered + Copy + Owned, E>
   claim if was_valid and succeeds { @has_followed(old self, wanted) }
   claim if was_valid and succeeds { @nests_like(old self) and @has_arrivals_of(old self) }
   claim if was_valid and succeeds { (old self).are_dropped_by(wanted, result) }
-  claim if is_consistent and was_valid and succeeds {
+  claim if was_valid and succeeds {
     every key: K {
       if (old self).get(key) is some(was) and @get(key) is some(now) {
-        (if replaced.end < was.span.start { new_position(was.span.start) == now.span.start })
-          and if replaced.end < was.span.end { new_position(was.span.end) == now.span.end }
+        (if replaced.end < was.span.start {
+          any same: P {
+            same == was.span.start and new_position(same) == now.span.start
+          }
+        })
+          and if replaced.end < was.span.end {
+            any same: P { same == was.span.end and new_position(same) == now.span.end }
+          }
       }
     }
   }
@@ -691,11 +697,17 @@ pub fn Spans.follow_append_by<K: Key + Copy + Owned, P: Ordered + Copy + Owned, 
   }
 
   claim if was_valid and succeeds { @nests_like(old self) }
-  claim if is_consistent and was_valid and succeeds and (old self).get(key) is some(target) {
+  claim if was_valid and succeeds and (old self).get(key) is some(target) {
     every other: K {
       if (old self).get(other) is some(was) and @get(other) is some(now) {
-        (if target.span.end < was.span.start { new_position(was.span.start) == now.span.start })
-          and if target.span.end < was.span.end { new_position(was.span.end) == now.span.end }
+        (if target.span.end < was.span.start {
+          any same: P {
+            same == was.span.start and new_position(same) == now.span.start
+          }
+        })
+          and if target.span.end < was.span.end {
+            any same: P { same == was.span.end and new_position(same) == now.span.end }
+          }
       }
     }
   }
