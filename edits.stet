@@ -144,14 +144,8 @@ pub fn Edit.move_all<P: Ordered + Copy + Owned, E>(
   claim if is_consistent { succeeds == answers_well }
   claim if is_ready and succeeds {
     every at, span in spans {
-      (if @replaced.end < span.start {
-        any same: P {
-          same == span.start and new_position(same) == result[at].start
-        }
-      })
-        and if @replaced.end < span.end {
-          any same: P { same == span.end and new_position(same) == result[at].end }
-        }
+      (if @replaced.end < span.start { is_answer(new_position, span.start, result[at].start) })
+        and if @replaced.end < span.end { is_answer(new_position, span.end, result[at].end) }
     }
   }
 
@@ -388,6 +382,18 @@ pub spec fn Edit.is_later_in(self, spans: [Span<P>], position: P) -> Bool {
   @replaced.end < position and any span in spans { span.start == position or span.end == position }
 }
 
+// Whether a function answers `now` for a position, or for one that's equal to it, as -0.0 is to
+// 0.0.
+pub spec fn is_answer<P: Ordered + Copy + Owned, E>(
+  new_position: fn(P) -> P fails E,
+  was: P,
+  now: P,
+) -> Bool {
+  (new_position(was) returns answer and answer == now) or any same: P {
+    same == was and new_position(same) returns other and other == now
+  }
+}
+
 // Whether a function may give these answers for two later positions, which may be the same one.
 pub spec fn Edit.accepts(self, a: P, new_a: P, b: P, new_b: P) -> Bool {
   @new_end < new_a and new_a == new_a and if a < b { new_a < new_b }
@@ -422,13 +428,6 @@ pub proof fn Edit.keeps_lie(self, a: Span<P>, new_a: Span<P>, b: Span<P>, new_b:
   require @has_good_end() and not @drops(a) and not @drops(b) and not a.crosses(b)
   require @turns(a, new_a) and @turns(b, new_b) and @keeps_order(a, new_a, b, new_b)
   claim lie_alike(a, new_a, b, new_b) and lie_alike(b, new_b, a, new_a)
-}
-
-// An edit that keeps its end only changes the spans that it drops or crosses.
-pub proof fn Edit.changes_little(self, was: Span<P>, now: Span<P>) {
-  require @new_end == @replaced.end and not @drops(was)
-  claim was.crosses(@replaced) or @turns(was, was)
-  claim if @turns_in_place(was, now) { was == now or @trims(was, now) }
 }
 
 pub proof fn alike_keeps_order<P: Ordered + Copy + Owned>(

@@ -25,6 +25,7 @@ fn Spans.reached_by(self, change: Edit<P>) -> (List<Entry<K, P>>, List<Stub<P>>)
     if is_ready and @holds(other) and not reached.has(other) { @is_spared(other.span, change) }
   }
 
+  // Identical spans are reached together.
   prove every other: Entry<K, P> {
     every entry: Entry<K, P> {
       if is_ready and @holds(other) and reached.has(entry) and entry.span == other.span {
@@ -181,6 +182,8 @@ fn Spans.store(
   claim if is_ready { @has_spans_from(old self, removed, kept, spans) }
 
   var moved = List.filled_by(kept.size, at => Entry { ..kept[at], span: spans[at] })
+
+  // The spans lie as they did, so only the arrivals of identical ones can be out of order.
   proof if is_ready {
     @edit_keeps_shape(change, removed, kept, spans, moved)
     @edit_keeps_order(change, removed, kept, spans, moved)
@@ -188,6 +191,8 @@ fn Spans.store(
 
   spec untraded = moved
   trade_arrivals(edit moved)
+
+  // Now those are in order too.
   proof if is_ready {
     @edit_keeps_shape(change, removed, kept, spans, moved)
     @edit_keeps_order(change, removed, kept, spans, moved)
@@ -516,8 +521,6 @@ proof fn one_more_is_chosen<K: Key + Copy + Owned, P: Ordered + Copy + Owned>(
   } else {
     are_chosen_from(chosen, reached, at + 1, change, are_dropped)
   }
-
-  prove every entry in chosen { entry.precedes(reached[at]) }
 }
 
 proof fn Spans.the_rest_are_spared(
@@ -535,12 +538,6 @@ proof fn Spans.the_rest_are_spared(
   }
 
   claim @are_reached_by(change, removed, kept)
-
-  prove every at, stub in kept {
-    @holds(@with_keys(kept)[at])
-      and reached.has(@with_keys(kept)[at])
-      and not change.drops(stub.span)
-  }
 }
 
 proof fn Spans.later_positions_are_kept(self, change: Edit<P>, kept: [Stub<P>]) {
@@ -552,16 +549,6 @@ proof fn Spans.later_positions_are_kept(self, change: Edit<P>, kept: [Stub<P>]) 
   claim every position: P {
     change.is_later_in(kept.map(stub => stub.span), position)
       == @has_later(change.replaced, position)
-  }
-
-  prove every at, stub in kept {
-    @holds(@with_keys(kept)[at]) and @with_keys(kept)[at].span == stub.span
-  }
-
-  prove every entry: Entry<K, P> {
-    if @holds(entry) and change.replaced.end < entry.span.end {
-      kept.map(stub => stub.span).has(entry.span)
-    }
   }
 }
 
@@ -597,21 +584,6 @@ proof fn Spans.reach_in_place_is_enough(
   }
 
   claim @are_reached_in_place_by(change, removed, kept)
-
-  prove every at, stub in kept {
-    reached.has(@with_keys(kept)[at]) and not change.drops(stub.span)
-  }
-
-  prove every was: Span<P> {
-    every now: Span<P> {
-      if not change.drops(was) {
-        (was.crosses(change.replaced) or change.turns(was, was))
-          and if change.turns_in_place(was, now) { was == now or change.trims(was, now) }
-      }
-    }
-  } by {
-    change.changes_little(was, now)
-  }
 }
 
 proof fn Spans.edit_keeps_shape(
@@ -626,6 +598,7 @@ proof fn Spans.edit_keeps_shape(
   require have_places_of(moved, kept, spans)
   claim @keeps_shape(removed, kept, moved)
 
+  // Each moved span lies as it did to the others that move.
   prove every i in 0..kept.size {
     every j in 0..kept.size {
       edits.lie_alike(kept[i].span, spans[i], kept[j].span, spans[j])
@@ -634,6 +607,7 @@ proof fn Spans.edit_keeps_shape(
     change.keeps_lie(kept[i].span, spans[i], kept[j].span, spans[j])
   }
 
+  // It does so to those that stay, too.
   prove every other: Entry<K, P> {
     every at in 0..kept.size {
       if @leaves_out(other, removed, kept) {
@@ -661,6 +635,7 @@ proof fn Spans.edit_keeps_order(
     are_ready_to_trade(moved)
   }
 
+  // Spans that lie alike keep their order. With text positions, a release needs to be told.
   prove every j in 0..kept.size {
     every i in 0..j {
       kept[i].arrival != kept[j].arrival and not moved[i].span.comes_after(moved[j].span)
@@ -670,6 +645,7 @@ proof fn Spans.edit_keeps_order(
     edits.alike_keeps_order(kept[i].span, moved[i].span, kept[j].span, moved[j].span)
   }
 
+  // None becomes identical to one that stays, so arrivals don't come into that order.
   prove every other: Entry<K, P> {
     every at in 0..kept.size {
       if @leaves_out(other, removed, kept) {
@@ -711,12 +687,14 @@ proof fn Spans.arrivals_survive(
       and @get(source.key)?.span == untraded[at].span
   }
 
+  // An entry was left alone, or has a twin's arrival.
   prove every entry: Entry<K, P> {
     if @holds(entry) { was.holds(entry) or has_twin_in(entry, untraded) }
   } by {
     @origin_is_known(entry.key, was, removed, kept, moved)
   }
 
+  // With float positions, a release needs to be shown which entry had it.
   prove every entry: Entry<K, P> {
     if @holds(entry) { @has_twins_arrival(entry, was) }
   } by {
@@ -749,8 +727,6 @@ proof fn Spans.arrivals_stay_distinct(self, was: Spans<K, P>) {
 
   prove every entry: Entry<K, P> {
     if @holds(entry) { entry.arrival < was.next_arrival }
-  } by {
-    @arrival_names_a_span(was, entry, entry)
   }
 
   prove every a: Entry<K, P> {

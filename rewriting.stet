@@ -100,8 +100,6 @@ fn Spans.remove_from_map(edit self, removed: [Entry<K, P>]) {
   }
 
   for at, entry in removed {
-    invariant if is_ready { @size() == (old self).size() - at }
-    invariant every gone in removed[..at] { not @has(gone.key) }
     invariant every key: K {
       has_key(removed[..at], key) or identical(@by_key.get(key), (old self).by_key.get(key))
     }
@@ -267,6 +265,7 @@ proof fn Spans.holds_as_tree_does(
 
   claim @holds(entry) == pruned.turns_into(entry, before, after)
 
+  // An entry was left alone or is one that moved, in the map and in the tree alike.
   was.stubs_match(before)
   @origin_is_known(entry.key, was, removed, before, after)
   prove if pruned.has(entry) and not entry.is_among(before) { @holds(entry) }
@@ -342,6 +341,7 @@ proof fn Spans.nesting_survives(
     @origin_is_known(key, was, removed, kept, moved)
   }
 
+  // Whether both moved, one did or neither, any two lie as they did.
   prove every first: K {
     every second: K { @lie_as_in(was, first, second) }
   } by {

@@ -173,6 +173,8 @@ pub fn Tree.collect_children(self, parent: Entry<K, P>?, edit found: List<Entry<
   if is_inside_last(node.furthest, found) { return }
   if parent is none or (parent is some(outer) and outer.precedes(node.entry)) {
     node.left.collect_children(parent, edit found)
+
+    // Nothing outside the left side precedes an entry in it.
     prove every entry: Entry<K, P> {
       if is_ready and node.left.has(entry) {
         @leads(parent, entry) == node.left.leads(parent, entry)
@@ -183,6 +185,7 @@ pub fn Tree.collect_children(self, parent: Entry<K, P>?, edit found: List<Entry<
       every earlier in found { earlier.precedes(node.entry) }
     }
 
+    // If this entry is added, it ends after all that were found.
     prove if is_ready and not is_inside_last(node.entry.span, found) {
       every earlier in found { node.entry.span.outlasts(earlier.span) }
     } by {
@@ -216,6 +219,7 @@ pub fn Tree.collect_children(self, parent: Entry<K, P>?, edit found: List<Entry<
     }
   }
 
+  // The last that was found stands for all the entries before the right side.
   prove every entry: Entry<K, P> {
     if is_ready and node.right.has(entry) {
       (node.right.leads(parent, entry) and not is_inside_last(entry.span, found))
@@ -228,6 +232,8 @@ pub fn Tree.collect_children(self, parent: Entry<K, P>?, edit found: List<Entry<
 
   spec so_far = found
   node.right.collect_children(parent, edit found)
+
+  // What was inside the last sibling still is.
   prove every entry: Entry<K, P> {
     if is_ready and is_inside_last(entry.span, so_far) { is_inside_last(entry.span, found) }
   } by {

@@ -141,6 +141,7 @@ pub fn Spans.outline(self) -> List<(Size, Entry<K, P>)> {
       every row in rows { @holds(row.1) and not entry.is_above(row.1) }
     }
 
+    // Every span above this one is still open, so the last that's open is its parent.
     prove every other: Entry<K, P> {
       if @is_valid() and @holds(other) and other.is_above(entry) {
         any depth in 0..open.size { rows[open_rows[depth]].1 == other }
@@ -565,12 +566,10 @@ pub fn Spans.follow_edit_by<K: Key + Copy + Owned, P: Ordered + Copy + Owned, E>
     every key: K {
       if (old self).get(key) is some(was) and @get(key) is some(now) {
         (if replaced.end < was.span.start {
-          any same: P {
-            same == was.span.start and new_position(same) == now.span.start
-          }
+          edits.is_answer(new_position, was.span.start, now.span.start)
         })
           and if replaced.end < was.span.end {
-            any same: P { same == was.span.end and new_position(same) == now.span.end }
+            edits.is_answer(new_position, was.span.end, now.span.end)
           }
       }
     }
@@ -701,12 +700,10 @@ pub fn Spans.follow_append_by<K: Key + Copy + Owned, P: Ordered + Copy + Owned, 
     every other: K {
       if (old self).get(other) is some(was) and @get(other) is some(now) {
         (if target.span.end < was.span.start {
-          any same: P {
-            same == was.span.start and new_position(same) == now.span.start
-          }
+          edits.is_answer(new_position, was.span.start, now.span.start)
         })
           and if target.span.end < was.span.end {
-            any same: P { same == was.span.end and new_position(same) == now.span.end }
+            edits.is_answer(new_position, was.span.end, now.span.end)
           }
       }
     }
