@@ -18,6 +18,8 @@ fn Spans.guess_slots(self, wanted: Size) -> List<Int> {
 
 // Most arrivals are in range already, and dividing is slow.
 fn wrapped(arrival: Int, size: Size) -> Int {
+  require size > 0
+
   if 0 <= arrival < size { arrival } else { arrival.floor_mod(size) }
 }
 
