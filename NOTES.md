@@ -14,16 +14,18 @@ None.
 6. Removing a span hands its children to its parent in order, and disturbs no other span.
 7. Every call ends, and no span, key or point makes one panic.
 8. A program that imports the package can be released, whatever its type of position. That holds if
-   it says `must terminate`, or has claims of its own that don't rest on the package's.
+   it says `must terminate`, or has claims of its own that don't rest on the package's. With
+   integers, text or floats as positions, it holds even if they do.
 9. After an edit, every remaining span has the same parent and the same order among its siblings.
 10. Each point outside an edit's replaced span is, at its new position, in exactly the spans that
     had it before.
 11. An edit happens wholly or not at all: a refusal or a failure changes nothing.
-12. With 100,000 spans and Int positions, an edit at the very start takes under a tenth of a second.
-    That holds for keys as large as a path of eight short texts or a text of 500 bytes, though an
-    edit may pay extra for the keys of the spans that it removes. An edit near the end doesn't pay
-    for the spans that lie wholly before it. Where integers move by themselves and the new end is
-    the old one, an edit pays only for the spans that it changes or makes identical.
+12. In native code, with 100,000 spans and Int positions, an edit at the very start takes under a
+    tenth of a second. That holds for keys as large as a path of eight short texts or a text of 500
+    bytes, though an edit may pay extra for the keys of the spans that it removes. A script has no
+    such limit, but mustn't get slower than README.md says. An edit near the end doesn't pay for the
+    spans that lie wholly before it. Where integers move by themselves and the new end is the old
+    one, an edit pays only for the spans that it changes or makes identical.
 13. After an append, the named span has all of the new text, and no span inside it has any.
 14. An append is an edit that replaces nothing, so rules 9 to 12 hold for it. Each point of the old
     text is, at its new position, in exactly the spans that had it before.
@@ -37,6 +39,7 @@ None.
   cursor at the end of a document.
 - The caller gives each cut piece its own key, and from then on each is an ordinary span.
 - A program that says `must not panic` can't use the package.
+- Saving spans is left to the caller.
 - If a span crosses several, the refusal names the innermost one that's crossed at its start, or
   else the innermost at its end.
 - If several of a cut's keys are in use or repeat an earlier one, the refusal names the first.
@@ -55,7 +58,7 @@ None.
 - An edit with a bad end is refused for that, before any later position is looked at.
 - An edit's function is asked once about each stored position beyond the replaced span's end, in
   rising order. Its answers are judged after the last, so its failure is passed on even if an
-  earlier answer was bad.
+  earlier answer was bad. Of equal positions, such as 0.0 and -0.0, it's asked about just one.
 - An append's text goes to the named span and to every span above it, since they would otherwise
   lose it as a child. That includes one that ends where it did, an identical one that arrived
   earlier, and one that starts just where an empty named span is.

@@ -104,9 +104,8 @@ nothing, and nor does an `EditRefusal`:
 | `:bad_answers` | The function's answers hold a NaN, or aren't distinct, in order and beyond the new end. |
 
 An edit takes time for the spans that it changes or makes identical, and none for the others before
-it. With 100,000 spans and text keys, an edit at the very start took about 30 ms, or 45 ms if it
-removed them all, and one near the end took 3 microseconds (test/keystrokes.stet). Most of that is
-waiting for memory, so on a busy machine it took two to four times as long.
+it. If `follow_edit`'s new end is the old one, as when a character is typed over, it takes none for
+the other spans at all. `follow_edit_by` always asks about every later position, and pays for that.
 
 ### Appends
 An insertion goes to all the spans that end at its position or to none, and never to an empty one.
@@ -134,21 +133,42 @@ there's no such span, before anything else is checked. Otherwise it's refused as
 those changes anything.
 
 An append takes time for the spans that grow or move, and none for those inside the named one or
-before it. With 100,000 spans and text keys, one at the very start took about 30 ms, and one near
-the end took 2 microseconds.
+before it. A `follow_append` that adds nothing only looks up its key.
+
+### How long edits and appends take
+In native code, with 100,000 spans and integer positions, an edit or an append at the very start
+takes under a tenth of a second. That holds for keys as large as a path of eight short texts or a
+text of 500 bytes. Larger keys may miss it, since some keys are still looked up: all of those that
+move if that's under a quarter of the spans, and otherwise a few, once there have been several times
+as many inserts as there are spans. An edit also pays for the keys of the spans that it removes.
+
+There's no such limit for a script. These are the measured times, with keys of about 40 bytes unless
+the row says otherwise. Most of each is waiting for memory, so it varies with how busy the machine
+is.
+
+| 100,000 spans | Native (test/keystrokes.stet) | A script, on node 22 (slow/script_times.stet) |
+|-|-|-|
+| An insertion at the start | 10 to 30 ms | 135 to 465 ms |
+| An append to the first span | 10 to 30 ms | 135 to 420 ms |
+| An insertion at the start, by a function | 20 to 70 ms | 235 to 530 ms |
+| An insertion or an append there, with those large keys | 10 to 55 ms | |
+| An edit that removes them all | 35 to 80 ms | |
+| An edit or an append near the end, or one that moves nothing | under 5 microseconds | |
 
 ### If your program has claims
 Most of the package's claims begin with `if @is_valid()`. That's true of every collection, but your
 proofs have to be told: put `claim @regions.is_valid()` on the type that holds one, or
 `proved require regions.is_valid()` on a function that's given one.
 
-Your release proves the claims that yours rest on again, for your own types. That takes seconds with
-Ints or text as positions, or a minute or two if it covers edits or appends, and can fail with some
-types, such as lists of text. A claim that doesn't rest on them isn't held up, though if its
-function calls the package, the first release can take a minute.
+Your release proves the claims that yours rest on again, for your own types. With integers, text
+or floats as positions, that takes seconds, or up to a minute if it covers edits or appends. It can
+fail with other types, such as lists of text. A claim that doesn't rest on them isn't held up,
+though if its function calls the package, the first release can take a minute.
 
 ## What's proved
-These are proved for Int positions. "Where the proofs stop", below, has the other limits.
+These are proved for Int positions. For F64, it's also proved that inserts, cuts, removals, edits
+and appends keep a collection valid, so that no two spans partly overlap. "Where the proofs stop",
+below, has the other limits.
 
 Storing and finding spans:
 - No two stored spans ever partly overlap.
@@ -192,8 +212,8 @@ Every call listed under "Calls" ends, and none panics, with the exceptions below
 - An insert or a cut panics if the collection has run out of arrival numbers. That takes 2^63
   inserts, but the proofs don't show that it can't happen sooner.
 
-`stet add` reports 5 calls of `panic` and 16 unproved guards, since it counts them without the
-claims. One panic is for arrival numbers, and 10 guards are for running out of stack. For Int
+`stet add` reports 6 calls of `panic` and 14 unproved guards, since it counts them without the
+claims. One panic is for arrival numbers, and most guards are for running out of stack. For Int
 positions, the claims rule out the rest. For any type, the panics and guards stay in your program as
 checks at run time. So a program that says `must not panic` can't use the package.
 `must only panic explicitly` is fine.
@@ -206,5 +226,8 @@ checks at run time. So a program that says `must not panic` can't use the packag
   refusal's words.
 - Speed, with a million spans (test/million.stet), and of edits and appends (test/keystrokes.stet).
 - That a program which imports the package can be released, with twelve types of position, even if
-  it has a claim of its own or says `must terminate` (test/importer.sh). So can one whose claims
-  rest on the package's, with Int or text positions (slow/importer_claims.sh, which is run by hand).
+  it has a claim of its own or says `must terminate` (test/importer.sh), and with types that have
+  only one, two or three values (test/few_positions.sh).
+- That one whose claims rest on the package's can be released. test/importer_claims.sh tries inserts
+  with Ints. slow/importer_claims.sh, which is run by hand, tries edits, appends and more with
+  integers, text and floats.
