@@ -178,6 +178,8 @@ spec fn have_grown<K: Key + Copy + Owned, P: Ordered + Copy + Owned>(
   }
 }
 
+// The rest are lemmas. following.stet says why they're so small.
+
 proof fn Spans.append_keeps_shape(
   self,
   named: Entry<K, P>,

@@ -430,6 +430,7 @@ pub proof fn Edit.keeps_lie(self, a: Span<P>, new_a: Span<P>, b: Span<P>, new_b:
   claim lie_alike(a, new_a, b, new_b) and lie_alike(b, new_b, a, new_a)
 }
 
+// If they do, and the first came before the second, it still does or they've become identical.
 pub proof fn alike_keeps_order<P: Ordered + Copy + Owned>(
   a: Span<P>,
   new_a: Span<P>,

@@ -507,6 +507,9 @@ spec fn have_places_of<P: Ordered + Copy + Owned>(
     and every at, stub in moved { stub.key == kept[at].key and identical(stub.span, spans[at]) }
 }
 
+// A user's release proves these lemmas again for their own types, and small ones keep its search
+// short. Run slow/importer_claims.sh after changing one, since the gate doesn't try those types.
+
 proof fn one_more_is_chosen<K: Key + Copy + Owned, P: Ordered + Copy + Owned>(
   chosen: [Entry<K, P>],
   reached: [Entry<K, P>],

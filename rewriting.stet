@@ -224,6 +224,69 @@ spec fn Spans.is_made_from(
     }
 }
 
+// Whether a stored entry is neither removed nor kept.
+spec fn Spans.leaves_out(
+  self,
+  entry: Entry<K, P>,
+  removed: [Entry<K, P>],
+  kept: [Stub<P>],
+) -> Bool {
+  @has_slots(kept) and @holds(entry) and not removed.has(entry) and not @with_keys(kept).has(entry)
+}
+
+// Whether each kept entry's new span lies as the old one did, to the others that move and to those
+// that stay.
+spec fn Spans.keeps_shape(self, removed: [Entry<K, P>], kept: [Stub<P>], moved: [Stub<P>]) -> Bool {
+  kept.size == moved.size
+    and (every j in 0..kept.size {
+      every i in 0..j {
+        edits.lie_alike(kept[i].span, moved[i].span, kept[j].span, moved[j].span)
+      }
+    })
+    and every other: Entry<K, P> {
+      if @leaves_out(other, removed, kept) {
+        every at, stub in kept {
+          if other.precedes(stub) {
+            edits.lie_alike(other.span, other.span, stub.span, moved[at].span)
+          } else {
+            edits.lie_alike(stub.span, moved[at].span, other.span, other.span)
+          }
+        }
+      }
+    }
+}
+
+// Whether the entry with this key, if there is one, was left as it was or is one that moved.
+spec fn Spans.has_origin(
+  self,
+  key: K,
+  was: Spans<K, P>,
+  removed: [Entry<K, P>],
+  kept: [Stub<P>],
+  moved: [Stub<P>],
+) -> Bool {
+  now = @get(key) else return true
+  earlier = was.get(key) else return false
+  now.key == key
+    and ((was.leaves_out(earlier, removed, kept) and identical(now, earlier))
+      or any at in 0..min(kept.size, moved.size) {
+        earlier.is_at(kept[at]) and now.is_at(moved[at])
+      })
+}
+
+// Whether the entries with these keys, if the first came before the second, still lie as they did.
+spec fn Spans.lie_as_in(self, was: Spans<K, P>, first: K, second: K) -> Bool {
+  a = @get(first) else return true
+  b = @get(second) else return true
+  was.get(first) is some(old_a)
+    and was.get(second) is some(old_b)
+    and if old_a.precedes(old_b) {
+      a.precedes(b) and edits.lie_alike(old_a.span, a.span, old_b.span, b.span)
+    }
+}
+
+// The rest are lemmas. following.stet says why they're so small.
+
 // `shifted` is the map as it was after the moves.
 proof fn Spans.map_is_remade(
   self,
@@ -295,38 +358,6 @@ proof fn Spans.stubs_match(self, before: [Stub<P>]) {
   }
 }
 
-// Whether a stored entry is neither removed nor kept.
-spec fn Spans.leaves_out(
-  self,
-  entry: Entry<K, P>,
-  removed: [Entry<K, P>],
-  kept: [Stub<P>],
-) -> Bool {
-  @has_slots(kept) and @holds(entry) and not removed.has(entry) and not @with_keys(kept).has(entry)
-}
-
-// Whether each kept entry's new span lies as the old one did, to the others that move and to those
-// that stay.
-spec fn Spans.keeps_shape(self, removed: [Entry<K, P>], kept: [Stub<P>], moved: [Stub<P>]) -> Bool {
-  kept.size == moved.size
-    and (every j in 0..kept.size {
-      every i in 0..j {
-        edits.lie_alike(kept[i].span, moved[i].span, kept[j].span, moved[j].span)
-      }
-    })
-    and every other: Entry<K, P> {
-      if @leaves_out(other, removed, kept) {
-        every at, stub in kept {
-          if other.precedes(stub) {
-            edits.lie_alike(other.span, other.span, stub.span, moved[at].span)
-          } else {
-            edits.lie_alike(stub.span, moved[at].span, other.span, other.span)
-          }
-        }
-      }
-    }
-}
-
 proof fn Spans.nesting_survives(
   self,
   was: Spans<K, P>,
@@ -351,35 +382,6 @@ proof fn Spans.nesting_survives(
   }
 
   @order_decides_nesting(was)
-}
-
-// Whether the entry with this key, if there is one, was left as it was or is one that moved.
-spec fn Spans.has_origin(
-  self,
-  key: K,
-  was: Spans<K, P>,
-  removed: [Entry<K, P>],
-  kept: [Stub<P>],
-  moved: [Stub<P>],
-) -> Bool {
-  now = @get(key) else return true
-  earlier = was.get(key) else return false
-  now.key == key
-    and ((was.leaves_out(earlier, removed, kept) and identical(now, earlier))
-      or any at in 0..min(kept.size, moved.size) {
-        earlier.is_at(kept[at]) and now.is_at(moved[at])
-      })
-}
-
-// Whether the entries with these keys, if the first came before the second, still lie as they did.
-spec fn Spans.lie_as_in(self, was: Spans<K, P>, first: K, second: K) -> Bool {
-  a = @get(first) else return true
-  b = @get(second) else return true
-  was.get(first) is some(old_a)
-    and was.get(second) is some(old_b)
-    and if old_a.precedes(old_b) {
-      a.precedes(b) and edits.lie_alike(old_a.span, a.span, old_b.span, b.span)
-    }
 }
 
 proof fn Spans.origin_is_known(

@@ -48,8 +48,8 @@ tmp/main
 stet release
 out/main
 
-# Whether a guard is refused depends on the type and on the call that reaches it, so this makes every
-# call with every shape of small type.
+# Whether a guard is refused depends on the type and on the call that reaches it, so this makes
+# every call with every shape of small type.
 cat > calls <<'STET'
 import local/spans { Growth, Span, Spans }
 
