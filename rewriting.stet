@@ -8,7 +8,7 @@ part of spans
 // many more arrivals than there are entries, and then some overwrite each other's slots.
 fn Spans.guess_slots(self, wanted: Size) -> List<Int> {
   if wanted <= @size() / 4 { return [] }
-  var guesses = List.filled(max(1, min(@next_arrival, 4 * @size() + 1)), 0)
+  var guesses = List.filled(max(1, min(@next_arrival, 8 * @size() + 1)), 0)
   for slot in 0..@size() {
     guesses[wrapped(@by_key.value_at(slot).arrival, guesses.size)] = slot
   }
