@@ -151,7 +151,7 @@ is.
 | An insertion at the start | 10 to 30 ms | 135 to 465 ms |
 | An append to the first span | 10 to 30 ms | 135 to 420 ms |
 | An insertion at the start, by a function | 20 to 70 ms | 235 to 530 ms |
-| An insertion or an append there, with those large keys | 10 to 55 ms | |
+| An insertion or an append there, with those large keys | 10 to 65 ms | |
 | An edit that removes them all | 35 to 80 ms | |
 | An edit or an append near the end, or one that moves nothing | under 5 microseconds | |
 
