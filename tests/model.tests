@@ -1,5 +1,5 @@
-// A plain version of the package, written from SPEC.md and NOTES.md. It stores each span's
-// children, and moves them about just as those say. It calls nothing of the package's.
+// A plain version of the package, written from SPEC.md, README.md and NOTES.md. It stores each
+// span's children, and moves them about just as those say. It calls nothing of the package's.
 import spans { Growth }
 
 pub data Range { start: Int, end: Int }
