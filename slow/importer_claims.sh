@@ -4,12 +4,8 @@
 # test/. Run this from the package's folder after changing a claim or a proof step.
 set -eu
 
-package=$PWD
-project=$(mktemp -d)
-trap 'rm -rf "$project"' EXIT
-cd "$project"
-stet new . tool empty
-stet add "$package" local/spans > added 2>&1 || { cat added; exit 1; }
+. test/helpers.sh
+enter_new_project
 
 # A program can choose to rely on the package's claims, in the ways that the README gives.
 cat > src/main.stet <<'STET'
@@ -17,14 +13,6 @@ import local/spans { Span, Spans }
 
 type Document { regions: Spans<Text, Int>, volumes: Spans<Text, Text> }
   claim @regions.is_valid() and @volumes.is_valid()
-
-fn mark(edit regions: Spans<Text, Int>, key: Text, span: Span<Int>) {
-  proved require regions.is_valid()
-  claim regions.is_valid()
-  claim if succeeds { (old regions).fits(span) }
-
-  regions.insert(key, span)
-}
 
 fn type_at(edit document: Document, at: Span<Int>, new_end: Int) {
   _ = document.regions.follow_edit(at, new_end)
@@ -53,8 +41,8 @@ fn main() {
 }
 STET
 
-stet release --fresh
-out/main
+add_mark_function
+release_and_run --fresh
 
 # Floats are the hardest to prove, since 0.0 and -0.0 are equal without being the same.
 cat > src/main.stet <<'STET'
@@ -81,8 +69,7 @@ fn main() -> u8 {
 }
 STET
 
-stet release --fresh
-out/main
+release_and_run --fresh
 
 # This one rests on what's claimed of every call that changes a collection or lists its nesting.
 cat > every_call <<'STET'
@@ -148,8 +135,7 @@ fn first() -> Position { $2 }
 fn later(position: Position) -> Position { $3 }
 
 STET
-  stet release --fresh
-  out/main
+  release_and_run --fresh
 }
 
 release_with F64 0.0 'position + 0.5'

@@ -3,12 +3,8 @@
 # lie strictly inside a span there, and the compiler refuses a guard that could never pass.
 set -eu
 
-package=$PWD
-project=$(mktemp -d)
-trap 'rm -rf "$project"' EXIT
-cd "$project"
-stet new . tool empty
-stet add "$package" local/spans > added 2>&1 || { cat added; exit 1; }
+. test/helpers.sh
+enter_new_project
 
 cat > src/main.stet <<'STET'
 import local/spans { Span, Spans }
@@ -45,12 +41,11 @@ STET
 
 stet build
 tmp/main
-stet release
-out/main
+release_and_run
 
 # Whether a guard is refused depends on the type and on the call that reaches it, so this makes
 # every call with every shape of small type.
-cat > calls <<'STET'
+cat > src/main.stet <<'STET'
 import local/spans { Growth, Span, Spans }
 
 type Bit = Int where 0 <= it <= 1
@@ -116,8 +111,6 @@ fn main() -> u8 {
 }
 STET
 
-cp calls src/main.stet
 stet build
 tmp/main
-stet release
-out/main
+release_and_run

@@ -3,12 +3,8 @@
 # every call with each kind of position.
 set -eu
 
-package=$PWD
-project=$(mktemp -d)
-trap 'rm -rf "$project"' EXIT
-cd "$project"
-stet new . tool empty
-stet add "$package" local/spans > added 2>&1 || { cat added; exit 1; }
+. test/helpers.sh
+enter_new_project
 
 # Every loop has to be seen to end without the claims, or it stops a user who says `must terminate`.
 if grep 'may not terminate' added; then exit 1; fi
@@ -99,8 +95,7 @@ fn main() -> u8 {
 }
 STET
 
-stet release
-out/main
+release_and_run
 
 # A program that has a claim also proves, for its own types, each type's claim and `proved require`
 # that it reaches in the package. There's always a type for which a long proof fails, so the

@@ -1,5 +1,6 @@
 import spans { Span, Spans, UnknownKey }
-import ./samples { arrivals_of, keys_of, listed, shape_of, spans_of }
+import ./positions { Place }
+import ./samples { NoSuchLine, arrivals_of, keys_of, listed, shape_of, spans_of }
 
 fn sentence_with_link() -> Spans<Text, Int> {
   spans_of([("doc", 0, 20), ("sentence", 2, 10), ("link", 6, 10), ("next", 10, 15)])
@@ -86,8 +87,6 @@ test "an append may reach the end of its type's range, from any distance" {
   expect listed(bytes.entries()) == "line 0..255, word 0..249"
 }
 
-type Place = (Int, Int)  // A line and a column.
-
 fn two_lines() -> Spans<Text, Place> {
   var all = Spans<Text, Place>.new()
   all.insert("first", Span((1, 0), (1, 8)))
@@ -101,8 +100,6 @@ test "a function moves the lines after an append" {
   all.follow_append_by("first", (2, 3), ((line, column)) => (line + 1, column))
   expect listed(all.entries()) == "first (1, 0)..(2, 3), word (1, 5)..(1, 8), last (3, 0)..(3, 4)"
 }
-
-data NoSuchLine {}
 
 test "an append's bad answers are refused, and its function's failure is passed on" {
   var all = two_lines()

@@ -1,5 +1,6 @@
 import spans { Growth, Span, Spans }
-import ./samples { arrivals_of, listed, shape_of, spans_of }
+import ./positions { Place }
+import ./samples { NoSuchLine, arrivals_of, listed, shape_of, spans_of }
 
 fn three_parts() -> Spans<Text, Int> {
   spans_of([("doc", 0, 20), ("a", 2, 6), ("b", 6, 10), ("c", 12, 18)])
@@ -125,8 +126,6 @@ test "each type of integer has its own range" {
   expect offsets.follow_edit(Span<u64>.new(1, 1), 2) fails :out_of_range
 }
 
-type Place = (Int, Int)  // A line and a column.
-
 fn three_lines() -> Spans<Text, Place> {
   var all = Spans<Text, Place>.new()
   all.insert("first", Span((1, 0), (1, 8)))
@@ -145,8 +144,6 @@ test "a function moves lines and columns" {
   expect all.follow_edit_by(Span((1, 4), (2, 3)), (1, 6), after_joining).is_empty()
   expect listed(all.entries()) == "first (1, 0)..(1, 4), word (1, 8)..(1, 12), last (2, 0)..(2, 4)"
 }
-
-data NoSuchLine {}
 
 test "a function's bad answers are refused, and its failure is passed on" {
   var all = three_lines()

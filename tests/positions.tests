@@ -16,7 +16,9 @@ pub fn float(n: Int) -> F64 {
   }
 }
 
-pub fn line_and_column(n: Int) -> (Int, Int) { (n.floor_div(3), n.floor_mod(3)) }
+pub type Place = (Int, Int)  // A line and a column.
+
+pub fn line_and_column(n: Int) -> Place { (n.floor_div(3), n.floor_mod(3)) }
 
 pub fn page_and_height(n: Int) -> (Int, F64) { (n.floor_div(4), float(n.floor_mod(4) + 1)) }
 

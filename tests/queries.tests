@@ -1,4 +1,5 @@
 import spans { Span, Spans }
+import ./positions { Verse }
 import ./samples { keys_of, spans_of }
 
 fn source_file() -> Spans<Text, Int> {
@@ -75,10 +76,6 @@ test "positions can be times" {
   expect pieces.map(entry => entry.span.end - entry.span.start) == [1s, 3s]
   expect phases.chain_at(start + 1500ms).map(entry => entry.key) == ["load", "draw 0"]
 }
-
-data Verse { chapter: Int, number: Int }
-
-Verse is Ordered
 
 test "positions can be the user's own records" {
   var passages = Spans<Text, Verse>.new()

@@ -1,6 +1,9 @@
 // What the example tests share.
 import spans { Entry, Span, Spans }
 
+// A failure of the caller's own, for a function that moves positions.
+pub data NoSuchLine {}
+
 // Inserts the rows in the order given.
 pub fn spans_of(rows: [(Str, Int, Int)]) -> Spans<Text, Int> {
   var all = Spans<Text, Int>.new()
