@@ -2,29 +2,14 @@
 // the answers.
 import random
 import spans { Growth, Span, Spans }
+import ./timing { ends_in_row, key_of, print_time, shuffled_spans, time_of }
 
 const count = 100_000
 const limit = 100ms
 
-fn key_of(n: Int) -> Text { "a region of the document, number {n}" }
-
-// The spans arrive in random order, so that neighbors aren't near each other in memory.
-fn keyed_spans<K: Key + Copy + Owned>(
-  key_for: fn(Int) -> K,
-  ends_of: fn(Int) -> (Int, Int),
-) -> Spans<K, Int> {
-  var numbers = List.filled_by(count, n => Int(n)), rng = random.new(1)
-  rng.shuffle(edit numbers)
-  var all = Spans<K, Int>.new()
-  for n in numbers {
-    (start, end) = ends_of(n)
-    all.insert(key_for(n), Span(start, end)) catch _ { panic("the spans fit") }
-  }
-
-  all
+fn spans_by(ends_of: fn(Int) -> (Int, Int)) -> Spans<Text, Int> {
+  shuffled_spans(count, key_of, ends_of)
 }
-
-fn spans_by(ends_of: fn(Int) -> (Int, Int)) -> Spans<Text, Int> { keyed_spans(key_of, ends_of) }
 
 // The best try is what counts. The other scripts can keep every core busy for a minute or two,
 // which makes an edit several times slower, so this keeps trying until they've had time to end.
@@ -38,24 +23,24 @@ fn timed<K: Key + Copy + Owned, E>(
   while tries < 5 or (best >= limit and Clock.monotonic() < deadline) {
     tries += 1
     var edited = copy all
-    start = Clock.monotonic()
-    if not work(edit edited) { panic("wrong answer: {label}") }
-    best = min(best, Clock.monotonic() - start)
+    best = min(best, time_of(label, () => work(edit edited)))
   }
 
-  Console.print("{label.pad_end(60)}{best.ms()} ms")
+  print_time(label, best)
   if best >= limit { panic("too slow: {label}") }
 }
 
-fn innermost_end(all: Spans<Text, Int>, point: Int) -> Int? { all.innermost_at(point)?.span.end }
+fn innermost_end<K: Key + Copy + Owned>(all: Spans<K, Int>, point: Int) -> Int? {
+  all.innermost_at(point)?.span.end
+}
 
 // Comparing every span would take much of the limit, so this looks at one in a hundred.
-fn is_like(all: Spans<Text, Int>, before: Spans<Text, Int>) -> Bool {
+fn is_like(all: Spans<Text, Int>, was: Spans<Text, Int>) -> Bool {
   for n in 0..count by 100 {
-    if all.get(key_of(n)) != before.get(key_of(n)) { return false }
+    if all.get(key_of(n)) != was.get(key_of(n)) { return false }
   }
 
-  all.size() == before.size()
+  all.size() == was.size()
 }
 
 // Types a character and deletes it again, 1,000 times. That can't be done within the limit if each
@@ -77,29 +62,21 @@ fn type_into(edit all: Spans<Text, Int>, key: Text) -> Bool {
 }
 
 fn side_by_side() {
-  row = spans_by(n => (2 * n, 2 * n + 2))
-  timed("side by side: insert at the start", row, all => {
-    all.follow_edit(Span(0, 0), 1).is_empty() and innermost_end(all, 2 * count) == 2 * count + 1
-  })
-
+  row = spans_by(ends_in_row)
+  time_every_move("side by side", row, key_of)
   timed("side by side: delete them all", row, all => {
     all.follow_edit(Span(0, 2 * count), 0).size == count
   })
 
   timed("side by side: 2,000 edits near the end", row, all => type_at(edit all, 2 * count - 5))
-  timed("side by side: append to the first", row, all => {
-    all.follow_append(key_of(0), 3)
-    innermost_end(all, 2) == 3 and innermost_end(all, 2 * count) == 2 * count + 1
-  })
-
   timed("side by side: 2,000 appends near the end", row, all => {
     type_into(edit all, key_of(count - 3))
   })
 }
 
-// Edits that keep their end, and so move nothing.
-fn in_place() {
-  row = spans_by(n => (2 * n, 2 * n + 2))
+// These edits keep their end and change no span. There's no time to look at the spans that follow.
+fn edits_that_change_nothing() {
+  row = spans_by(ends_in_row)
   timed("side by side: type over the start 2,000 times", row, all => {
     for _ in 0..2000 { _ = all.follow_edit(Span(0, 1), 1) }
     is_like(all, row)
@@ -116,17 +93,17 @@ fn in_place() {
   })
 }
 
-// Whatever the spans are like, and wherever an edit that keeps its end falls, there's no time to
-// look at those that it leaves alone. Each span here starts and ends at a multiple of 4, up to
-// `last`, and the edits only change spans that are put there for them.
-fn in_place_among(label: Str, ends_of: fn(Int) -> (Int, Int)) {
+// These edits keep their end too, but they trim and remove a few spans that are put there for them.
+// Whatever shape the others have, and wherever an edit falls, there's no time to look at those.
+// Each of the others starts and ends at a multiple of 4, up to `last`.
+fn edits_that_change_a_few(label: Str, ends_of: fn(Int) -> (Int, Int)) {
   last = 8 * count
-  before = spans_by(n => {
+  others = spans_by(n => {
     (start, end) = ends_of(n)
     (4 * start, 4 * end)
   })
 
-  timed("{label}: 4,000 edits in place", before, all => {
+  timed("{label}: 4,000 edits in place", others, all => {
     var rng = random.new(2)
     for _ in 0..500 {
       key = key_of(rng.below(count))
@@ -151,7 +128,7 @@ fn in_place_among(label: Str, ends_of: fn(Int) -> (Int, Int)) {
       if all.remove("page")?.span != Span(-2, last) { return false }
     }
 
-    is_like(all, before)
+    is_like(all, others)
   })
 }
 
@@ -196,7 +173,7 @@ fn nested() {
 fn path_of(n: Int) -> List<Text> { List.filled_by(8, part => "part {part} of {n}") }
 
 fn with_large_keys<K: Key + Copy + Owned>(label: Str, key_for: fn(Int) -> K) {
-  var row = keyed_spans(key_for, n => (2 * n, 2 * n + 2))
+  var row = shuffled_spans(count, key_for, ends_in_row)
   time_every_move(label, row, key_for)
 
   // After this the arrival numbers are scattered, as they are in a long session.
@@ -216,11 +193,15 @@ fn time_every_move<K: Key + Copy + Owned>(label: Str, row: Spans<K, Int>, key_fo
     all.follow_edit(Span(0, 0), 1).is_empty()
       and all.get(first)?.span == Span(1, 3)
       and all.get(last)?.span == Span(199_999, 200_001)
+      and innermost_end(all, 200_000) == 200_001
   })
 
   timed("{label}: append to the first", row, all => {
     all.follow_append(first, 3)
-    all.get(first)?.span == Span(0, 3) and all.get(last)?.span == Span(199_999, 200_001)
+    all.get(first)?.span == Span(0, 3)
+      and all.get(last)?.span == Span(199_999, 200_001)
+      and innermost_end(all, 2) == 3
+      and innermost_end(all, 200_000) == 200_001
   })
 
   timed("{label}: insert by a function", row, all => {
@@ -243,13 +224,13 @@ fn time_every_move<K: Key + Copy + Owned>(label: Str, row: Spans<K, Int>, key_fo
 
 fn main() {
   side_by_side()
-  in_place()
-  in_place_among("side by side", n => (2 * n, 2 * n + 2))
-  in_place_among("nested", n => (n, 2 * count - n))
-  in_place_among("starting together", n => (0, count + n + 1))
-  in_place_among("ending together", n => (n, 2 * count))
-  in_place_among("identical", _ => (0, 2 * count))
-  in_place_among("all empty", _ => (0, 0))
+  edits_that_change_nothing()
+  edits_that_change_a_few("side by side", ends_in_row)
+  edits_that_change_a_few("nested", n => (n, 2 * count - n))
+  edits_that_change_a_few("starting together", n => (0, count + n + 1))
+  edits_that_change_a_few("ending together", n => (n, 2 * count))
+  edits_that_change_a_few("identical", _ => (0, 2 * count))
+  edits_that_change_a_few("all empty", _ => (0, 0))
   nested()
   with_large_keys("paths", path_of)
   with_large_keys("500 bytes", n => "{n}".pad_start(500, '.'))

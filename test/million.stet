@@ -1,21 +1,13 @@
 // Times a million spans in the shapes that are hardest for a nested collection, and checks the
 // answers. A step that took time in proportion to the depth or to the number of children wouldn't
 // finish.
-import random
 import spans { Span, Spans }
+import ./timing { print_time, shuffled_numbers, time_of }
 
 const count = 1_000_000
 
 fn timed<E>(label: Str, work: fn() -> Bool fails E) fails E {
-  start = Clock.monotonic()
-  if not work() { panic("wrong answer: {label}") }
-  Console.print("{label.pad_end(50)}{(Clock.monotonic() - start).ms()} ms")
-}
-
-fn shuffled_keys() -> List<Int> {
-  var keys = List.filled_by(count, n => Int(n)), rng = random.new(1)
-  rng.shuffle(edit keys)
-  keys
+  print_time(label, time_of(label, work))
 }
 
 fn side_by_side(keys: [Int]) {
@@ -74,7 +66,7 @@ fn identical() {
 }
 
 fn main() {
-  keys = shuffled_keys()
+  keys = shuffled_numbers(count)
   side_by_side(keys)
   nested(keys)
   identical()
