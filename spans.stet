@@ -11,7 +11,7 @@ pub module
 // `never panics` leaves out "deep recursion", since it can't see how much stack a caller has left,
 // but Tree.stays_shallow proves that the tree has at most 113 levels.
 
-part queries, storing, cutting, following, trading, appending, rewriting
+part queries, storing, cutting, following, reaching, trading, appending, rewriting
 
 import ./edits { Edit, Integer }
 import ./geometry
