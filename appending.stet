@@ -4,6 +4,140 @@
 
 part of spans
 
+// Makes the spans follow an insertion at the end of one of them, which now ends at new_end. The new
+// text goes to that span and those above it, and to none inside it. Later positions move as far as
+// its end did.
+pub fn Spans.follow_append<K: Key + Copy + Owned, P: Ordered + Copy + Owned + Integer>(
+  edit self,
+  key: K,
+  new_end: P,
+) fails UnknownKey | EditRefusal {
+  spec was_valid = (old self).is_valid()
+
+  claim terminates
+  claim never panics except ["deep recursion", search_tree.broken, edits.ends_swapped]
+  claim before search_tree.broken(_) { not was_valid }
+  claim before edits.ends_swapped() { not was_valid }
+  claim (fails UnknownKey {}) == not (old self).has(key)
+  claim if (old self).get(key) is some(target) {
+    (fails :bad_end) == not insertion_after(target, new_end).has_good_end()
+  }
+
+  claim if was_valid and (old self).get(key) is some(target) {
+    wanted = insertion_after(target, new_end)
+    if wanted.has_good_end() {
+      if (any entry: Entry<K, P> { (old self).holds(entry) and wanted.overflows(entry.span.end) }) {
+        fails :out_of_range
+      } else {
+        succeeds
+      }
+    }
+  }
+
+  claim if fails { identical(self, old self) }
+  claim if was_valid and succeeds and (old self).get(key) is some(target) {
+    @has_appended(old self, target, new_end)
+  }
+
+  claim if was_valid and succeeds { @nests_like(old self) }
+  claim if was_valid and succeeds and (old self).get(key) is some(target) {
+    wanted = insertion_after(target, new_end)
+    every other: K {
+      if (old self).get(other) is some(was) and @get(other) is some(now) {
+        wanted.shifts(was.span.start, now.span.start) and wanted.shifts(was.span.end, now.span.end)
+      }
+    }
+  }
+
+  named = @get(key) else fail UnknownKey {}
+  change = Edit(named.span.at_end(), new_end, :ending_there)
+  prove every position: P {
+    if new_end == named.span.end { not insertion_after(named, new_end).overflows(position) }
+  } by {
+    prove insertion_after(named, new_end).shifts(position, position)
+  }
+
+  if new_end == named.span.end { return }
+  reached = @reached_by_append(named)
+  prove every entry: Entry<K, P> {
+    if was_valid and @holds(entry) and named.span.end < entry.span.end {
+      @with_keys(reached).has(entry) and reached.map(stub => stub.span).has(entry.span)
+    }
+  }
+
+  prove if was_valid {
+    every at, stub in reached {
+      @holds(@with_keys(reached)[at]) and @with_keys(reached)[at].span == stub.span
+    }
+  }
+
+  spans = change.shift_all(reached.map(entry => entry.span))
+  prove if was_valid { @can_append(named, new_end, reached, spans) }
+  @store_append(named, reached, spans, new_end)
+}
+
+// Does what follow_append does, for any type of position. new_position is asked as it is by
+// follow_edit_by, about the stored positions beyond the named span's end.
+pub fn Spans.follow_append_by<K: Key + Copy + Owned, P: Ordered + Copy + Owned, E>(
+  edit self,
+  key: K,
+  new_end: P,
+  new_position: fn(P) -> P fails E,
+) fails UnknownKey | EditRefusal | E {
+  spec was_valid = (old self).is_valid()
+  spec is_consistent = every a: P {
+    every b: P {
+      if a == b and new_position(a) returns new_a {
+        new_position(b) returns new_b and (new_a == new_b or identical(new_a, new_b))
+      }
+    }
+  }
+
+  claim before search_tree.broken(_) { not was_valid }
+  claim before edits.ends_swapped() { not was_valid }
+  claim if is_consistent and was_valid and (old self).get(key) is some(target) {
+    wanted = insertion_after(target, new_end)
+    if wanted.has_good_end() {
+      succeeds == every a: P {
+        every b: P {
+          if (old self).has_later(target.span, a) and (old self).has_later(target.span, b) {
+            new_position(a) returns new_a
+              and new_position(b) returns new_b
+              and wanted.accepts(a, new_a, b, new_b)
+          }
+        }
+      }
+    }
+  }
+
+  claim if fails { identical(self, old self) }
+  claim if was_valid and succeeds {
+    (old self).get(key) is some(target) and @has_appended(old self, target, new_end)
+  }
+
+  claim if was_valid and succeeds { @nests_like(old self) }
+  claim if was_valid and succeeds and (old self).get(key) is some(target) {
+    every other: K {
+      if (old self).get(other) is some(was) and @get(other) is some(now) {
+        (if target.span.end < was.span.start {
+          edits.is_answer(new_position, was.span.start, now.span.start)
+        })
+          and if target.span.end < was.span.end {
+            edits.is_answer(new_position, was.span.end, now.span.end)
+          }
+      }
+    }
+  }
+
+  named = @get(key) else fail UnknownKey {}
+  change = Edit(named.span.at_end(), new_end, :ending_there)
+  reached = @reached_by_append(named)
+  proof if was_valid { @later_positions_are_kept(change, reached) }
+  spans = change.move_all(reached.map(entry => entry.span), new_position)
+  prove if was_valid { @can_append(named, new_end, reached, spans) }
+  @store_append(named, reached, spans, new_end)
+}
+
 // Returns the entries above the named one, then itself, and then those after it. The rest stay as
 // they are, and aren't visited.
 fn Spans.reached_by_append(self, named: Entry<K, P>) -> List<Stub<P>> {

@@ -4,6 +4,127 @@
 
 part of spans
 
+// Makes the spans follow an edit of the text under them, in which `replaced` gives way to new text
+// that ends at new_end. Later positions move as far as the replaced span's end did. If the replaced
+// span is empty, growth says who gets the new text. Returns the removed spans, in outline order.
+pub fn Spans.follow_edit<K: Key + Copy + Owned, P: Ordered + Copy + Owned + Integer>(
+  edit self,
+  replaced: Span<P>,
+  new_end: P,
+  growth: Growth = :neither,
+) -> List<Entry<K, P>> fails EditRefusal {
+  spec was_valid = (old self).is_valid()
+  spec wanted = Edit<P> { replaced, new_end, growth }
+
+  claim terminates
+  claim never panics except ["deep recursion", search_tree.broken, edits.ends_swapped]
+  claim before search_tree.broken(_) { not was_valid }
+  claim before edits.ends_swapped() { not was_valid }
+  claim (fails :bad_end) == not wanted.has_good_end()
+  claim if was_valid and wanted.has_good_end() {
+    if (any entry: Entry<K, P> { (old self).holds(entry) and wanted.overflows(entry.span.end) }) {
+      fails :out_of_range
+    } else {
+      succeeds
+    }
+  }
+
+  claim if fails { identical(self, old self) }
+  claim if was_valid and succeeds { @has_followed(old self, wanted) }
+  claim if was_valid and succeeds { @nests_like(old self) and @has_arrivals_of(old self) }
+  claim if was_valid and succeeds { (old self).are_dropped_by(wanted, result) }
+  claim if was_valid and succeeds {
+    every key: K {
+      if (old self).get(key) is some(was) and @get(key) is some(now) {
+        wanted.shifts(was.span.start, now.span.start) and wanted.shifts(was.span.end, now.span.end)
+      }
+    }
+  }
+
+  change = Edit(replaced, new_end, growth)
+  (removed, kept) = if new_end == replaced.end {
+    @reached_in_place_by(change)
+  } else {
+    @reached_by(change)
+  }
+
+  prove every position: P {
+    if new_end == replaced.end { wanted.shifts(position, position) }
+  }
+
+  prove every entry: Entry<K, P> {
+    if was_valid and @holds(entry) and wanted.overflows(entry.span.end) {
+      kept.map(stub => stub.span).has(entry.span)
+    }
+  }
+
+  spans = change.shift_all(kept.map(entry => entry.span))
+  prove if was_valid { @is_outcome_of(change, removed, kept, spans) }
+  @store(removed, kept, spans, change)
+  removed
+}
+
+// Does what follow_edit does, for any type of position. new_position is asked once about each
+// stored position beyond the replaced span's end, in rising order. Its answers have to rise too,
+// starting beyond new_end. Of positions that are equal but can be told apart, such as 0.0 and -0.0,
+// just one is asked about, so the claim about when this fails needs it to treat those alike.
+pub fn Spans.follow_edit_by<K: Key + Copy + Owned, P: Ordered + Copy + Owned, E>(
+  edit self,
+  replaced: Span<P>,
+  new_end: P,
+  new_position: fn(P) -> P fails E,
+  growth: Growth = :neither,
+) -> List<Entry<K, P>> fails EditRefusal | E {
+  spec was_valid = (old self).is_valid()
+  spec wanted = Edit<P> { replaced, new_end, growth }
+  spec is_consistent = every a: P {
+    every b: P {
+      if a == b and new_position(a) returns new_a {
+        new_position(b) returns new_b and (new_a == new_b or identical(new_a, new_b))
+      }
+    }
+  }
+
+  claim before search_tree.broken(_) { not was_valid }
+  claim before edits.ends_swapped() { not was_valid }
+  claim if is_consistent and was_valid and wanted.has_good_end() {
+    succeeds == every a: P {
+      every b: P {
+        if (old self).has_later(replaced, a) and (old self).has_later(replaced, b) {
+          new_position(a) returns new_a
+            and new_position(b) returns new_b
+            and wanted.accepts(a, new_a, b, new_b)
+        }
+      }
+    }
+  }
+
+  claim if fails { identical(self, old self) }
+  claim if was_valid and succeeds { @has_followed(old self, wanted) }
+  claim if was_valid and succeeds { @nests_like(old self) and @has_arrivals_of(old self) }
+  claim if was_valid and succeeds { (old self).are_dropped_by(wanted, result) }
+  claim if was_valid and succeeds {
+    every key: K {
+      if (old self).get(key) is some(was) and @get(key) is some(now) {
+        (if replaced.end < was.span.start {
+          edits.is_answer(new_position, was.span.start, now.span.start)
+        })
+          and if replaced.end < was.span.end {
+            edits.is_answer(new_position, was.span.end, now.span.end)
+          }
+      }
+    }
+  }
+
+  change = Edit(replaced, new_end, growth)
+  (removed, kept) = @reached_by(change)
+  proof if was_valid { @later_positions_are_kept(change, kept) }
+  spans = change.move_all(kept.map(entry => entry.span), new_position)
+  proof if was_valid { @reach_is_enough(change, removed, kept, spans) }
+  @store(removed, kept, spans, change)
+  removed
+}
+
 // Carries out an edit whose outcome is known, so that nothing can fail midway. Each kept entry gets
 // the span at its index. Only the claims read `change`, but making it ProofOnly would have each
 // user's release try these proofs for their own types, which takes minutes.
