@@ -26,11 +26,7 @@ pub fn Spans.follow_append<K: Key + Copy + Owned, P: Ordered + Copy + Owned + In
   claim if was_valid and (old self).get(key) is some(target) {
     wanted = insertion_after(target, new_end)
     if wanted.has_good_end() {
-      if (any entry: Entry<K, P> { (old self).holds(entry) and wanted.overflows(entry.span.end) }) {
-        fails :out_of_range
-      } else {
-        succeeds
-      }
+      if (old self).overflows_with(wanted) { fails :out_of_range } else { succeeds }
     }
   }
 
@@ -41,12 +37,7 @@ pub fn Spans.follow_append<K: Key + Copy + Owned, P: Ordered + Copy + Owned + In
 
   claim if was_valid and succeeds { @nests_like(old self) }
   claim if was_valid and succeeds and (old self).get(key) is some(target) {
-    wanted = insertion_after(target, new_end)
-    every other: K {
-      if (old self).get(other) is some(was) and @get(other) is some(now) {
-        wanted.shifts(was.span.start, now.span.start) and wanted.shifts(was.span.end, now.span.end)
-      }
-    }
+    @has_shifted(old self, insertion_after(target, new_end))
   }
 
   named = @get(key) else fail UnknownKey {}
@@ -85,28 +76,13 @@ pub fn Spans.follow_append_by<K: Key + Copy + Owned, P: Ordered + Copy + Owned, 
   new_position: fn(P) -> P fails E,
 ) fails UnknownKey | EditRefusal | E {
   spec was_valid = (old self).is_valid()
-  spec is_consistent = every a: P {
-    every b: P {
-      if a == b and new_position(a) returns new_a {
-        new_position(b) returns new_b and (new_a == new_b or identical(new_a, new_b))
-      }
-    }
-  }
 
   claim before search_tree.broken(_) { not was_valid }
   claim before edits.ends_swapped() { not was_valid }
-  claim if is_consistent and was_valid and (old self).get(key) is some(target) {
+  claim if edits.is_consistent(new_position) and was_valid and (old self).get(key) is some(target) {
     wanted = insertion_after(target, new_end)
     if wanted.has_good_end() {
-      succeeds == every a: P {
-        every b: P {
-          if (old self).has_later(target.span, a) and (old self).has_later(target.span, b) {
-            new_position(a) returns new_a
-              and new_position(b) returns new_b
-              and wanted.accepts(a, new_a, b, new_b)
-          }
-        }
-      }
+      succeeds == (old self).gets_good_answers(wanted, new_position)
     }
   }
 
@@ -117,16 +93,7 @@ pub fn Spans.follow_append_by<K: Key + Copy + Owned, P: Ordered + Copy + Owned, 
 
   claim if was_valid and succeeds { @nests_like(old self) }
   claim if was_valid and succeeds and (old self).get(key) is some(target) {
-    every other: K {
-      if (old self).get(other) is some(was) and @get(other) is some(now) {
-        (if target.span.end < was.span.start {
-          edits.is_answer(new_position, was.span.start, now.span.start)
-        })
-          and if target.span.end < was.span.end {
-            edits.is_answer(new_position, was.span.end, now.span.end)
-          }
-      }
-    }
+    @has_taken_answers(old self, insertion_after(target, new_end), new_position)
   }
 
   named = @get(key) else fail UnknownKey {}
@@ -136,6 +103,9 @@ pub fn Spans.follow_append_by<K: Key + Copy + Owned, P: Ordered + Copy + Owned, 
   spans = change.move_all(reached.map(entry => entry.span), new_position)
   prove if was_valid { @can_append(named, new_end, reached, spans) }
   @store_append(named, reached, spans, new_end)
+  proof if was_valid {
+    @append_takes_answers(old self, change, reached, spans, new_position)
+  }
 }
 
 // Returns the entries above the named one, then itself, and then those after it. The rest stay as
@@ -188,7 +158,9 @@ fn Spans.store_append(
   claim if is_ready { @is_valid() }
   claim if is_ready { @has_appended(old self, named, new_end) }
   claim if is_ready { @nests_like(old self) }
-  claim if is_ready { @has_later_positions_from(old self, named, reached, spans) }
+  claim if is_ready {
+    @has_later_positions_from(old self, named.span.end, reached, spans)
+  }
 
   moved = List.filled_by(reached.size, at => {
     start = if named.precedes(reached[at]) { spans[at].start } else { reached[at].span.start }
@@ -250,22 +222,20 @@ spec fn is_appended<K: Key + Copy + Owned, P: Ordered + Copy + Owned>(
     }
 }
 
-// Whether each entry with a position beyond the named one's end has it from the span at its index.
+// Whether each entry with a position beyond old_end has it from the span at its index.
 spec fn Spans.has_later_positions_from(
   self,
   was: Spans<K, P>,
-  named: Entry<K, P>,
+  old_end: P,
   reached: [Stub<P>],
   spans: [Span<P>],
 ) -> Bool {
   every key: K {
-    if was.get(key) is some(earlier)
-        and @get(key) is some(now)
-        and named.span.end < earlier.span.end {
+    if was.get(key) is some(earlier) and @get(key) is some(now) and old_end < earlier.span.end {
       any at in 0..min(reached.size, spans.size) {
         reached[at].span == earlier.span
           and now.span.end == spans[at].end
-          and if named.span.end < earlier.span.start { now.span.start == spans[at].start }
+          and if old_end < earlier.span.start { now.span.start == spans[at].start }
       }
     }
   }
@@ -348,7 +318,7 @@ proof fn Spans.append_is_followed(
   require have_grown(moved, named, reached, spans) and @is_made_from(was, [], reached, moved)
   require was.can_rewrite([], reached, moved)
   claim @has_appended(was, named, new_end)
-  claim @has_later_positions_from(was, named, reached, spans)
+  claim @has_later_positions_from(was, named.span.end, reached, spans)
   claim @has_distinct_arrivals() and every _, entry in @by_key { entry.arrival < was.next_arrival }
 
   prove every key: K { @has_origin(key, was, [], reached, moved) } by {
@@ -387,4 +357,21 @@ proof fn Spans.entry_follows_append(
   prove every at, entry in was.with_keys(reached) {
     is_appended(entry, entry.moved_to(moved[at]), named, new_end)
   }
+}
+
+// With float positions, the search gives up unless this is proved by itself.
+proof fn Spans.append_takes_answers<K: Key + Copy + Owned, P: Ordered + Copy + Owned, E>(
+  self,
+  was: Spans<K, P>,
+  change: Edit<P>,
+  reached: [Stub<P>],
+  spans: [Span<P>],
+  new_position: fn(P) -> P fails E,
+) {
+  require @has_later_positions_from(was, change.replaced.end, reached, spans)
+  require reached.size == spans.size and every at, stub in reached {
+    change.gives_ends_answers(new_position, stub.span, spans[at])
+  }
+
+  claim @has_taken_answers(was, change, new_position)
 }

@@ -98,9 +98,7 @@ pub fn Edit.shift_all<P: Ordered + Copy + Owned + Integer>(
   claim if succeeds { result.size == spans.size }
   claim if is_ready and succeeds { @turns_all(spans, result) }
   claim if is_ready and succeeds {
-    every at, span in spans {
-      @shifts(span.start, result[at].start) and @shifts(span.end, result[at].end)
-    }
+    every at, span in spans { @shifts_ends(span, result[at]) }
   }
 
   spans.map(span => @move(span, position => @shift(position)))
@@ -120,33 +118,14 @@ pub fn Edit.move_all<P: Ordered + Copy + Owned, E>(
   new_position: fn(P) -> P fails E,
 ) -> List<Span<P>> fails EditRefusal | E {
   spec is_ready = @has_good_end() and @keeps_all(spans)
-  spec is_consistent = every a: P {
-    every b: P {
-      if a == b and new_position(a) returns new_a {
-        new_position(b) returns new_b and (new_a == new_b or identical(new_a, new_b))
-      }
-    }
-  }
-
-  spec answers_well = every a: P {
-    every b: P {
-      if @is_later_in(spans, a) and @is_later_in(spans, b) {
-        new_position(a) returns new_a
-          and new_position(b) returns new_b
-          and @accepts(a, new_a, b, new_b)
-      }
-    }
-  }
+  spec answers_well = @is_answered_well(new_position, position => @is_later_in(spans, position))
 
   claim before ends_swapped() { not is_ready }
   claim if succeeds { result.size == spans.size }
   claim if is_ready and succeeds { @turns_all(spans, result) }
-  claim if is_consistent { succeeds == answers_well }
+  claim if is_consistent(new_position) { succeeds == answers_well }
   claim if is_ready and succeeds {
-    every at, span in spans {
-      (if @replaced.end < span.start { is_answer(new_position, span.start, result[at].start) })
-        and if @replaced.end < span.end { is_answer(new_position, span.end, result[at].end) }
-    }
+    every at, span in spans { @gives_ends_answers(new_position, span, result[at]) }
   }
 
   asked = @later_positions(spans)
@@ -166,7 +145,7 @@ pub fn Edit.move_all<P: Ordered + Copy + Owned, E>(
   prove @are_answers_for(spans, asked, answers)
   prove every position: P {
     every at in 0..asked.size {
-      if is_consistent and asked[at] == position {
+      if is_consistent(new_position) and asked[at] == position {
         new_position(position) returns answer and answer == answers[at]
       }
     }
@@ -372,6 +351,14 @@ pub spec fn Edit.shifts<P: Ordered + Copy + Owned + Integer>(self, was: P, now: 
   }
 }
 
+pub spec fn Edit.shifts_ends<P: Ordered + Copy + Owned + Integer>(
+  self,
+  was: Span<P>,
+  now: Span<P>,
+) -> Bool {
+  @shifts(was.start, now.start) and @shifts(was.end, now.end)
+}
+
 // Whether a position would move to a number that its type doesn't have.
 pub spec fn Edit.overflows<P: Ordered + Copy + Owned + Integer>(self, position: P) -> Bool {
   @replaced.end < position and not any now: P { @shifts(position, now) }
@@ -384,7 +371,7 @@ pub spec fn Edit.is_later_in(self, spans: [Span<P>], position: P) -> Bool {
 
 // Whether a function answers `now` for a position, or for one that's equal to it, as -0.0 is to
 // 0.0.
-pub spec fn is_answer<P: Ordered + Copy + Owned, E>(
+spec fn is_answer<P: Ordered + Copy + Owned, E>(
   new_position: fn(P) -> P fails E,
   was: P,
   now: P,
@@ -394,8 +381,47 @@ pub spec fn is_answer<P: Ordered + Copy + Owned, E>(
   }
 }
 
+// Whether each of a span's ends that's beyond the replaced span's end gets a function's answer.
+pub spec fn Edit.gives_ends_answers<P: Ordered + Copy + Owned, E>(
+  self,
+  new_position: fn(P) -> P fails E,
+  was: Span<P>,
+  now: Span<P>,
+) -> Bool {
+  (if @replaced.end < was.start { is_answer(new_position, was.start, now.start) })
+    and if @replaced.end < was.end { is_answer(new_position, was.end, now.end) }
+}
+
+// Whether a function treats equal positions alike, even those that it can tell apart.
+pub spec fn is_consistent<P: Ordered + Copy + Owned, E>(new_position: fn(P) -> P fails E) -> Bool {
+  every a: P {
+    every b: P {
+      if a == b and new_position(a) returns new_a {
+        new_position(b) returns new_b and (new_a == new_b or identical(new_a, new_b))
+      }
+    }
+  }
+}
+
+// Whether a function has an answer that the edit accepts for every position that it's asked about.
+pub spec fn Edit.is_answered_well<P: Ordered + Copy + Owned, E>(
+  self,
+  new_position: fn(P) -> P fails E,
+  is_asked: fn(P) -> Bool,
+) -> Bool {
+  every a: P {
+    every b: P {
+      if is_asked(a) and is_asked(b) {
+        new_position(a) returns new_a
+          and new_position(b) returns new_b
+          and @accepts(a, new_a, b, new_b)
+      }
+    }
+  }
+}
+
 // Whether a function may give these answers for two later positions, which may be the same one.
-pub spec fn Edit.accepts(self, a: P, new_a: P, b: P, new_b: P) -> Bool {
+spec fn Edit.accepts(self, a: P, new_a: P, b: P, new_b: P) -> Bool {
   @new_end < new_a and new_a == new_a and if a < b { new_a < new_b }
 }
 

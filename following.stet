@@ -22,24 +22,14 @@ pub fn Spans.follow_edit<K: Key + Copy + Owned, P: Ordered + Copy + Owned + Inte
   claim before edits.ends_swapped() { not was_valid }
   claim (fails :bad_end) == not wanted.has_good_end()
   claim if was_valid and wanted.has_good_end() {
-    if (any entry: Entry<K, P> { (old self).holds(entry) and wanted.overflows(entry.span.end) }) {
-      fails :out_of_range
-    } else {
-      succeeds
-    }
+    if (old self).overflows_with(wanted) { fails :out_of_range } else { succeeds }
   }
 
   claim if fails { identical(self, old self) }
   claim if was_valid and succeeds { @has_followed(old self, wanted) }
   claim if was_valid and succeeds { @nests_like(old self) and @has_arrivals_of(old self) }
   claim if was_valid and succeeds { (old self).are_dropped_by(wanted, result) }
-  claim if was_valid and succeeds {
-    every key: K {
-      if (old self).get(key) is some(was) and @get(key) is some(now) {
-        wanted.shifts(was.span.start, now.span.start) and wanted.shifts(was.span.end, now.span.end)
-      }
-    }
-  }
+  claim if was_valid and succeeds { @has_shifted(old self, wanted) }
 
   change = Edit(replaced, new_end, growth)
   (removed, kept) = if new_end == replaced.end {
@@ -77,44 +67,18 @@ pub fn Spans.follow_edit_by<K: Key + Copy + Owned, P: Ordered + Copy + Owned, E>
 ) -> List<Entry<K, P>> fails EditRefusal | E {
   spec was_valid = (old self).is_valid()
   spec wanted = Edit<P> { replaced, new_end, growth }
-  spec is_consistent = every a: P {
-    every b: P {
-      if a == b and new_position(a) returns new_a {
-        new_position(b) returns new_b and (new_a == new_b or identical(new_a, new_b))
-      }
-    }
-  }
 
   claim before search_tree.broken(_) { not was_valid }
   claim before edits.ends_swapped() { not was_valid }
-  claim if is_consistent and was_valid and wanted.has_good_end() {
-    succeeds == every a: P {
-      every b: P {
-        if (old self).has_later(replaced, a) and (old self).has_later(replaced, b) {
-          new_position(a) returns new_a
-            and new_position(b) returns new_b
-            and wanted.accepts(a, new_a, b, new_b)
-        }
-      }
-    }
+  claim if edits.is_consistent(new_position) and was_valid and wanted.has_good_end() {
+    succeeds == (old self).gets_good_answers(wanted, new_position)
   }
 
   claim if fails { identical(self, old self) }
   claim if was_valid and succeeds { @has_followed(old self, wanted) }
   claim if was_valid and succeeds { @nests_like(old self) and @has_arrivals_of(old self) }
   claim if was_valid and succeeds { (old self).are_dropped_by(wanted, result) }
-  claim if was_valid and succeeds {
-    every key: K {
-      if (old self).get(key) is some(was) and @get(key) is some(now) {
-        (if replaced.end < was.span.start {
-          edits.is_answer(new_position, was.span.start, now.span.start)
-        })
-          and if replaced.end < was.span.end {
-            edits.is_answer(new_position, was.span.end, now.span.end)
-          }
-      }
-    }
-  }
+  claim if was_valid and succeeds { @has_taken_answers(old self, wanted, new_position) }
 
   change = Edit(replaced, new_end, growth)
   (removed, kept) = @reached_by(change)
@@ -171,7 +135,7 @@ fn Spans.store(
   }
 }
 
-// The claims about edits are written in terms of these definitions.
+// The claims about edits, and some about appends, are written in terms of these definitions.
 
 // Whether an edit has removed just the spans that it should, and moved each of the others.
 internal spec fn Spans.has_followed(self, before: Spans<K, P>, change: Edit<P>) -> Bool {
@@ -195,6 +159,50 @@ internal spec fn Spans.are_dropped_by(self, change: Edit<P>, removed: [Entry<K, 
 pub spec fn Spans.has_later(self, replaced: Span<P>, position: P) -> Bool {
   replaced.end < position and any entry: Entry<K, P> {
     @holds(entry) and (entry.span.start == position or entry.span.end == position)
+  }
+}
+
+// Whether an edit would shift a stored position to a number that its type doesn't have.
+internal spec fn Spans.overflows_with<K: Key + Copy + Owned, P: Ordered + Copy + Owned + Integer>(
+  self,
+  change: Edit<P>,
+) -> Bool {
+  any entry: Entry<K, P> { @holds(entry) and change.overflows(entry.span.end) }
+}
+
+// Whether each later position of the spans that are left has moved as far as the edit's end did.
+internal spec fn Spans.has_shifted<K: Key + Copy + Owned, P: Ordered + Copy + Owned + Integer>(
+  self,
+  was: Spans<K, P>,
+  change: Edit<P>,
+) -> Bool {
+  every key: K {
+    if was.get(key) is some(old_entry) and @get(key) is some(entry) {
+      change.shifts_ends(old_entry.span, entry.span)
+    }
+  }
+}
+
+// Whether a function answers well for all the later positions that are stored.
+internal spec fn Spans.gets_good_answers<K: Key + Copy + Owned, P: Ordered + Copy + Owned, E>(
+  self,
+  change: Edit<P>,
+  new_position: fn(P) -> P fails E,
+) -> Bool {
+  change.is_answered_well(new_position, position => @has_later(change.replaced, position))
+}
+
+// Whether each later position of the spans that are left has moved to a function's answer for it.
+internal spec fn Spans.has_taken_answers<K: Key + Copy + Owned, P: Ordered + Copy + Owned, E>(
+  self,
+  was: Spans<K, P>,
+  change: Edit<P>,
+  new_position: fn(P) -> P fails E,
+) -> Bool {
+  every key: K {
+    if was.get(key) is some(old_entry) and @get(key) is some(entry) {
+      change.gives_ends_answers(new_position, old_entry.span, entry.span)
+    }
   }
 }
 
