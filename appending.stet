@@ -63,7 +63,7 @@ pub fn Spans.follow_append<K: Key + Copy + Owned, P: Ordered + Copy + Owned + In
   }
 
   spans = change.shift_all(reached.map(entry => entry.span))
-  prove if was_valid { @can_append(named, new_end, reached, spans) }
+  prove if was_valid { @can_store_append(named, new_end, reached, spans) }
   @store_append(named, reached, spans, new_end)
 }
 
@@ -101,7 +101,7 @@ pub fn Spans.follow_append_by<K: Key + Copy + Owned, P: Ordered + Copy + Owned, 
   reached = @reached_by_append(named)
   proof if was_valid { @later_positions_are_kept(change, reached) }
   spans = change.move_all(reached.map(entry => entry.span), new_position)
-  prove if was_valid { @can_append(named, new_end, reached, spans) }
+  prove if was_valid { @can_store_append(named, new_end, reached, spans) }
   @store_append(named, reached, spans, new_end)
   proof if was_valid {
     @append_takes_answers(old self, change, reached, spans, new_position)
@@ -150,7 +150,8 @@ fn Spans.store_append(
   spans: [Span<P>],
   new_end: P,
 ) {
-  spec is_ready = (old self).is_valid() and (old self).can_append(named, new_end, reached, spans)
+  spec is_ready =
+    (old self).is_valid() and (old self).can_store_append(named, new_end, reached, spans)
 
   require reached.size == spans.size
   claim before search_tree.broken(_) { not is_ready }
@@ -252,7 +253,7 @@ spec fn Spans.are_reached_by_append(self, named: Entry<K, P>, reached: [Stub<P>]
 
 // Whether these are the entries that an append reaches, and what its insertion makes of their
 // spans.
-spec fn Spans.can_append(
+spec fn Spans.can_store_append(
   self,
   named: Entry<K, P>,
   new_end: P,
@@ -292,7 +293,7 @@ proof fn Spans.append_keeps_shape(
   spans: [Span<P>],
   moved: [Stub<P>],
 ) {
-  require @is_valid() and @can_append(named, new_end, reached, spans)
+  require @is_valid() and @can_store_append(named, new_end, reached, spans)
   require have_grown(moved, named, reached, spans)
   claim @keeps_shape([], reached, moved)
   claim @can_rewrite([], reached, moved)
@@ -314,7 +315,7 @@ proof fn Spans.append_is_followed(
   spans: [Span<P>],
   moved: [Stub<P>],
 ) {
-  require was.is_valid() and was.can_append(named, new_end, reached, spans)
+  require was.is_valid() and was.can_store_append(named, new_end, reached, spans)
   require have_grown(moved, named, reached, spans) and @is_made_from(was, [], reached, moved)
   require was.can_rewrite([], reached, moved)
   claim @has_appended(was, named, new_end)
@@ -348,7 +349,7 @@ proof fn Spans.entry_follows_append(
   spans: [Span<P>],
   moved: [Stub<P>],
 ) {
-  require was.is_valid() and was.can_append(named, new_end, reached, spans)
+  require was.is_valid() and was.can_store_append(named, new_end, reached, spans)
   require have_grown(moved, named, reached, spans) and @has_origin(key, was, [], reached, moved)
   claim if @get(key) is some(now) {
     was.get(key) is some(earlier) and is_appended(earlier, now, named, new_end)

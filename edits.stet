@@ -67,13 +67,27 @@ pub u64 is Integer {
   fn narrowed(wide: i128) -> u64? { u64.of(wide) }
 }
 
-// The text in `replaced` gives way to new text, which runs from the same start up to new_end.
-pub data Edit<P: Ordered + Copy + Owned> { replaced: Span<P>, new_end: P, growth: Growth }
+// The text in `replaced` gives way to new text, which runs from the same start up to new_end. The
+// positions beyond the replaced span's end are called later ones.
+pub data Edit<P: Ordered + Copy + Owned> {
+  replaced: Span<P>,
+  new_end: P,
+  growth: Growth,
+  // Whether the end and all later positions are known to stay where they are. That's never so if a
+  // caller's function moves them.
+  is_in_place: Bool = false,
+}
 
 pub fn Edit.new(take replaced: Span<P>, take new_end: P, growth: Growth) -> Edit<P> {
   // A tuple that holds a NaN can be greater than another, but it never equals itself.
   if not (replaced.start <= new_end and new_end == new_end) { fail EditRefusal.bad_end }
   Edit { replaced, new_end, growth }
+}
+
+// Returns an edit whose later positions move just as far as its end does.
+pub fn Edit.shifting(take replaced: Span<P>, take new_end: P, growth: Growth) -> Edit<P> {
+  is_in_place = new_end == replaced.end
+  Edit { ..Edit(replaced, new_end, growth), is_in_place }
 }
 
 pub fn Edit.removes(self, span: Span<P>) -> Bool {
@@ -117,7 +131,7 @@ pub fn Edit.move_all<P: Ordered + Copy + Owned, E>(
   spans: [Span<P>],
   new_position: fn(P) -> P fails E,
 ) -> List<Span<P>> fails EditRefusal | E {
-  spec is_ready = @has_good_end() and @keeps_all(spans)
+  spec is_ready = @has_good_end() and not @is_in_place and @keeps_all(spans)
   spec answers_well = @is_answered_well(new_position, position => @is_later_in(spans, position))
 
   claim before ends_swapped() { not is_ready }
@@ -157,7 +171,7 @@ pub fn Edit.move_all<P: Ordered + Copy + Owned, E>(
 
 // Moves each position that was asked about to the answer at its index.
 fn Edit.move_all_to(self, spans: [Span<P>], asked: [P], answers: [P]) -> List<Span<P>> {
-  spec is_ready = @has_good_end() and @keeps_all(spans)
+  spec is_ready = @has_good_end() and not @is_in_place and @keeps_all(spans)
 
   require asked.size == answers.size
   claim before ends_swapped() { not (is_ready and @are_answers_for(spans, asked, answers)) }
@@ -250,7 +264,11 @@ internal fn ends_swapped() -> never { panic("an edit put a span's ends out of or
 // The claims about edits are written in terms of these definitions, which follow README.md and call
 // none of the code above.
 
-pub spec fn Edit.has_good_end(self) -> Bool { @replaced.start <= @new_end and @new_end == @new_end }
+pub spec fn Edit.has_good_end(self) -> Bool {
+  @replaced.start <= @new_end
+    and @new_end == @new_end
+    and if @is_in_place { @new_end == @replaced.end }
+}
 
 pub spec fn Edit.drops(self, span: Span<P>) -> Bool {
   not @replaced.is_empty()
@@ -259,7 +277,8 @@ pub spec fn Edit.drops(self, span: Span<P>) -> Bool {
 }
 
 // Whether the edit turns a span that it doesn't drop into `now`. Of a position beyond the replaced
-// span's end, this only says that it stays beyond the new end.
+// span's end, this only says that it stays beyond the new end, or where it is if the edit is in
+// place.
 pub spec fn Edit.turns(self, was: Span<P>, now: Span<P>) -> Bool {
   at = @replaced.start
   keeps_start = now.start == was.start
@@ -284,13 +303,6 @@ pub spec fn Edit.turns(self, was: Span<P>, now: Span<P>) -> Bool {
   if was.end <= at { now == was } else { keeps_start and end_follows }
 }
 
-// Whether it does so without moving any position that's beyond the replaced span's end.
-pub spec fn Edit.turns_in_place(self, was: Span<P>, now: Span<P>) -> Bool {
-  @turns(was, now)
-    and (if @replaced.end < was.start { now.start == was.start })
-    and if @replaced.end < was.end { now.end == was.end }
-}
-
 // Whether a span crosses the replaced one, and `outside` is the part of it that doesn't overlap.
 pub spec fn Edit.trims(self, span: Span<P>, outside: Span<P>) -> Bool {
   span.crosses(@replaced)
@@ -302,7 +314,8 @@ pub spec fn Edit.trims(self, span: Span<P>, outside: Span<P>) -> Bool {
 }
 
 pub spec fn Edit.follows(self, was: P, now: P) -> Bool {
-  if was == @replaced.end { now == @new_end } else { @new_end < now }
+  if was == @replaced.end { return now == @new_end }
+  @new_end < now and if @is_in_place { now == was }
 }
 
 pub spec fn Edit.keeps_all(self, spans: [Span<P>]) -> Bool {

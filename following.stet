@@ -14,7 +14,7 @@ pub fn Spans.follow_edit<K: Key + Copy + Owned, P: Ordered + Copy + Owned + Inte
   growth: Growth = :neither,
 ) -> List<Entry<K, P>> fails EditRefusal {
   spec was_valid = (old self).is_valid()
-  spec wanted = Edit<P> { replaced, new_end, growth }
+  spec wanted = Edit<P> { replaced, new_end, growth, is_in_place: new_end == replaced.end }
 
   claim terminates
   claim never panics except ["deep recursion", search_tree.broken, edits.ends_swapped]
@@ -31,15 +31,10 @@ pub fn Spans.follow_edit<K: Key + Copy + Owned, P: Ordered + Copy + Owned + Inte
   claim if was_valid and succeeds { (old self).are_dropped_by(wanted, result) }
   claim if was_valid and succeeds { @has_shifted(old self, wanted) }
 
-  change = Edit(replaced, new_end, growth)
-  (removed, kept) = if new_end == replaced.end {
-    @reached_in_place_by(change)
-  } else {
-    @reached_by(change)
-  }
-
+  change = Edit.shifting(replaced, new_end, growth)
+  (removed, kept) = @reached_by(change)
   prove every position: P {
-    if new_end == replaced.end { wanted.shifts(position, position) }
+    if change.is_in_place { wanted.shifts(position, position) }
   }
 
   prove every entry: Entry<K, P> {
@@ -49,7 +44,6 @@ pub fn Spans.follow_edit<K: Key + Copy + Owned, P: Ordered + Copy + Owned + Inte
   }
 
   spans = change.shift_all(kept.map(entry => entry.span))
-  prove if was_valid { @is_outcome_of(change, removed, kept, spans) }
   @store(removed, kept, spans, change)
   removed
 }
@@ -84,7 +78,6 @@ pub fn Spans.follow_edit_by<K: Key + Copy + Owned, P: Ordered + Copy + Owned, E>
   (removed, kept) = @reached_by(change)
   proof if was_valid { @later_positions_are_kept(change, kept) }
   spans = change.move_all(kept.map(entry => entry.span), new_position)
-  proof if was_valid { @reach_is_enough(change, removed, kept, spans) }
   @store(removed, kept, spans, change)
   removed
 }
@@ -99,7 +92,7 @@ fn Spans.store(
   spans: [Span<P>],
   change: Edit<P>,
 ) {
-  spec is_ready = (old self).is_valid() and (old self).is_outcome_of(change, removed, kept, spans)
+  spec is_ready = (old self).is_valid() and (old self).can_store_edit(change, removed, kept, spans)
 
   require kept.size == spans.size
   claim before search_tree.broken(_) { not is_ready }
@@ -225,9 +218,8 @@ spec fn Spans.holds_in_order(self, entries: [Entry<K, P>]) -> Bool {
   search_tree.is_in_order(entries) and every entry in entries { @holds(entry) }
 }
 
-// Whether an edit removes these entries, gives these spans to those that are kept, and leaves the
-// others as they are, with no span becoming identical to one of them.
-spec fn Spans.is_outcome_of(
+// Whether these are the entries that an edit reaches, and what it makes of the kept ones' spans.
+spec fn Spans.can_store_edit(
   self,
   change: Edit<P>,
   removed: [Entry<K, P>],
@@ -235,16 +227,8 @@ spec fn Spans.is_outcome_of(
   spans: [Span<P>],
 ) -> Bool {
   change.has_good_end()
-    and @are_chosen_for(change, removed, kept)
+    and @are_reached_by(change, removed, kept)
     and change.turns_all(kept.map(stub => stub.span), spans)
-    and every other: Entry<K, P> {
-      if @leaves_out(other, removed, kept) {
-        change.turns(other.span, other.span) and every at, stub in kept {
-          change.keeps_order(other.span, other.span, stub.span, spans[at])
-            and other.span != spans[at]
-        }
-      }
-    }
 }
 
 // Whether each entry that's left has the span at its index in `kept`, or else wasn't touched.
@@ -291,18 +275,6 @@ proof fn Spans.later_positions_are_kept(self, change: Edit<P>, kept: [Stub<P>]) 
   }
 }
 
-proof fn Spans.reach_is_enough(
-  self,
-  change: Edit<P>,
-  removed: [Entry<K, P>],
-  kept: [Stub<P>],
-  spans: [Span<P>],
-) {
-  require change.has_good_end() and @are_reached_by(change, removed, kept)
-  require change.turns_all(kept.map(stub => stub.span), spans)
-  claim @is_outcome_of(change, removed, kept, spans)
-}
-
 proof fn Spans.edit_keeps_shape(
   self,
   change: Edit<P>,
@@ -311,7 +283,7 @@ proof fn Spans.edit_keeps_shape(
   spans: [Span<P>],
   moved: [Stub<P>],
 ) {
-  require @is_valid() and @is_outcome_of(change, removed, kept, spans)
+  require @is_valid() and @can_store_edit(change, removed, kept, spans)
   require have_places_of(moved, kept, spans)
   claim @keeps_shape(removed, kept, moved)
 
@@ -345,7 +317,7 @@ proof fn Spans.edit_keeps_order(
   spans: [Span<P>],
   moved: [Stub<P>],
 ) {
-  require @is_valid() and @is_outcome_of(change, removed, kept, spans)
+  require @is_valid() and @can_store_edit(change, removed, kept, spans)
   require have_places_of(moved, kept, spans) and @keeps_shape(removed, kept, moved)
   claim if search_tree.is_in_order(moved) { @can_rewrite(removed, kept, moved) }
   claim if (every at, stub in kept { moved[at].arrival == stub.arrival }) {
@@ -393,7 +365,7 @@ proof fn Spans.edit_is_followed(
   spans: [Span<P>],
   moved: [Stub<P>],
 ) {
-  require was.is_valid() and was.is_outcome_of(change, removed, kept, spans)
+  require was.is_valid() and was.can_store_edit(change, removed, kept, spans)
   require have_places_of(moved, kept, spans) and @is_made_from(was, removed, kept, moved)
   require was.can_rewrite(removed, kept, moved)
   claim @has_followed(was, change)

@@ -10,114 +10,90 @@ fn Spans.reached_by(self, change: Edit<P>) -> (List<Entry<K, P>>, List<Stub<P>>)
   claim before search_tree.broken(_) { not is_ready }
   claim if is_ready { @are_reached_by(change, result.0, result.1) }
 
-  var earlier = List<read Entry<K, P>>(), later = List<read Entry<K, P>>()
-  @tree.collect_matches_after(none, @earlier_spans_reached_by(change), edit earlier)
-  @tree.collect_from(change.replaced.start, edit later)
-  proof if is_ready {
-    prove every entry in earlier { @holds(entry) and entry.span.start < change.replaced.start }
-    prove every entry in later { @holds(entry) and change.replaced.start <= entry.span.start }
-    @join_in_order(earlier, later)
-  }
-
+  earlier = @reached_before_start(change)
+  later = @reached_from_start(change)
+  proof if is_ready { @join_in_order(earlier, later) }
   reached = earlier + later
-  prove every other: Entry<K, P> {
-    if is_ready and @holds(other) and not reached.has(other) { @is_spared(other.span, change) }
-  }
-
-  // Identical spans are reached together.
-  prove every other: Entry<K, P> {
-    every entry: Entry<K, P> {
-      if is_ready and @holds(other) and reached.has(entry) and entry.span == other.span {
-        reached.has(other)
-      }
-    }
-  }
-
   (removed, kept) = @sort_out(change, reached)
   proof if is_ready { @the_rest_are_spared(change, reached, removed, kept) }
   (removed, kept)
 }
 
-// Of the spans that start before an edit, it reaches those that run across its start. Any number
-// may end just there, so those are left out unless they grow or may have to trade arrivals.
-fn Spans.earlier_spans_reached_by(self, change: Edit<P>) -> Query<K, P> {
-  claim result is :across(_) | :up_to(_) | :covering(_)
-  claim every entry: Entry<K, P> {
-    if result.matches(entry) { entry.span.start < change.replaced.start }
+// Returns the entries that an edit reaches, of those that start before it does. Any number may end
+// just at its start, so those are left out unless they grow or may have to trade arrivals.
+fn Spans.reached_before_start(self, change: Edit<P>) -> List<read Entry<K, P>> {
+  from self
+  spec is_ready = @is_valid() and change.has_good_end()
+
+  claim if is_ready { @holds_in_order(result) }
+  claim if is_ready {
+    every entry in result { entry.span.start < change.replaced.start }
   }
 
   claim every other: Entry<K, P> {
-    if @is_valid()
-        and change.has_good_end()
-        and @holds(other)
-        and other.span.start < change.replaced.start {
-      result.matches(other) or @is_spared(other.span, change)
+    if is_ready and @holds(other) and other.span.start < change.replaced.start {
+      result.has(other) or @is_spared(other.span, change, result)
     }
   }
 
   start = change.replaced.start
-  if change.move_end(start) != start { return :up_to(start) }
-  innermost = @tree.last_match(:across(start)) else return :across(start)
-  if change.replaced.end < innermost.span.end or change.move_end(innermost.span.end) != start {
-    return :across(start)
+  var found = List<read Entry<K, P>>()
+  if change.move_end(start) != start {
+    // An insertion's text goes to the spans that end there, as well as those that run across it.
+    @tree.collect_matches_after(none, :up_to(start), edit found)
+  } else if @trimmed_at_start(change) is some(remainder) {
+    // The trimmed span becomes identical to any that covers just its remainder. An edit in place
+    // doesn't change the spans that enclose it, so it skips those.
+    floor = if change.is_in_place { @smallest_covering(change.replaced)?.span } else { none }
+    @tree.collect_matches_after(floor, :covering(remainder), edit found)
+  } else if not change.is_in_place {
+    // The spans that run across the start all enclose the edit, so their ends move.
+    @tree.collect_matches_after(none, :across(start), edit found)
   }
 
-  // The innermost is trimmed, and so becomes identical to any span that covers just what it keeps.
-  (kept, _) = innermost.span.split_at(start)
-  :covering(kept)
+  found
 }
 
-// Does what reached_by does, for an edit that moves no later position. That only changes the spans
-// which it removes or crosses, and those that the innermost crossed ones become identical to.
-fn Spans.reached_in_place_by(self, change: Edit<P>) -> (List<Entry<K, P>>, List<Stub<P>>) {
-  spec is_ready = @is_valid() and change.new_end == change.replaced.end
+// Returns what remains of the innermost span that an edit trims back to its start, if it trims any.
+fn Spans.trimmed_at_start(self, change: Edit<P>) -> Span<P>? {
+  start = change.replaced.start
+  innermost = try @tree.last_match(:across(start))
+  end = innermost.span.end
+  if change.replaced.end < end or change.move_end(end) != start { return none }
+  innermost.span.split_at(start).0
+}
 
-  claim before search_tree.broken(_) { not is_ready }
-  claim if is_ready { @are_reached_in_place_by(change, result.0, result.1) }
+// Returns the entries that an edit reaches, of those that start where it does or later.
+fn Spans.reached_from_start(self, change: Edit<P>) -> List<read Entry<K, P>> {
+  from self
+  spec is_ready = @is_valid() and change.has_good_end()
+
+  claim if is_ready { @holds_in_order(result) }
+  claim if is_ready {
+    every entry in result { change.replaced.start <= entry.span.start }
+  }
+
+  claim every other: Entry<K, P> {
+    if is_ready and @holds(other) and change.replaced.start <= other.span.start {
+      result.has(other) or @is_spared(other.span, change, result)
+    }
+  }
 
   replaced = change.replaced
-  var earlier = List<read Entry<K, P>>(), inside = List<read Entry<K, P>>()
+  var found = List<read Entry<K, P>>()
+  if not change.is_in_place {
+    @tree.collect_from(replaced.start, edit found)
+    return found
+  }
+
+  // Only the spans that start inside the edit change. If the innermost that crosses its end is
+  // trimmed, it becomes identical to any that covers just its remainder.
+  @tree.collect_matches_after(replaced, :before(replaced.end), edit found)
+  crossed = @crossed_at_end(replaced) else return found
+  (_, remainder) = crossed.span.split_at(replaced.end)
   var twins = List<read Entry<K, P>>()
-  if @crossed_at_start(replaced) is some(crossed) {
-    (outside, _) = crossed.span.split_at(replaced.start)
-    @tree.collect_matches_after(
-      @smallest_covering(replaced)?.span,
-      :covering(outside),
-      edit earlier,
-    )
-  }
-
-  @tree.collect_matches_after(replaced, :before(replaced.end), edit inside)
-  if @crossed_at_end(replaced) is some(crossed) {
-    (_, outside) = crossed.span.split_at(replaced.end)
-    @tree.collect_matches_after(crossed.span, :covering(outside), edit twins)
-  }
-
-  reached = earlier + inside + twins
-  prove if is_ready { @holds_in_order(reached) }
-  prove every entry: Entry<K, P> {
-    if is_ready and @holds(entry) and not reached.has(entry) {
-      not entry.span.crosses(replaced) and not change.drops(entry.span)
-    }
-  }
-
-  prove every other: Entry<K, P> {
-    every entry in reached {
-      if is_ready and @holds(other) and other.span == entry.span { reached.has(other) }
-    }
-  }
-
-  prove every other: Entry<K, P> {
-    every entry: Entry<K, P> {
-      if is_ready and @holds(other) and @holds(entry) and change.trims(entry.span, other.span) {
-        reached.has(other)
-      }
-    }
-  }
-
-  (removed, kept) = @sort_out(change, reached)
-  proof if is_ready { @reach_in_place_is_enough(change, reached, removed, kept) }
-  (removed, kept)
+  @tree.collect_matches_after(crossed.span, :covering(remainder), edit twins)
+  found + twins
 }
 
 // Returns copies of the entries that an edit removes, and stubs for the rest.
@@ -162,53 +138,9 @@ fn Spans.sort_out(
 
 // The claims above are written in terms of these definitions.
 
-// Whether an edit needn't touch any entry but these: each of the others stays as it is, and no span
-// becomes identical to it.
+// Whether `removed` is just what an edit removes, and it spares every other entry but those in
+// `kept`.
 spec fn Spans.are_reached_by(
-  self,
-  change: Edit<P>,
-  removed: [Entry<K, P>],
-  kept: [Stub<P>],
-) -> Bool {
-  @are_chosen_for(change, removed, kept) and every other: Entry<K, P> {
-    if @leaves_out(other, removed, kept) {
-      other.span.start < change.replaced.start
-        and other.span.end <= change.replaced.start
-        and change.turns(other.span, other.span)
-        and every stub in kept { not change.turns(stub.span, other.span) }
-    }
-  }
-}
-
-// The same, if the edit leaves later positions where they are.
-spec fn Spans.are_reached_in_place_by(
-  self,
-  change: Edit<P>,
-  removed: [Entry<K, P>],
-  kept: [Stub<P>],
-) -> Bool {
-  @are_chosen_for(change, removed, kept) and every other: Entry<K, P> {
-    if @leaves_out(other, removed, kept) {
-      change.turns(other.span, other.span)
-        and every stub in kept { not change.turns_in_place(stub.span, other.span) }
-    }
-  }
-}
-
-// Whether a span lies before an edit and stays as it is, and no other becomes identical to it.
-spec fn Spans.is_spared(self, span: Span<P>, change: Edit<P>) -> Bool {
-  span.start < change.replaced.start
-    and span.end <= change.replaced.start
-    and change.turns(span, span)
-    and every entry: Entry<K, P> {
-      if @holds(entry) and not change.drops(entry.span) and change.turns(entry.span, span) {
-        entry.span == span
-      }
-    }
-}
-
-// Whether `removed` is just what an edit removes, and `kept` is some of the other entries.
-spec fn Spans.are_chosen_for(
   self,
   change: Edit<P>,
   removed: [Entry<K, P>],
@@ -217,7 +149,24 @@ spec fn Spans.are_chosen_for(
   @are_dropped_by(change, removed)
     and @has_slots(kept)
     and @holds_in_order(@with_keys(kept))
-    and every stub in kept { not change.drops(stub.span) }
+    and (every stub in kept { not change.drops(stub.span) })
+    and every other: Entry<K, P> {
+      if @leaves_out(other, removed, kept) { @is_spared(other.span, change, @with_keys(kept)) }
+    }
+}
+
+// Whether an edit that reaches these entries can pass over a stored span. It stays as it is, and so
+// does its arrival, since none of them is identical to it and no other span becomes so.
+spec fn Spans.is_spared(self, span: Span<P>, change: Edit<P>, reached: [Entry<K, P>]) -> Bool {
+  (change.is_in_place or span.end <= change.replaced.start)
+    and not change.drops(span)
+    and change.turns(span, span)
+    and (every entry in reached { entry.span != span })
+    and every entry: Entry<K, P> {
+      if @holds(entry) and not change.drops(entry.span) and change.turns(entry.span, span) {
+        entry.span == span
+      }
+    }
 }
 
 // Whether `removed` has the reached entries that an edit removes and `kept` the rest, each in
@@ -283,32 +232,8 @@ proof fn Spans.the_rest_are_spared(
 ) {
   require @holds_in_order(reached) and @are_sorted_out(change, reached, removed, kept)
   require every other: Entry<K, P> {
-    if @holds(other) and not reached.has(other) {
-      @is_spared(other.span, change) and every entry in reached { entry.span != other.span }
-    }
+    if @holds(other) and not reached.has(other) { @is_spared(other.span, change, reached) }
   }
 
   claim @are_reached_by(change, removed, kept)
-}
-
-proof fn Spans.reach_in_place_is_enough(
-  self,
-  change: Edit<P>,
-  reached: [Entry<K, P>],
-  removed: [Entry<K, P>],
-  kept: [Stub<P>],
-) {
-  require change.new_end == change.replaced.end and @holds_in_order(reached)
-  require @are_sorted_out(change, reached, removed, kept)
-  require every other: Entry<K, P> {
-    if @holds(other) and not reached.has(other) {
-      not other.span.crosses(change.replaced)
-        and not change.drops(other.span)
-        and every entry in reached {
-          entry.span != other.span and not change.trims(entry.span, other.span)
-        }
-    }
-  }
-
-  claim @are_reached_in_place_by(change, removed, kept)
 }
