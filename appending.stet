@@ -142,7 +142,8 @@ fn Spans.reached_by_append(self, named: Entry<K, P>) -> List<Stub<P>> {
 }
 
 // Carries out an append whose outcome is known, so that nothing can fail midway. `spans` is what
-// the insertion makes of each entry's span. Only the claims read new_end, as with `store`'s change.
+// the insertion makes of each entry's span. Only the claims read new_end, and store_edit says why
+// it isn't ProofOnly.
 fn Spans.store_append(
   edit self,
   named: Entry<K, P>,

@@ -44,7 +44,7 @@ pub fn Spans.follow_edit<K: Key + Copy + Owned, P: Ordered + Copy + Owned + Inte
   }
 
   spans = change.shift_all(kept.map(entry => entry.span))
-  @store(removed, kept, spans, change)
+  @store_edit(change, removed, kept, spans)
   removed
 }
 
@@ -78,19 +78,19 @@ pub fn Spans.follow_edit_by<K: Key + Copy + Owned, P: Ordered + Copy + Owned, E>
   (removed, kept) = @reached_by(change)
   proof if was_valid { @later_positions_are_kept(change, kept) }
   spans = change.move_all(kept.map(entry => entry.span), new_position)
-  @store(removed, kept, spans, change)
+  @store_edit(change, removed, kept, spans)
   removed
 }
 
 // Carries out an edit whose outcome is known, so that nothing can fail midway. Each kept entry gets
 // the span at its index. Only the claims read `change`, but making it ProofOnly would have each
 // user's release try these proofs for their own types, which takes minutes.
-fn Spans.store(
+fn Spans.store_edit(
   edit self,
+  change: Edit<P>,
   removed: [Entry<K, P>],
   kept: [Stub<P>],
   spans: [Span<P>],
-  change: Edit<P>,
 ) {
   spec is_ready = (old self).is_valid() and (old self).can_store_edit(change, removed, kept, spans)
 
@@ -103,27 +103,16 @@ fn Spans.store(
   claim if is_ready { @has_spans_from(old self, removed, kept, spans) }
 
   var moved = List.filled_by(kept.size, at => Entry { ..kept[at], span: spans[at] })
-
-  // The spans lie as they did, so only the arrivals of identical ones can be out of order.
-  proof if is_ready {
-    @edit_keeps_shape(change, removed, kept, spans, moved)
-    @edit_keeps_order(change, removed, kept, spans, moved)
-  }
-
   spec untraded = moved
   trade_arrivals(edit moved)
-
-  // Now those are in order too.
   proof if is_ready {
-    @edit_keeps_shape(change, removed, kept, spans, moved)
-    @edit_keeps_order(change, removed, kept, spans, moved)
+    @edit_can_rewrite(change, removed, kept, spans, untraded, moved)
   }
 
   @rewrite(removed, kept, moved)
   proof if is_ready {
     @nesting_survives(old self, removed, kept, moved)
     @arrivals_survive(old self, removed, kept, untraded, moved)
-    @arrivals_stay_distinct(old self)
     @edit_is_followed(old self, change, removed, kept, spans, moved)
   }
 }
@@ -309,20 +298,24 @@ proof fn Spans.edit_keeps_shape(
   }
 }
 
-proof fn Spans.edit_keeps_order(
+// `untraded` is `moved` as it was before the arrivals were traded.
+proof fn Spans.edit_can_rewrite(
   self,
   change: Edit<P>,
   removed: [Entry<K, P>],
   kept: [Stub<P>],
   spans: [Span<P>],
+  untraded: [Stub<P>],
   moved: [Stub<P>],
 ) {
   require @is_valid() and @can_store_edit(change, removed, kept, spans)
-  require have_places_of(moved, kept, spans) and @keeps_shape(removed, kept, moved)
-  claim if search_tree.is_in_order(moved) { @can_rewrite(removed, kept, moved) }
-  claim if (every at, stub in kept { moved[at].arrival == stub.arrival }) {
-    are_ready_to_trade(moved)
-  }
+  require have_places_of(untraded, kept, spans) and have_places_of(moved, kept, spans)
+  require every at, stub in kept { untraded[at].arrival == stub.arrival }
+  require if are_ready_to_trade(untraded) { search_tree.is_in_order(moved) }
+  claim @keeps_shape(removed, kept, moved)
+  claim @can_rewrite(removed, kept, moved)
+
+  @edit_keeps_shape(change, removed, kept, spans, moved)
 
   // Spans that lie alike keep their order. With text positions, a release needs to be told.
   prove every j in 0..kept.size {
@@ -333,6 +326,9 @@ proof fn Spans.edit_keeps_order(
     prove @holds(@with_keys(kept)[i]) and @holds(@with_keys(kept)[j]) and kept[i].precedes(kept[j])
     edits.alike_keeps_order(kept[i].span, moved[i].span, kept[j].span, moved[j].span)
   }
+
+  // So only the arrivals of identical ones were out of order, and the trade has sorted those.
+  prove are_ready_to_trade(untraded)
 
   // None becomes identical to one that stays, so arrivals don't come into that order.
   prove every other: Entry<K, P> {

@@ -128,7 +128,9 @@ proof fn Spans.arrivals_survive(
   require was.is_valid() and was.can_rewrite(removed, kept, moved)
   require @is_made_from(was, removed, kept, moved) and have_traded(moved, untraded)
   require every at, stub in kept { untraded[at].arrival == stub.arrival }
+  require @nests_like(was) and every key, entry in @by_key { entry.key == key and was.has(key) }
   claim @has_arrivals_of(was)
+  claim @has_distinct_arrivals() and every _, entry in @by_key { entry.arrival < was.next_arrival }
 
   prove every at, source in was.with_keys(kept) {
     was.holds(source)
@@ -149,6 +151,8 @@ proof fn Spans.arrivals_survive(
   } by {
     @twin_is_found(was, entry, was.with_keys(kept), untraded)
   }
+
+  @arrivals_stay_distinct(was)
 }
 
 proof fn Spans.twin_is_found(
