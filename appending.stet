@@ -62,7 +62,7 @@ pub fn Spans.follow_append<K: Key + Copy + Owned, P: Ordered + Copy + Owned + In
     }
   }
 
-  spans = change.shift_all(reached.map(entry => entry.span))
+  spans = change.shift_all(reached.map(stub => stub.span))
   prove if was_valid { @can_store_append(named, new_end, reached, spans) }
   @store_append(named, reached, spans, new_end)
 }
@@ -100,7 +100,7 @@ pub fn Spans.follow_append_by<K: Key + Copy + Owned, P: Ordered + Copy + Owned, 
   change = Edit(named.span.at_end(), new_end, :ending_there)
   reached = @reached_by_append(named)
   proof if was_valid { @later_positions_are_kept(change, reached) }
-  spans = change.move_all(reached.map(entry => entry.span), new_position)
+  spans = change.move_all(reached.map(stub => stub.span), new_position)
   prove if was_valid { @can_store_append(named, new_end, reached, spans) }
   @store_append(named, reached, spans, new_end)
   proof if was_valid {
@@ -167,7 +167,7 @@ fn Spans.store_append(
   moved = List.filled_by(reached.size, at => {
     start = if named.precedes(reached[at]) { spans[at].start } else { reached[at].span.start }
     span = Span(start, spans[at].end) catch _ { edits.ends_swapped() }
-    Entry { ..reached[at], span }
+    Stub { ..reached[at], span }
   })
 
   proof if is_ready { @append_keeps_shape(named, new_end, reached, spans, moved) }
@@ -276,7 +276,7 @@ spec fn have_grown<K: Key + Copy + Owned, P: Ordered + Copy + Owned>(
   spans: [Span<P>],
 ) -> Bool {
   moved.size == reached.size and spans.size == reached.size and every at, stub in moved {
-    stub.key == reached[at].key
+    stub.slot == reached[at].slot
       and stub.arrival == reached[at].arrival
       and stub.span.end == spans[at].end
       and stub.span.start

@@ -43,7 +43,7 @@ pub fn Spans.follow_edit<K: Key + Copy + Owned, P: Ordered + Copy + Owned + Inte
     }
   }
 
-  spans = change.shift_all(kept.map(entry => entry.span))
+  spans = change.shift_all(kept.map(stub => stub.span))
   @store_edit(change, removed, kept, spans)
   removed
 }
@@ -77,7 +77,7 @@ pub fn Spans.follow_edit_by<K: Key + Copy + Owned, P: Ordered + Copy + Owned, E>
   change = Edit(replaced, new_end, growth)
   (removed, kept) = @reached_by(change)
   proof if was_valid { @later_positions_are_kept(change, kept) }
-  spans = change.move_all(kept.map(entry => entry.span), new_position)
+  spans = change.move_all(kept.map(stub => stub.span), new_position)
   @store_edit(change, removed, kept, spans)
   removed
 }
@@ -102,7 +102,7 @@ fn Spans.store_edit(
   claim if is_ready { @has_arrivals_of(old self) }
   claim if is_ready { @has_spans_from(old self, removed, kept, spans) }
 
-  var moved = List.filled_by(kept.size, at => Entry { ..kept[at], span: spans[at] })
+  var moved = List.filled_by(kept.size, at => Stub { ..kept[at], span: spans[at] })
   spec untraded = moved
   trade_arrivals(edit moved)
   proof if is_ready {
@@ -244,9 +244,9 @@ spec fn have_places_of<P: Ordered + Copy + Owned>(
   kept: [Stub<P>],
   spans: [Span<P>],
 ) -> Bool {
-  moved.size == kept.size
-    and spans.size == kept.size
-    and every at, stub in moved { stub.key == kept[at].key and identical(stub.span, spans[at]) }
+  moved.size == kept.size and spans.size == kept.size and every at, stub in moved {
+    stub.slot == kept[at].slot and identical(stub.span, spans[at])
+  }
 }
 
 // A user's release proves these lemmas again for their own types, and small ones keep its search
@@ -311,7 +311,7 @@ proof fn Spans.edit_can_rewrite(
   require @is_valid() and @can_store_edit(change, removed, kept, spans)
   require have_places_of(untraded, kept, spans) and have_places_of(moved, kept, spans)
   require every at, stub in kept { untraded[at].arrival == stub.arrival }
-  require if are_ready_to_trade(untraded) { search_tree.is_in_order(moved) }
+  require if are_ready_to_trade(untraded) { search_tree.stubs_are_in_order(moved) }
   claim @keeps_shape(removed, kept, moved)
   claim @can_rewrite(removed, kept, moved)
 

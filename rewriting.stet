@@ -1,5 +1,5 @@
 // How edits and appends change many entries at once, in the tree and in the map. Keys may be large,
-// so this works on stubs, whose key is the entry's slot: its position in the map.
+// so this works on stubs, which find their entries by slot.
 
 part of spans
 
@@ -27,7 +27,7 @@ fn wrapped(arrival: Int, size: Size) -> Int {
 fn Spans.stub_of(self, entry: Entry<K, P>, guesses: [Int]) -> Stub<P> {
   claim before search_tree.broken(_) { not @holds(entry) }
   claim if @is_valid() and @holds(entry) {
-    0 <= result.key < @size() and identical(@with_key(result), entry)
+    0 <= result.slot < @size() and identical(@with_key(result), entry)
   }
 
   guess = if guesses.is_empty() { -1 } else { guesses[wrapped(entry.arrival, guesses.size)] }
@@ -37,7 +37,7 @@ fn Spans.stub_of(self, entry: Entry<K, P>, guesses: [Int]) -> Stub<P> {
     @by_key.position(entry.key) else search_tree.broken("the map has the tree's keys")
   }
 
-  Stub<P> { key: slot, span: entry.span, arrival: entry.arrival }
+  Stub { slot, span: entry.span, arrival: entry.arrival }
 }
 
 // Removes some entries, and moves each one in `before` to the span and arrival that are at the same
@@ -75,7 +75,7 @@ fn Spans.rewrite(edit self, removed: [Entry<K, P>], before: [Stub<P>], after: [S
 }
 
 fn Spans.move_in_map(edit self, after: [Stub<P>]) {
-  spec is_ready = (old self).has_slots(after) and differ_in_key(after)
+  spec is_ready = (old self).has_slots(after) and differ_in_slot(after)
 
   claim never panics except [search_tree.broken]
   claim before search_tree.broken(_) { not is_ready }
@@ -87,8 +87,8 @@ fn Spans.move_in_map(edit self, after: [Stub<P>]) {
     invariant every slot in 0..@size() { @by_key.key_at(slot) == (old self).by_key.key_at(slot) }
     invariant if is_ready { has_moved(@by_key, (old self).by_key, after[..at]) }
 
-    if not 0 <= stub.key < @size() { search_tree.broken("a stub has a slot") }
-    @by_key.value_at(stub.key).move_to(stub)
+    if not 0 <= stub.slot < @size() { search_tree.broken("a stub has a slot") }
+    @by_key.value_at(stub.slot).move_to(stub)
   }
 }
 
@@ -113,14 +113,14 @@ fn Spans.remove_from_map(edit self, removed: [Entry<K, P>]) {
 // The claims above are written in terms of these definitions.
 
 spec fn Spans.has_slots(self, stubs: [Stub<P>]) -> Bool {
-  every stub in stubs { 0 <= stub.key < @size() }
+  every stub in stubs { 0 <= stub.slot < @size() }
 }
 
 // The entry that a stub stands for.
 spec fn Spans.with_key(self, stub: Stub<P>) -> Entry<K, P> {
-  require 0 <= stub.key < @size()
+  require 0 <= stub.slot < @size()
 
-  Entry<K, P> { key: @by_key.key_at(stub.key), span: stub.span, arrival: stub.arrival }
+  Entry<K, P> { key: @by_key.key_at(stub.slot), span: stub.span, arrival: stub.arrival }
 }
 
 spec fn Spans.with_keys(self, stubs: [Stub<P>]) -> [Entry<K, P>] {
@@ -131,7 +131,7 @@ spec fn Spans.with_keys(self, stubs: [Stub<P>]) -> [Entry<K, P>] {
 
 spec fn Spans.are_stubs_of(self, stubs: [Stub<P>], entries: [Entry<K, P>]) -> Bool {
   stubs.size == entries.size and every at, stub in stubs {
-    0 <= stub.key < @size() and identical(@with_key(stub), entries[at])
+    0 <= stub.slot < @size() and identical(@with_key(stub), entries[at])
   }
 }
 
@@ -150,6 +150,12 @@ spec fn differ_in_key<K: Key + Copy + Owned, P: Ordered + Copy + Owned>(
   }
 }
 
+spec fn differ_in_slot<P: Ordered + Copy + Owned>(stubs: [Stub<P>]) -> Bool {
+  every j in 0..stubs.size {
+    every i in 0..j { stubs[i].slot != stubs[j].slot }
+  }
+}
+
 // Whether the entries in these stubs' slots have moved to them, and nothing else has changed.
 spec fn has_moved<K: Key + Copy + Owned, P: Ordered + Copy + Owned>(
   now: Map<K, Entry<K, P>>,
@@ -157,12 +163,12 @@ spec fn has_moved<K: Key + Copy + Owned, P: Ordered + Copy + Owned>(
   stubs: [Stub<P>],
 ) -> Bool {
   (every stub in stubs {
-    0 <= stub.key < was.size
-      and identical(now.get(was.key_at(stub.key)), was.value_at(stub.key).moved_to(stub))
+    0 <= stub.slot < was.size
+      and identical(now.get(was.key_at(stub.slot)), was.value_at(stub.slot).moved_to(stub))
   })
     and every key: K {
       identical(now.get(key), was.get(key))
-        or any stub in stubs { 0 <= stub.key < was.size and was.key_at(stub.key) == key }
+        or any stub in stubs { 0 <= stub.slot < was.size and was.key_at(stub.slot) == key }
     }
 }
 
@@ -178,7 +184,7 @@ spec fn Spans.can_rewrite(
     and @holds_in_order(@with_keys(before))
     and (every entry in @with_keys(before) { not removed.has(entry) })
     and @keeps_order(removed, before, after)
-    and every at, stub in after { stub.key == before[at].key }
+    and every at, stub in after { stub.slot == before[at].slot }
 }
 
 // Whether the entries that move stay in order, among themselves and among those that don't.
@@ -189,8 +195,8 @@ spec fn Spans.keeps_order(
   after: [Stub<P>],
 ) -> Bool {
   before.size == after.size
-    and search_tree.is_in_order(before)
-    and search_tree.is_in_order(after)
+    and search_tree.stubs_are_in_order(before)
+    and search_tree.stubs_are_in_order(after)
     and every other: Entry<K, P> {
       if @leaves_out(other, removed, before) {
         every at, stub in before {
@@ -304,7 +310,10 @@ proof fn Spans.map_is_remade(
 
   claim @is_made_from(was, removed, before, after)
 
-  prove every at, stub in after { was.by_key.key_at(stub.key) == was.with_keys(before)[at].key }
+  prove every at, stub in after {
+    was.by_key.key_at(stub.slot) == was.with_keys(before)[at].key
+  }
+
   prove every key: K {
     has_key(was.with_keys(before), key) or identical(shifted.get(key), was.by_key.get(key))
   }
@@ -352,7 +361,7 @@ proof fn Spans.holds_as_tree_does(
 
 proof fn Spans.stubs_match(self, before: [Stub<P>]) {
   require @is_valid() and @has_slots(before) and @holds_in_order(@with_keys(before))
-  claim search_tree.is_in_order(before) and differ_in_key(before)
+  claim search_tree.stubs_are_in_order(before) and differ_in_slot(before)
   claim every entry: Entry<K, P> {
     if @holds(entry) { entry.is_among(before) == @with_keys(before).has(entry) }
   }

@@ -19,17 +19,39 @@ pub data Entry<K: Key + Copy + Owned, P: Ordered + Copy + Owned> {
   arrival: Int,
 }
 
-// An entry with a number in place of its key. Edits work on these, since a key may be large.
-pub type Stub<P: Ordered + Copy + Owned> = Entry<Int, P>
+// Stands for a stored entry while an edit or an append moves it, since its key may be too large to
+// copy or hash quickly.
+pub data Stub<P: Ordered + Copy + Owned> {
+  // The entry's index in the collection's map, Spans.by_key. Removing any entry may change it.
+  slot: Int,
+  span: Span<P>,
+  arrival: Int,
+}
+
+// Entries and stubs both have a place in the outline, so either can be compared with the other.
+// The members are inline, since a script would otherwise pay for the calls in every comparison.
+pub trait Placed<P: Ordered + Copy + Owned> {
+  its_span(self) -> read Span<P>
+  its_arrival(self) -> Int
+}
+
+pub Entry<K: Key + Copy + Owned, P: Ordered + Copy + Owned> is Placed<P> {
+  inline fn its_span(self) -> read Span<P> { @span }
+  inline fn its_arrival(self) -> Int { @arrival }
+}
+
+pub Stub<P: Ordered + Copy + Owned> is Placed<P> {
+  inline fn its_span(self) -> read Span<P> { @span }
+  inline fn its_arrival(self) -> Int { @arrival }
+}
 
 // Outline order: by start, then longest first, and then by arrival.
-internal fn Entry.precedes<K: Key + Copy + Owned, P: Ordered + Copy + Owned, J: Key + Copy + Owned>(
-  self,
-  other: Entry<J, P>,
-) -> Bool {
-  if @span.start != other.span.start { return @span.start < other.span.start }
-  if @span.end != other.span.end { return other.span.end < @span.end }
-  @arrival < other.arrival
+internal fn Placed.precedes(self, other: any Placed<P>) -> Bool {
+  span = @its_span()
+  other_span = other.its_span()
+  if span.start != other_span.start { return span.start < other_span.start }
+  if span.end != other_span.end { return other_span.end < span.end }
+  @its_arrival() < other.its_arrival()
 }
 
 internal fn Entry.move_to(edit self, stub: Stub<P>) {
@@ -637,6 +659,12 @@ pub spec fn is_in_order<K: Key + Copy + Owned, P: Ordered + Copy + Owned>(
   }
 }
 
+pub spec fn stubs_are_in_order<P: Ordered + Copy + Owned>(stubs: [Stub<P>]) -> Bool {
+  every j in 0..stubs.size {
+    every i in 0..j { stubs[i].precedes(stubs[j]) }
+  }
+}
+
 // Whether the list is in order, and would stay so if the tree's entries were added to it.
 spec fn Tree.can_follow(self, found: [Entry<K, P>]) -> Bool {
   is_in_order(found) and every earlier in found {
@@ -649,8 +677,8 @@ spec fn Tree.can_follow(self, found: [Entry<K, P>]) -> Bool {
 // Whether each entry that's at a stub of `before` still belongs there once it's moved to `after`'s.
 pub spec fn Tree.has_places_for(self, before: [Stub<P>], after: [Stub<P>]) -> Bool {
   before.size == after.size
-    and is_in_order(before)
-    and is_in_order(after)
+    and stubs_are_in_order(before)
+    and stubs_are_in_order(after)
     and every other: Entry<K, P> {
       if @has(other) and not other.is_among(before) {
         every at, stub in before {
@@ -667,16 +695,16 @@ pub spec fn Tree.turns_into(self, entry: Entry<K, P>, before: [Stub<P>], after: 
   }
 }
 
-pub spec fn Entry.is_at(self, stub: Stub<P>) -> Bool {
-  @span == stub.span and @arrival == stub.arrival
+pub spec fn Entry.is_at(self, other: any Placed<P>) -> Bool {
+  @span == other.its_span() and @arrival == other.its_arrival()
 }
 
-pub spec fn Entry.is_among(self, stubs: [Stub<P>]) -> Bool {
-  any stub in stubs { @is_at(stub) }
+pub spec fn Entry.is_among(self, others: [any Placed<P>]) -> Bool {
+  any other in others { @is_at(other) }
 }
 
-pub spec fn Entry.moved_to(self, stub: Stub<P>) -> Entry<K, P> {
-  Entry { key: @key, span: stub.span, arrival: stub.arrival }
+pub spec fn Entry.moved_to(self, other: any Placed<P>) -> Entry<K, P> {
+  Entry { key: @key, span: other.its_span(), arrival: other.its_arrival() }
 }
 
 spec fn Tree.lacks_arrival(self, arrival: Int) -> Bool {

@@ -28,6 +28,11 @@ fn listed(tree: Tree<Int, Int>) -> List<Entry<Int, Int>> {
 
 fn copies(found: [read Entry<Int, Int>]) -> List<Entry<Int, Int>> { found.map(entry => copy entry) }
 
+// The tree never reads a stub's slot.
+fn stub_of(entry: Entry<Int, Int>) -> Stub<Int> {
+  Stub { slot: 0, span: entry.span, arrival: entry.arrival }
+}
+
 fn in_outline_order(entries: [Entry<Int, Int>]) -> List<Entry<Int, Int>> {
   entries.sorted_by(entry => (entry.span.start, -entry.span.end, entry.arrival))
 }
@@ -104,8 +109,8 @@ test "a substitution changes just the entries that it names" (
   widen = widened(_, gap)
   var tree = tree_of(entries_for(ends))
   all = listed(tree)
-  before = all.filter(entry => gap < entry.span.end)
-  tree.substitute(before, before.map(widen))
+  reached = all.filter(entry => gap < entry.span.end)
+  tree.substitute(reached.map(stub_of), reached.map(widen).map(stub_of))
   expect_sound(tree)
   expect listed(tree) == all.map(widen)
 }

@@ -4,43 +4,43 @@
 part of spans
 
 // Sorts the arrivals in each run of identical spans, so that they nest in the order of the list.
-fn trade_arrivals<K: Key + Copy + Owned, P: Ordered + Copy + Owned>(edit entries: [Entry<K, P>]) {
-  spec is_ready = are_ready_to_trade(old entries)
+fn trade_arrivals<P: Ordered + Copy + Owned>(edit stubs: [Stub<P>]) {
+  spec is_ready = are_ready_to_trade(old stubs)
 
-  claim have_traded(entries, old entries)
-  claim if is_ready { search_tree.is_in_order(entries) }
+  claim have_traded(stubs, old stubs)
+  claim if is_ready { search_tree.stubs_are_in_order(stubs) }
 
   var first = 0
-  for last in 0..entries.size {
-    invariant 0 <= first <= last and have_traded(entries, old entries)
-    invariant every at in first..entries.size { entries[at].arrival == (old entries)[at].arrival }
-    invariant every at in first..min(last + 1, entries.size) {
-      (old entries)[at].span == (old entries)[first].span
+  for last in 0..stubs.size {
+    invariant 0 <= first <= last and have_traded(stubs, old stubs)
+    invariant every at in first..stubs.size { stubs[at].arrival == (old stubs)[at].arrival }
+    invariant every at in first..min(last + 1, stubs.size) {
+      (old stubs)[at].span == (old stubs)[first].span
     }
 
     invariant first == 0
-      or first == entries.size
-      or (old entries)[first - 1].span != (old entries)[first].span
-    invariant if last == entries.size { first == last }
+      or first == stubs.size
+      or (old stubs)[first - 1].span != (old stubs)[first].span
+    invariant if last == stubs.size { first == last }
     invariant if is_ready {
       every j in 0..first {
-        every i in 0..j { entries[i].precedes(entries[j]) }
+        every i in 0..j { stubs[i].precedes(stubs[j]) }
       }
     }
 
-    if last + 1 < entries.size and entries[last + 1].span == entries[last].span { continue }
-    if first < last { sort_arrivals(edit entries[first..last + 1]) }
+    if last + 1 < stubs.size and stubs[last + 1].span == stubs[last].span { continue }
+    if first < last { sort_arrivals(edit stubs[first..last + 1]) }
     first = last + 1
   }
 }
 
-fn sort_arrivals<K: Key + Copy + Owned, P: Ordered + Copy + Owned>(edit twins: [Entry<K, P>]) {
-  claim every at, entry in twins {
-    entry.key == (old twins)[at].key and entry.span == (old twins)[at].span
+fn sort_arrivals<P: Ordered + Copy + Owned>(edit twins: [Stub<P>]) {
+  claim every at, stub in twins {
+    stub.slot == (old twins)[at].slot and stub.span == (old twins)[at].span
   }
 
-  claim every entry in twins {
-    any was in old twins { was.arrival == entry.arrival }
+  claim every stub in twins {
+    any source in old twins { source.arrival == stub.arrival }
   }
 
   claim if differ_in_arrival(old twins) {
@@ -49,7 +49,7 @@ fn sort_arrivals<K: Key + Copy + Owned, P: Ordered + Copy + Owned>(edit twins: [
     }
   }
 
-  arrivals = twins.map(entry => entry.arrival).sorted()
+  arrivals = twins.map(stub => stub.arrival).sorted()
   for at, arrival in arrivals {
     invariant every i in 0..at { twins[i].arrival == arrivals[i] }
 
@@ -74,44 +74,40 @@ spec fn Spans.has_twins_arrival(self, entry: Entry<K, P>, before: Spans<K, P>) -
   }
 }
 
-// Whether the entries would be in order, if those with identical spans had rising arrivals.
-spec fn are_ready_to_trade<K: Key + Copy + Owned, P: Ordered + Copy + Owned>(
-  entries: [Entry<K, P>],
-) -> Bool {
-  differ_in_arrival(entries) and every j in 0..entries.size {
+// Whether the stubs would be in order, if those with identical spans had rising arrivals.
+spec fn are_ready_to_trade<P: Ordered + Copy + Owned>(stubs: [Stub<P>]) -> Bool {
+  differ_in_arrival(stubs) and every j in 0..stubs.size {
     every i in 0..j {
-      entries[i].span.start < entries[j].span.start
-        or (entries[i].span.start == entries[j].span.start
-          and entries[j].span.end <= entries[i].span.end)
+      stubs[i].span.start < stubs[j].span.start
+        or (stubs[i].span.start == stubs[j].span.start and stubs[j].span.end <= stubs[i].span.end)
     }
   }
 }
 
-spec fn differ_in_arrival<K: Key + Copy + Owned, P: Ordered + Copy + Owned>(
-  entries: [Entry<K, P>],
-) -> Bool {
-  every j in 0..entries.size {
-    every i in 0..j { entries[i].arrival != entries[j].arrival }
+spec fn differ_in_arrival<P: Ordered + Copy + Owned>(stubs: [Stub<P>]) -> Bool {
+  every j in 0..stubs.size {
+    every i in 0..j { stubs[i].arrival != stubs[j].arrival }
   }
 }
 
-// Whether each entry has kept its key and span, and has the arrival of one with the same span.
-spec fn have_traded<K: Key + Copy + Owned, P: Ordered + Copy + Owned>(
-  entries: [Entry<K, P>],
-  before: [Entry<K, P>],
-) -> Bool {
-  entries.size == before.size and every at, entry in entries {
-    entry.key == before[at].key and entry.span == before[at].span and has_twin_in(entry, before)
+// Whether each stub has kept its slot and span, and has the arrival of one with the same span.
+spec fn have_traded<P: Ordered + Copy + Owned>(stubs: [Stub<P>], before: [Stub<P>]) -> Bool {
+  stubs.size == before.size and every at, stub in stubs {
+    stub.slot == before[at].slot
+      and stub.span == before[at].span
+      and has_twin_in(stub.span, stub.arrival, before)
   }
 }
 
-spec fn has_twin_in<K: Key + Copy + Owned, P: Ordered + Copy + Owned, J: Key + Copy + Owned>(
-  entry: Entry<K, P>,
-  entries: [Entry<J, P>],
+// Whether one of the stubs has this span and arrival.
+spec fn has_twin_in<P: Ordered + Copy + Owned>(
+  span: Span<P>,
+  arrival: Int,
+  stubs: [Stub<P>],
 ) -> Bool {
   opaque
 
-  any twin in entries { twin.span == entry.span and twin.arrival == entry.arrival }
+  any twin in stubs { twin.span == span and twin.arrival == arrival }
 }
 
 // The rest are lemmas. following.stet says why they're so small.
@@ -140,7 +136,9 @@ proof fn Spans.arrivals_survive(
 
   // An entry was left alone, or has a twin's arrival.
   prove every entry: Entry<K, P> {
-    if @holds(entry) { was.holds(entry) or has_twin_in(entry, untraded) }
+    if @holds(entry) {
+      was.holds(entry) or has_twin_in(entry.span, entry.arrival, untraded)
+    }
   } by {
     @origin_is_known(entry.key, was, removed, kept, moved)
   }
@@ -162,7 +160,7 @@ proof fn Spans.twin_is_found(
   kept: [Entry<K, P>],
   untraded: [Stub<P>],
 ) {
-  require @holds(entry) and (was.holds(entry) or has_twin_in(entry, untraded))
+  require @holds(entry) and (was.holds(entry) or has_twin_in(entry.span, entry.arrival, untraded))
   require kept.size == untraded.size and every at, source in kept {
     was.holds(source)
       and source.arrival == untraded[at].arrival
