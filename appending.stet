@@ -49,22 +49,22 @@ pub fn Spans.follow_append<K: Key + Copy + Owned, P: Ordered + Copy + Owned + In
   }
 
   if new_end == named.span.end { return }
-  reached = @reached_by_append(named)
+  kept = @reached_by_append(named)
   prove every entry: Entry<K, P> {
     if was_valid and @holds(entry) and named.span.end < entry.span.end {
-      @with_keys(reached).has(entry) and reached.map(stub => stub.span).has(entry.span)
+      @with_keys(kept).has(entry) and kept.map(stub => stub.span).has(entry.span)
     }
   }
 
   prove if was_valid {
-    every at, stub in reached {
-      @holds(@with_keys(reached)[at]) and @with_keys(reached)[at].span == stub.span
+    every at, stub in kept {
+      @holds(@with_keys(kept)[at]) and @with_keys(kept)[at].span == stub.span
     }
   }
 
-  spans = change.shift_all(reached.map(stub => stub.span))
-  prove if was_valid { @can_store_append(named, new_end, reached, spans) }
-  @store_append(named, reached, spans, new_end)
+  spans = change.shift_all(kept.map(stub => stub.span))
+  prove if was_valid { @can_store_append(named, new_end, kept, spans) }
+  @store_append(named, kept, spans, new_end)
 }
 
 // Does what follow_append does, for any type of position. new_position is asked as it is by
@@ -98,13 +98,13 @@ pub fn Spans.follow_append_by<K: Key + Copy + Owned, P: Ordered + Copy + Owned, 
 
   named = @get(key) else fail UnknownKey {}
   change = Edit(named.span.at_end(), new_end, :ending_there)
-  reached = @reached_by_append(named)
-  proof if was_valid { @later_positions_are_kept(change, reached) }
-  spans = change.move_all(reached.map(stub => stub.span), new_position)
-  prove if was_valid { @can_store_append(named, new_end, reached, spans) }
-  @store_append(named, reached, spans, new_end)
+  kept = @reached_by_append(named)
+  proof if was_valid { @later_positions_are_kept(change, kept) }
+  spans = change.move_all(kept.map(stub => stub.span), new_position)
+  prove if was_valid { @can_store_append(named, new_end, kept, spans) }
+  @store_append(named, kept, spans, new_end)
   proof if was_valid {
-    @append_takes_answers(old self, change, reached, spans, new_position)
+    @append_takes_answers(old self, change, kept, spans, new_position)
   }
 }
 
@@ -135,10 +135,10 @@ fn Spans.reached_by_append(self, named: Entry<K, P>) -> List<Stub<P>> {
   }
 
   guesses = @guess_slots(reached.size)
-  stubs = reached.map(entry => @stub_of(entry, guesses))
-  prove if is_ready { @are_stubs_of(stubs, reached) }
-  prove if is_ready { @has_slots(stubs) and identical(@with_keys(stubs), reached) }
-  stubs
+  kept = reached.map(entry => @stub_of(entry, guesses))
+  prove if is_ready { @are_stubs_of(kept, reached) }
+  prove if is_ready { @has_slots(kept) and identical(@with_keys(kept), reached) }
+  kept
 }
 
 // Carries out an append whose outcome is known, so that nothing can fail midway. `spans` is what
@@ -147,34 +147,33 @@ fn Spans.reached_by_append(self, named: Entry<K, P>) -> List<Stub<P>> {
 fn Spans.store_append(
   edit self,
   named: Entry<K, P>,
-  reached: [Stub<P>],
+  kept: [Stub<P>],
   spans: [Span<P>],
   new_end: P,
 ) {
-  spec is_ready =
-    (old self).is_valid() and (old self).can_store_append(named, new_end, reached, spans)
+  spec is_ready = (old self).is_valid() and (old self).can_store_append(named, new_end, kept, spans)
 
-  require reached.size == spans.size
+  require kept.size == spans.size
   claim before search_tree.broken(_) { not is_ready }
   claim before edits.ends_swapped() { not is_ready }
   claim if is_ready { @is_valid() }
   claim if is_ready { @has_appended(old self, named, new_end) }
   claim if is_ready { @nests_like(old self) }
   claim if is_ready {
-    @has_later_positions_from(old self, named.span.end, reached, spans)
+    @has_later_positions_from(old self, named.span.end, kept, spans)
   }
 
-  moved = List.filled_by(reached.size, at => {
-    start = if named.precedes(reached[at]) { spans[at].start } else { reached[at].span.start }
+  moved = List.filled_by(kept.size, at => {
+    start = if named.precedes(kept[at]) { spans[at].start } else { kept[at].span.start }
     span = Span(start, spans[at].end) catch _ { edits.ends_swapped() }
-    Stub { ..reached[at], span }
+    Stub { ..kept[at], span }
   })
 
-  proof if is_ready { @append_keeps_shape(named, new_end, reached, spans, moved) }
-  @rewrite([], reached, moved)
-  proof if is_ready { @nesting_survives(old self, [], reached, moved) }
+  proof if is_ready { @append_keeps_shape(named, new_end, kept, spans, moved) }
+  @rewrite([], kept, moved)
+  proof if is_ready { @nesting_survives(old self, [], kept, moved) }
   proof if is_ready {
-    @append_is_followed(old self, named, new_end, reached, spans, moved)
+    @append_is_followed(old self, named, new_end, kept, spans, moved)
   }
 }
 
@@ -227,29 +226,27 @@ spec fn is_appended<K: Key + Copy + Owned, P: Ordered + Copy + Owned>(
 // Whether each entry with a position beyond old_end has it from the span at its index.
 spec fn Spans.has_later_positions_from(
   self,
-  was: Spans<K, P>,
+  before: Spans<K, P>,
   old_end: P,
-  reached: [Stub<P>],
+  kept: [Stub<P>],
   spans: [Span<P>],
 ) -> Bool {
   every key: K {
-    if was.get(key) is some(earlier) and @get(key) is some(now) and old_end < earlier.span.end {
-      any at in 0..min(reached.size, spans.size) {
-        reached[at].span == earlier.span
+    if before.get(key) is some(was) and @get(key) is some(now) and old_end < was.span.end {
+      any at in 0..min(kept.size, spans.size) {
+        kept[at].span == was.span
           and now.span.end == spans[at].end
-          and if old_end < earlier.span.start { now.span.start == spans[at].start }
+          and if old_end < was.span.start { now.span.start == spans[at].start }
       }
     }
   }
 }
 
-spec fn Spans.are_reached_by_append(self, named: Entry<K, P>, reached: [Stub<P>]) -> Bool {
-  @has_slots(reached)
-    and search_tree.is_in_order(@with_keys(reached))
-    and every entry: Entry<K, P> {
-      @with_keys(reached).has(entry)
-        == (@holds(entry) and (entry == named or entry.is_above(named) or named.is_left_of(entry)))
-    }
+spec fn Spans.are_reached_by_append(self, named: Entry<K, P>, kept: [Stub<P>]) -> Bool {
+  @has_slots(kept) and search_tree.is_in_order(@with_keys(kept)) and every entry: Entry<K, P> {
+    @with_keys(kept).has(entry)
+      == (@holds(entry) and (entry == named or entry.is_above(named) or named.is_left_of(entry)))
+  }
 }
 
 // Whether these are the entries that an append reaches, and what its insertion makes of their
@@ -258,29 +255,29 @@ spec fn Spans.can_store_append(
   self,
   named: Entry<K, P>,
   new_end: P,
-  reached: [Stub<P>],
+  kept: [Stub<P>],
   spans: [Span<P>],
 ) -> Bool {
   change = insertion_after(named, new_end)
   @holds(named)
     and change.has_good_end()
-    and @are_reached_by_append(named, reached)
-    and change.turns_all(reached.map(stub => stub.span), spans)
+    and @are_reached_by_append(named, kept)
+    and change.turns_all(kept.map(stub => stub.span), spans)
 }
 
 // Whether `moved` gives each reached entry its new end, and those after the named one a new start.
 spec fn have_grown<K: Key + Copy + Owned, P: Ordered + Copy + Owned>(
   moved: [Stub<P>],
   named: Entry<K, P>,
-  reached: [Stub<P>],
+  kept: [Stub<P>],
   spans: [Span<P>],
 ) -> Bool {
-  moved.size == reached.size and spans.size == reached.size and every at, stub in moved {
-    stub.slot == reached[at].slot
-      and stub.arrival == reached[at].arrival
+  moved.size == kept.size and spans.size == kept.size and every at, stub in moved {
+    stub.slot == kept[at].slot
+      and stub.arrival == kept[at].arrival
       and stub.span.end == spans[at].end
       and stub.span.start
-        == if named.precedes(reached[at]) { spans[at].start } else { reached[at].span.start }
+        == if named.precedes(kept[at]) { spans[at].start } else { kept[at].span.start }
   }
 }
 
@@ -290,18 +287,18 @@ proof fn Spans.append_keeps_shape(
   self,
   named: Entry<K, P>,
   new_end: P,
-  reached: [Stub<P>],
+  kept: [Stub<P>],
   spans: [Span<P>],
   moved: [Stub<P>],
 ) {
-  require @is_valid() and @can_store_append(named, new_end, reached, spans)
-  require have_grown(moved, named, reached, spans)
-  claim @keeps_shape([], reached, moved)
-  claim @can_rewrite([], reached, moved)
+  require @is_valid() and @can_store_append(named, new_end, kept, spans)
+  require have_grown(moved, named, kept, spans)
+  claim @keeps_shape([], kept, moved)
+  claim @can_rewrite([], kept, moved)
 
-  prove every j in 0..reached.size {
+  prove every j in 0..kept.size {
     every i in 0..j {
-      edits.lie_alike(reached[i].span, moved[i].span, reached[j].span, moved[j].span)
+      edits.lie_alike(kept[i].span, moved[i].span, kept[j].span, moved[j].span)
         and moved[i].precedes(moved[j])
     }
   }
@@ -309,71 +306,71 @@ proof fn Spans.append_keeps_shape(
 
 proof fn Spans.append_is_followed(
   self,
-  was: Spans<K, P>,
+  before: Spans<K, P>,
   named: Entry<K, P>,
   new_end: P,
-  reached: [Stub<P>],
+  kept: [Stub<P>],
   spans: [Span<P>],
   moved: [Stub<P>],
 ) {
-  require was.is_valid() and was.can_store_append(named, new_end, reached, spans)
-  require have_grown(moved, named, reached, spans) and @is_made_from(was, [], reached, moved)
-  require was.can_rewrite([], reached, moved)
-  claim @has_appended(was, named, new_end)
-  claim @has_later_positions_from(was, named.span.end, reached, spans)
-  claim @has_distinct_arrivals() and every _, entry in @by_key { entry.arrival < was.next_arrival }
+  require before.is_valid() and before.can_store_append(named, new_end, kept, spans)
+  require have_grown(moved, named, kept, spans) and @is_made_from(before, [], kept, moved)
+  require before.can_rewrite([], kept, moved)
+  claim @has_appended(before, named, new_end)
+  claim @has_later_positions_from(before, named.span.end, kept, spans)
+  claim @has_distinct_arrivals() and every _, now in @by_key { now.arrival < before.next_arrival }
 
-  prove every key: K { @has_origin(key, was, [], reached, moved) } by {
-    @origin_is_known(key, was, [], reached, moved)
+  prove every key: K { @has_origin(key, before, [], kept, moved) } by {
+    @origin_is_known(key, before, [], kept, moved)
   }
 
   prove every key: K {
-    if was.has(key) { @has(key) }
+    if before.has(key) { @has(key) }
   }
 
   prove every key: K {
     if @get(key) is some(now) {
-      was.get(key) is some(earlier) and is_appended(earlier, now, named, new_end)
+      before.get(key) is some(was) and is_appended(was, now, named, new_end)
     }
   } by {
-    @entry_follows_append(key, was, named, new_end, reached, spans, moved)
+    @entry_follows_append(key, before, named, new_end, kept, spans, moved)
   }
 }
 
 proof fn Spans.entry_follows_append(
   self,
   key: K,
-  was: Spans<K, P>,
+  before: Spans<K, P>,
   named: Entry<K, P>,
   new_end: P,
-  reached: [Stub<P>],
+  kept: [Stub<P>],
   spans: [Span<P>],
   moved: [Stub<P>],
 ) {
-  require was.is_valid() and was.can_store_append(named, new_end, reached, spans)
-  require have_grown(moved, named, reached, spans) and @has_origin(key, was, [], reached, moved)
+  require before.is_valid() and before.can_store_append(named, new_end, kept, spans)
+  require have_grown(moved, named, kept, spans) and @has_origin(key, before, [], kept, moved)
   claim if @get(key) is some(now) {
-    was.get(key) is some(earlier) and is_appended(earlier, now, named, new_end)
+    before.get(key) is some(was) and is_appended(was, now, named, new_end)
   }
 
-  prove every at, entry in was.with_keys(reached) {
-    is_appended(entry, entry.moved_to(moved[at]), named, new_end)
+  prove every at, was in before.with_keys(kept) {
+    is_appended(was, was.moved_to(moved[at]), named, new_end)
   }
 }
 
 // With float positions, the search gives up unless this is proved by itself.
 proof fn Spans.append_takes_answers<K: Key + Copy + Owned, P: Ordered + Copy + Owned, E>(
   self,
-  was: Spans<K, P>,
+  before: Spans<K, P>,
   change: Edit<P>,
-  reached: [Stub<P>],
+  kept: [Stub<P>],
   spans: [Span<P>],
   new_position: fn(P) -> P fails E,
 ) {
-  require @has_later_positions_from(was, change.replaced.end, reached, spans)
-  require reached.size == spans.size and every at, stub in reached {
+  require @has_later_positions_from(before, change.replaced.end, kept, spans)
+  require kept.size == spans.size and every at, stub in kept {
     change.gives_ends_answers(new_position, stub.span, spans[at])
   }
 
-  claim @has_taken_answers(was, change, new_position)
+  claim @has_taken_answers(before, change, new_position)
 }

@@ -323,15 +323,22 @@ pub spec fn Edit.keeps_all(self, spans: [Span<P>]) -> Bool {
 }
 
 // Whether the edit turns each span into the one at its index, and keeps later positions in order.
-pub spec fn Edit.turns_all(self, before: [Span<P>], after: [Span<P>]) -> Bool {
-  before.size == after.size and every i in 0..before.size {
-    @turns(before[i], after[i])
-      and every j in 0..before.size { @keeps_order(before[i], after[i], before[j], after[j]) }
+pub spec fn Edit.turns_all(self, spans: [Span<P>], new_spans: [Span<P>]) -> Bool {
+  spans.size == new_spans.size and every i in 0..spans.size {
+    @turns(spans[i], new_spans[i]) and every j in 0..spans.size {
+      @keeps_later_order(spans[i], new_spans[i], spans[j], new_spans[j])
+    }
   }
 }
 
 // Whether the positions of two spans that are beyond the replaced span's end compare as they did.
-pub spec fn Edit.keeps_order(self, a: Span<P>, new_a: Span<P>, b: Span<P>, new_b: Span<P>) -> Bool {
+pub spec fn Edit.keeps_later_order(
+  self,
+  a: Span<P>,
+  new_a: Span<P>,
+  b: Span<P>,
+  new_b: Span<P>,
+) -> Bool {
   @compare_alike(a.start, new_a.start, b.start, new_b.start)
     and @compare_alike(a.start, new_a.start, b.end, new_b.end)
     and @compare_alike(a.end, new_a.end, b.start, new_b.start)
@@ -465,7 +472,7 @@ spec fn rise<P: Ordered + Copy + Owned>(positions: [P]) -> Bool {
 // Two spans that an edit keeps lie as they did.
 pub proof fn Edit.keeps_lie(self, a: Span<P>, new_a: Span<P>, b: Span<P>, new_b: Span<P>) {
   require @has_good_end() and not @drops(a) and not @drops(b) and not a.crosses(b)
-  require @turns(a, new_a) and @turns(b, new_b) and @keeps_order(a, new_a, b, new_b)
+  require @turns(a, new_a) and @turns(b, new_b) and @keeps_later_order(a, new_a, b, new_b)
   claim lie_alike(a, new_a, b, new_b) and lie_alike(b, new_b, a, new_a)
 }
 

@@ -155,12 +155,12 @@ internal spec fn Spans.overflows_with<K: Key + Copy + Owned, P: Ordered + Copy +
 // Whether each later position of the spans that are left has moved as far as the edit's end did.
 internal spec fn Spans.has_shifted<K: Key + Copy + Owned, P: Ordered + Copy + Owned + Integer>(
   self,
-  was: Spans<K, P>,
+  before: Spans<K, P>,
   change: Edit<P>,
 ) -> Bool {
   every key: K {
-    if was.get(key) is some(old_entry) and @get(key) is some(entry) {
-      change.shifts_ends(old_entry.span, entry.span)
+    if before.get(key) is some(was) and @get(key) is some(now) {
+      change.shifts_ends(was.span, now.span)
     }
   }
 }
@@ -177,13 +177,13 @@ internal spec fn Spans.gets_good_answers<K: Key + Copy + Owned, P: Ordered + Cop
 // Whether each later position of the spans that are left has moved to a function's answer for it.
 internal spec fn Spans.has_taken_answers<K: Key + Copy + Owned, P: Ordered + Copy + Owned, E>(
   self,
-  was: Spans<K, P>,
+  before: Spans<K, P>,
   change: Edit<P>,
   new_position: fn(P) -> P fails E,
 ) -> Bool {
   every key: K {
-    if was.get(key) is some(old_entry) and @get(key) is some(entry) {
-      change.gives_ends_answers(new_position, old_entry.span, entry.span)
+    if before.get(key) is some(was) and @get(key) is some(now) {
+      change.gives_ends_answers(new_position, was.span, now.span)
     }
   }
 }
@@ -223,16 +223,16 @@ spec fn Spans.can_store_edit(
 // Whether each entry that's left has the span at its index in `kept`, or else wasn't touched.
 spec fn Spans.has_spans_from(
   self,
-  was: Spans<K, P>,
+  before: Spans<K, P>,
   removed: [Entry<K, P>],
   kept: [Stub<P>],
   spans: [Span<P>],
 ) -> Bool {
   every key: K {
-    if was.get(key) is some(earlier) and @get(key) is some(now) {
-      (was.leaves_out(earlier, removed, kept) and identical(now, earlier))
+    if before.get(key) is some(was) and @get(key) is some(now) {
+      (before.leaves_out(was, removed, kept) and identical(now, was))
         or any at in 0..min(kept.size, spans.size) {
-          kept[at].span == earlier.span and now.span == spans[at]
+          kept[at].span == was.span and now.span == spans[at]
         }
     }
   }
@@ -354,20 +354,20 @@ proof fn Spans.edit_can_rewrite(
 
 proof fn Spans.edit_is_followed(
   self,
-  was: Spans<K, P>,
+  before: Spans<K, P>,
   change: Edit<P>,
   removed: [Entry<K, P>],
   kept: [Stub<P>],
   spans: [Span<P>],
   moved: [Stub<P>],
 ) {
-  require was.is_valid() and was.can_store_edit(change, removed, kept, spans)
-  require have_places_of(moved, kept, spans) and @is_made_from(was, removed, kept, moved)
-  require was.can_rewrite(removed, kept, moved)
-  claim @has_followed(was, change)
-  claim @has_spans_from(was, removed, kept, spans)
+  require before.is_valid() and before.can_store_edit(change, removed, kept, spans)
+  require have_places_of(moved, kept, spans) and @is_made_from(before, removed, kept, moved)
+  require before.can_rewrite(removed, kept, moved)
+  claim @has_followed(before, change)
+  claim @has_spans_from(before, removed, kept, spans)
 
-  prove every key: K { @has_origin(key, was, removed, kept, moved) } by {
-    @origin_is_known(key, was, removed, kept, moved)
+  prove every key: K { @has_origin(key, before, removed, kept, moved) } by {
+    @origin_is_known(key, before, removed, kept, moved)
   }
 }

@@ -3,12 +3,21 @@
 
 part of spans
 
-// Returns a table of slots, indexed by arrival, to find this many entries with. That takes a pass
-// over them all, so it's left empty if there are few to find. It wraps around once there have been
-// many more arrivals than there are entries, and then some overwrite each other's slots.
+// A table of guesses takes a pass over every entry, though that costs less for each than hashing
+// its key would. It's only worth making if more than one entry in this many is to be found.
+const entries_per_lookup = 4
+
+// A table has at most this many places for each entry, so that its cost doesn't grow with the
+// collection's age. With half as many, a fifth of the guesses were lost after five inserts for each
+// span, and hashing those keys could take an edit past its time limit.
+const guesses_per_entry = 8
+
+// Returns a table of slots, indexed by arrival, to find this many entries with. It's left empty if
+// there are few to find. It wraps around once there have been many more arrivals than there are
+// entries, and then some overwrite each other's slots.
 fn Spans.guess_slots(self, wanted: Size) -> List<Int> {
-  if wanted <= @size() / 4 { return [] }
-  var guesses = List.filled(max(1, min(@next_arrival, 8 * @size() + 1)), 0)
+  if wanted <= @size() / entries_per_lookup { return [] }
+  var guesses = List.filled(max(1, min(@next_arrival, guesses_per_entry * @size() + 1)), 0)
   for slot in 0..@size() {
     guesses[wrapped(@by_key.value_at(slot).arrival, guesses.size)] = slot
   }
@@ -30,22 +39,25 @@ fn Spans.stub_of(self, entry: Entry<K, P>, guesses: [Int]) -> Stub<P> {
     0 <= result.slot < @size() and identical(@with_key(result), entry)
   }
 
-  guess = if guesses.is_empty() { -1 } else { guesses[wrapped(entry.arrival, guesses.size)] }
-  slot = if 0 <= guess < @size() and @by_key.value_at(guess).arrival == entry.arrival {
-    guess
-  } else {
-    @by_key.position(entry.key) else search_tree.broken("the map has the tree's keys")
-  }
-
+  slot = @guessed_slot(entry.arrival, guesses)
+    else @by_key.position(entry.key)
+    else search_tree.broken("the map has the tree's keys")
   Stub { slot, span: entry.span, arrival: entry.arrival }
 }
 
-// Removes some entries, and moves each one in `before` to the span and arrival that are at the same
-// index of `after`.
-fn Spans.rewrite(edit self, removed: [Entry<K, P>], before: [Stub<P>], after: [Stub<P>]) {
-  spec is_ready = (old self).is_valid() and (old self).can_rewrite(removed, before, after)
+// Returns the slot of the entry with this arrival, if the table has it right.
+inline fn Spans.guessed_slot(self, arrival: Int, guesses: [Int]) -> Int? {
+  if guesses.is_empty() { return none }
+  guess = guesses[wrapped(arrival, guesses.size)]
+  if 0 <= guess < @size() and @by_key.value_at(guess).arrival == arrival { guess } else { none }
+}
 
-  require before.size == after.size
+// Removes some entries, and moves each one in `kept` to the span and arrival that are at the same
+// index of `moved`.
+fn Spans.rewrite(edit self, removed: [Entry<K, P>], kept: [Stub<P>], moved: [Stub<P>]) {
+  spec is_ready = (old self).is_valid() and (old self).can_rewrite(removed, kept, moved)
+
+  require kept.size == moved.size
   claim never panics except ["deep recursion", search_tree.broken]
   claim before search_tree.broken(_) { not is_ready }
   claim if is_ready { @tree.is_valid() and @tree.count() == @by_key.size }
@@ -53,39 +65,39 @@ fn Spans.rewrite(edit self, removed: [Entry<K, P>], before: [Stub<P>], after: [S
     every entry: Entry<K, P> { @tree.has(entry) == @holds(entry) }
   }
 
-  claim if is_ready { @is_made_from(old self, removed, before, after) }
+  claim if is_ready { @is_made_from(old self, removed, kept, moved) }
 
   proof if is_ready { @tree.stays_shallow() }
   @tree.remove_all(removed)
-  proof if is_ready { (old self).stubs_match(before) }
-  prove if is_ready { @tree.has_places_for(before, after) }
+  proof if is_ready { (old self).stubs_match(kept) }
+  prove if is_ready { @tree.has_places_for(kept, moved) }
   spec pruned = @tree
-  @tree.substitute(before, after)
+  @tree.substitute(kept, moved)
 
   // A removal changes another entry's slot, so in the map the moves come first.
-  @move_in_map(after)
+  @move_in_map(moved)
   spec shifted = @by_key
   @remove_from_map(removed)
-  proof if is_ready { @map_is_remade(old self, shifted, removed, before, after) }
+  proof if is_ready { @map_is_remade(old self, shifted, removed, kept, moved) }
   prove every entry: Entry<K, P> {
-    if is_ready { @holds(entry) == pruned.turns_into(entry, before, after) }
+    if is_ready { @holds(entry) == pruned.turns_into(entry, kept, moved) }
   } by {
-    @holds_as_tree_does(entry, old self, pruned, removed, before, after)
+    @holds_as_tree_does(entry, old self, pruned, removed, kept, moved)
   }
 }
 
-fn Spans.move_in_map(edit self, after: [Stub<P>]) {
-  spec is_ready = (old self).has_slots(after) and differ_in_slot(after)
+fn Spans.move_in_map(edit self, moved: [Stub<P>]) {
+  spec is_ready = (old self).has_slots(moved) and differ_in_slot(moved)
 
   claim never panics except [search_tree.broken]
   claim before search_tree.broken(_) { not is_ready }
   claim @size() == (old self).size()
-  claim if is_ready { has_moved(@by_key, (old self).by_key, after) }
+  claim if is_ready { has_moved(@by_key, (old self).by_key, moved) }
 
-  for at, stub in after {
+  for at, stub in moved {
     invariant @size() == (old self).size()
     invariant every slot in 0..@size() { @by_key.key_at(slot) == (old self).by_key.key_at(slot) }
-    invariant if is_ready { has_moved(@by_key, (old self).by_key, after[..at]) }
+    invariant if is_ready { has_moved(@by_key, (old self).by_key, moved[..at]) }
 
     if not 0 <= stub.slot < @size() { search_tree.broken("a stub has a slot") }
     @by_key.value_at(stub.slot).move_to(stub)
@@ -158,75 +170,73 @@ spec fn differ_in_slot<P: Ordered + Copy + Owned>(stubs: [Stub<P>]) -> Bool {
 
 // Whether the entries in these stubs' slots have moved to them, and nothing else has changed.
 spec fn has_moved<K: Key + Copy + Owned, P: Ordered + Copy + Owned>(
-  now: Map<K, Entry<K, P>>,
-  was: Map<K, Entry<K, P>>,
+  by_key: Map<K, Entry<K, P>>,
+  before: Map<K, Entry<K, P>>,
   stubs: [Stub<P>],
 ) -> Bool {
   (every stub in stubs {
-    0 <= stub.slot < was.size
-      and identical(now.get(was.key_at(stub.slot)), was.value_at(stub.slot).moved_to(stub))
+    0 <= stub.slot < before.size
+      and identical(by_key.get(before.key_at(stub.slot)), before.value_at(stub.slot).moved_to(stub))
   })
     and every key: K {
-      identical(now.get(key), was.get(key))
-        or any stub in stubs { 0 <= stub.slot < was.size and was.key_at(stub.slot) == key }
+      identical(by_key.get(key), before.get(key)) or any stub in stubs {
+        0 <= stub.slot < before.size and before.key_at(stub.slot) == key
+      }
     }
 }
 
 // Whether these are different stored entries, and each that moves still belongs where it was.
-spec fn Spans.can_rewrite(
-  self,
-  removed: [Entry<K, P>],
-  before: [Stub<P>],
-  after: [Stub<P>],
-) -> Bool {
-  @has_slots(before)
+spec fn Spans.can_rewrite(self, removed: [Entry<K, P>], kept: [Stub<P>], moved: [Stub<P>]) -> Bool {
+  @has_slots(kept)
     and @holds_in_order(removed)
-    and @holds_in_order(@with_keys(before))
-    and (every entry in @with_keys(before) { not removed.has(entry) })
-    and @keeps_order(removed, before, after)
-    and every at, stub in after { stub.slot == before[at].slot }
+    and @holds_in_order(@with_keys(kept))
+    and (every entry in @with_keys(kept) { not removed.has(entry) })
+    and @keeps_outline_order(removed, kept, moved)
+    and every at, stub in moved { stub.slot == kept[at].slot }
 }
 
 // Whether the entries that move stay in order, among themselves and among those that don't.
-spec fn Spans.keeps_order(
+spec fn Spans.keeps_outline_order(
   self,
   removed: [Entry<K, P>],
-  before: [Stub<P>],
-  after: [Stub<P>],
+  kept: [Stub<P>],
+  moved: [Stub<P>],
 ) -> Bool {
-  before.size == after.size
-    and search_tree.stubs_are_in_order(before)
-    and search_tree.stubs_are_in_order(after)
+  kept.size == moved.size
+    and search_tree.stubs_are_in_order(kept)
+    and search_tree.stubs_are_in_order(moved)
     and every other: Entry<K, P> {
-      if @leaves_out(other, removed, before) {
-        every at, stub in before {
+      if @leaves_out(other, removed, kept) {
+        every at, stub in kept {
           if other.precedes(stub) {
-            other.precedes(after[at])
+            other.precedes(moved[at])
           } else {
-            stub.precedes(other) and after[at].precedes(other)
+            stub.precedes(other) and moved[at].precedes(other)
           }
         }
       }
     }
 }
 
-// Whether the removed entries have gone, those in `before` are now as in `after`, and the rest are
+// Whether the removed entries have gone, those in `kept` are now as in `moved`, and the rest are
 // as they were.
 spec fn Spans.is_made_from(
   self,
-  was: Spans<K, P>,
+  before: Spans<K, P>,
   removed: [Entry<K, P>],
-  before: [Stub<P>],
-  after: [Stub<P>],
+  kept: [Stub<P>],
+  moved: [Stub<P>],
 ) -> Bool {
-  if not (was.has_slots(before) and before.size == after.size) { return false }
-  kept = was.with_keys(before)
+  if not (before.has_slots(kept) and kept.size == moved.size) { return false }
+  kept_entries = before.with_keys(kept)
   (every entry in removed { not @has(entry.key) })
-    and (every at, entry in kept { identical(@by_key.get(entry.key), entry.moved_to(after[at])) })
+    and (every at, entry in kept_entries {
+      identical(@by_key.get(entry.key), entry.moved_to(moved[at]))
+    })
     and every key: K {
       has_key(removed, key)
-        or has_key(kept, key)
-        or identical(@by_key.get(key), was.by_key.get(key))
+        or has_key(kept_entries, key)
+        or identical(@by_key.get(key), before.by_key.get(key))
     }
 }
 
@@ -266,26 +276,24 @@ spec fn Spans.keeps_shape(self, removed: [Entry<K, P>], kept: [Stub<P>], moved: 
 spec fn Spans.has_origin(
   self,
   key: K,
-  was: Spans<K, P>,
+  before: Spans<K, P>,
   removed: [Entry<K, P>],
   kept: [Stub<P>],
   moved: [Stub<P>],
 ) -> Bool {
-  now = @get(key) else return true
-  earlier = was.get(key) else return false
-  now.key == key
-    and ((was.leaves_out(earlier, removed, kept) and identical(now, earlier))
-      or any at in 0..min(kept.size, moved.size) {
-        earlier.is_at(kept[at]) and now.is_at(moved[at])
-      })
+  entry = @get(key) else return true
+  was = before.get(key) else return false
+  entry.key == key
+    and ((before.leaves_out(was, removed, kept) and identical(entry, was))
+      or any at in 0..min(kept.size, moved.size) { was.is_at(kept[at]) and entry.is_at(moved[at]) })
 }
 
 // Whether the entries with these keys, if the first came before the second, still lie as they did.
-spec fn Spans.lie_as_in(self, was: Spans<K, P>, first: K, second: K) -> Bool {
+spec fn Spans.lie_as_in(self, before: Spans<K, P>, first: K, second: K) -> Bool {
   a = @get(first) else return true
   b = @get(second) else return true
-  was.get(first) is some(old_a)
-    and was.get(second) is some(old_b)
+  before.get(first) is some(old_a)
+    and before.get(second) is some(old_b)
     and if old_a.precedes(old_b) {
       a.precedes(b) and edits.lie_alike(old_a.span, a.span, old_b.span, b.span)
     }
@@ -296,144 +304,146 @@ spec fn Spans.lie_as_in(self, was: Spans<K, P>, first: K, second: K) -> Bool {
 // `shifted` is the map as it was after the moves.
 proof fn Spans.map_is_remade(
   self,
-  was: Spans<K, P>,
+  before: Spans<K, P>,
   shifted: Map<K, Entry<K, P>>,
   removed: [Entry<K, P>],
-  before: [Stub<P>],
-  after: [Stub<P>],
+  kept: [Stub<P>],
+  moved: [Stub<P>],
 ) {
-  require was.is_valid() and was.can_rewrite(removed, before, after)
-  require has_moved(shifted, was.by_key, after) and every entry in removed { not @has(entry.key) }
+  require before.is_valid() and before.can_rewrite(removed, kept, moved)
+  require has_moved(shifted, before.by_key, moved)
+    and every entry in removed { not @has(entry.key) }
   require every key: K {
     has_key(removed, key) or identical(@by_key.get(key), shifted.get(key))
   }
 
-  claim @is_made_from(was, removed, before, after)
+  claim @is_made_from(before, removed, kept, moved)
 
-  prove every at, stub in after {
-    was.by_key.key_at(stub.slot) == was.with_keys(before)[at].key
+  prove every at, stub in moved {
+    before.by_key.key_at(stub.slot) == before.with_keys(kept)[at].key
   }
 
   prove every key: K {
-    has_key(was.with_keys(before), key) or identical(shifted.get(key), was.by_key.get(key))
+    has_key(before.with_keys(kept), key) or identical(shifted.get(key), before.by_key.get(key))
   }
 
-  prove every entry in was.with_keys(before) { not has_key(removed, entry.key) }
+  prove every entry in before.with_keys(kept) { not has_key(removed, entry.key) }
 }
 
 // `pruned` is the tree as it was after the removals.
 proof fn Spans.holds_as_tree_does(
   self,
   entry: Entry<K, P>,
-  was: Spans<K, P>,
+  before: Spans<K, P>,
   pruned: Tree<K, P>,
   removed: [Entry<K, P>],
-  before: [Stub<P>],
-  after: [Stub<P>],
+  kept: [Stub<P>],
+  moved: [Stub<P>],
 ) {
-  require was.is_valid() and was.can_rewrite(removed, before, after)
-  require @is_made_from(was, removed, before, after)
+  require before.is_valid() and before.can_rewrite(removed, kept, moved)
+  require @is_made_from(before, removed, kept, moved)
   require every other: Entry<K, P> {
-    pruned.has(other) == (was.holds(other) and not removed.has(other))
+    pruned.has(other) == (before.holds(other) and not removed.has(other))
   }
 
-  claim @holds(entry) == pruned.turns_into(entry, before, after)
+  claim @holds(entry) == pruned.turns_into(entry, kept, moved)
 
   // An entry was left alone or is one that moved, in the map and in the tree alike.
-  was.stubs_match(before)
-  @origin_is_known(entry.key, was, removed, before, after)
-  prove if pruned.has(entry) and not entry.is_among(before) { @holds(entry) }
-  prove every at in 0..before.size {
-    if entry.is_at(after[at]) and pruned.has(entry.moved_to(before[at])) { @holds(entry) }
+  before.stubs_match(kept)
+  @origin_is_known(entry.key, before, removed, kept, moved)
+  prove if pruned.has(entry) and not entry.is_among(kept) { @holds(entry) }
+  prove every at in 0..kept.size {
+    if entry.is_at(moved[at]) and pruned.has(entry.moved_to(kept[at])) { @holds(entry) }
   } by {
-    prove was.holds(was.with_keys(before)[at]) and was.holds(entry.moved_to(before[at]))
-    prove was.with_keys(before)[at].key == entry.key
+    prove before.holds(before.with_keys(kept)[at]) and before.holds(entry.moved_to(kept[at]))
+    prove before.with_keys(kept)[at].key == entry.key
   }
 
-  prove every at in 0..before.size {
-    if was.get(entry.key) is some(earlier) and earlier.is_at(before[at]) {
-      pruned.has(entry.moved_to(before[at]))
+  prove every at in 0..kept.size {
+    if before.get(entry.key) is some(was) and was.is_at(kept[at]) {
+      pruned.has(entry.moved_to(kept[at]))
     }
   }
 
-  prove if @holds(entry) { pruned.turns_into(entry, before, after) }
+  prove if @holds(entry) { pruned.turns_into(entry, kept, moved) }
 }
 
-proof fn Spans.stubs_match(self, before: [Stub<P>]) {
-  require @is_valid() and @has_slots(before) and @holds_in_order(@with_keys(before))
-  claim search_tree.stubs_are_in_order(before) and differ_in_slot(before)
+proof fn Spans.stubs_match(self, kept: [Stub<P>]) {
+  require @is_valid() and @has_slots(kept) and @holds_in_order(@with_keys(kept))
+  claim search_tree.stubs_are_in_order(kept) and differ_in_slot(kept)
   claim every entry: Entry<K, P> {
-    if @holds(entry) { entry.is_among(before) == @with_keys(before).has(entry) }
+    if @holds(entry) { entry.is_among(kept) == @with_keys(kept).has(entry) }
   }
 }
 
 proof fn Spans.nesting_survives(
   self,
-  was: Spans<K, P>,
+  before: Spans<K, P>,
   removed: [Entry<K, P>],
   kept: [Stub<P>],
   moved: [Stub<P>],
 ) {
-  require was.is_valid() and was.keeps_shape(removed, kept, moved)
-  require was.can_rewrite(removed, kept, moved) and @is_made_from(was, removed, kept, moved)
-  claim every key, entry in @by_key { entry.key == key and was.has(key) }
-  claim @nests() and @nests_like(was)
+  require before.is_valid() and before.keeps_shape(removed, kept, moved)
+  require before.can_rewrite(removed, kept, moved) and @is_made_from(before, removed, kept, moved)
+  claim every key, entry in @by_key { entry.key == key and before.has(key) }
+  claim @nests() and @nests_like(before)
 
-  prove every key: K { @has_origin(key, was, removed, kept, moved) } by {
-    @origin_is_known(key, was, removed, kept, moved)
+  prove every key: K { @has_origin(key, before, removed, kept, moved) } by {
+    @origin_is_known(key, before, removed, kept, moved)
   }
 
   // Whether both moved, one did or neither, any two lie as they did.
   prove every first: K {
-    every second: K { @lie_as_in(was, first, second) }
+    every second: K { @lie_as_in(before, first, second) }
   } by {
-    @pair_lies_alike(first, second, was, removed, kept, moved)
+    @pair_lies_alike(first, second, before, removed, kept, moved)
   }
 
-  @order_decides_nesting(was)
+  @order_decides_nesting(before)
 }
 
 proof fn Spans.origin_is_known(
   self,
   key: K,
-  was: Spans<K, P>,
+  before: Spans<K, P>,
   removed: [Entry<K, P>],
   kept: [Stub<P>],
   moved: [Stub<P>],
 ) {
-  require was.is_valid() and was.can_rewrite(removed, kept, moved)
-  require @is_made_from(was, removed, kept, moved)
-  claim @has_origin(key, was, removed, kept, moved)
+  require before.is_valid() and before.can_rewrite(removed, kept, moved)
+  require @is_made_from(before, removed, kept, moved)
+  claim @has_origin(key, before, removed, kept, moved)
 }
 
 proof fn Spans.pair_lies_alike(
   self,
   first: K,
   second: K,
-  was: Spans<K, P>,
+  before: Spans<K, P>,
   removed: [Entry<K, P>],
   kept: [Stub<P>],
   moved: [Stub<P>],
 ) {
-  require was.keeps_shape(removed, kept, moved) and was.keeps_order(removed, kept, moved)
-  require @has_origin(first, was, removed, kept, moved)
-  require @has_origin(second, was, removed, kept, moved)
-  claim @lie_as_in(was, first, second)
+  require before.keeps_shape(removed, kept, moved)
+    and before.keeps_outline_order(removed, kept, moved)
+  require @has_origin(first, before, removed, kept, moved)
+  require @has_origin(second, before, removed, kept, moved)
+  claim @lie_as_in(before, first, second)
 }
 
-proof fn Spans.order_decides_nesting(self, was: Spans<K, P>) {
-  require was.nests() and was.has_distinct_arrivals()
-  require every key, entry in was.by_key { entry.key == key }
+proof fn Spans.order_decides_nesting(self, before: Spans<K, P>) {
+  require before.nests() and before.has_distinct_arrivals()
+  require every key, entry in before.by_key { entry.key == key }
   require every first: K {
-    every second: K { @lie_as_in(was, first, second) }
+    every second: K { @lie_as_in(before, first, second) }
   }
 
-  claim @nests_like(was)
+  claim @nests_like(before)
   claim @nests()
 
   prove every first: K {
     every second: K {
-      if first != second and was.get(first) is some(a) and was.get(second) is some(b) {
+      if first != second and before.get(first) is some(a) and before.get(second) is some(b) {
         not a.span.crosses(b.span) and (a.precedes(b) or b.precedes(a))
       }
     }

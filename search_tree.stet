@@ -332,49 +332,45 @@ pub fn Tree.collect_right_of(self, first: Entry<K, P>, edit found: List<read Ent
   node.right.collect_right_of(first, edit found)
 }
 
-// Moves each entry that has the span and arrival of a stub in `before` to those of the stub at the
-// same index of `after`. Both lists have to be in order, and each entry has to belong just where it
+// Moves each entry that has the span and arrival of a stub in `kept` to those of the stub at the
+// same index of `moved`. Both lists have to be in order, and each entry has to belong just where it
 // was. Then the tree keeps its shape, and only the paths to those entries are visited.
-internal fn Tree.substitute(edit self, before: [Stub<P>], after: [Stub<P>]) {
-  spec is_ready = (old self).can_be_edited() and (old self).has_places_for(before, after)
+internal fn Tree.substitute(edit self, kept: [Stub<P>], moved: [Stub<P>]) {
+  spec is_ready = (old self).can_be_edited() and (old self).has_places_for(kept, moved)
 
-  require before.size == after.size
+  require kept.size == moved.size
   claim never panics except ["deep recursion", broken]
   claim before broken(_) { not is_ready }
   claim if is_ready { @is_valid() and @height() == (old self).height() }
   claim if is_ready {
-    every entry: Entry<K, P> { @has(entry) == (old self).turns_into(entry, before, after) }
+    every entry: Entry<K, P> { @has(entry) == (old self).turns_into(entry, kept, moved) }
   }
 
   claim @count() == (old self).count()
 
-  if before.is_empty() { return }
+  if kept.is_empty() { return }
   :node(node) = edit self else return
-  on_left = before.partition_point(stub => stub.precedes(node.entry))
-  is_here = on_left < before.size and not node.entry.precedes(before[on_left])
+  on_left = kept.partition_point(stub => stub.precedes(node.entry))
+  is_here = on_left < kept.size and not node.entry.precedes(kept[on_left])
   on_right = on_left + Int(is_here)
 
   // These steps spare a user's release a long search.
   prove if is_ready {
     every entry: Entry<K, P> {
-      (if node.left.has(entry) { entry.is_among(before) == entry.is_among(before[..on_left]) })
-        and if node.right.has(entry) {
-          entry.is_among(before) == entry.is_among(before[on_right..])
-        }
+      (if node.left.has(entry) { entry.is_among(kept) == entry.is_among(kept[..on_left]) })
+        and if node.right.has(entry) { entry.is_among(kept) == entry.is_among(kept[on_right..]) }
     }
   }
 
-  prove if is_ready {
-    node.left.has_places_for(before[..on_left], after[..on_left])
-  }
+  prove if is_ready { node.left.has_places_for(kept[..on_left], moved[..on_left]) }
 
   prove if is_ready {
-    node.right.has_places_for(before[on_right..], after[on_right..])
+    node.right.has_places_for(kept[on_right..], moved[on_right..])
   }
 
-  if on_left > 0 { node.left.substitute(before[..on_left], after[..on_left]) }
-  if on_right < before.size { node.right.substitute(before[on_right..], after[on_right..]) }
-  if is_here { node.entry.move_to(after[on_left]) }
+  if on_left > 0 { node.left.substitute(kept[..on_left], moved[..on_left]) }
+  if on_right < kept.size { node.right.substitute(kept[on_right..], moved[on_right..]) }
+  if is_here { node.entry.move_to(moved[on_left]) }
   prove if is_ready { node.is_ordered() }
   node.refresh()
 }
@@ -674,37 +670,38 @@ spec fn Tree.can_follow(self, found: [Entry<K, P>]) -> Bool {
   }
 }
 
-// Whether each entry that's at a stub of `before` still belongs there once it's moved to `after`'s.
-pub spec fn Tree.has_places_for(self, before: [Stub<P>], after: [Stub<P>]) -> Bool {
-  before.size == after.size
-    and stubs_are_in_order(before)
-    and stubs_are_in_order(after)
+// Whether each entry that's at a stub of `kept` still belongs there once it's moved to `moved`'s.
+pub spec fn Tree.has_places_for(self, kept: [Stub<P>], moved: [Stub<P>]) -> Bool {
+  kept.size == moved.size
+    and stubs_are_in_order(kept)
+    and stubs_are_in_order(moved)
     and every other: Entry<K, P> {
-      if @has(other) and not other.is_among(before) {
-        every at, stub in before {
-          if other.precedes(stub) { other.precedes(after[at]) } else { after[at].precedes(other) }
+      if @has(other) and not other.is_among(kept) {
+        every at, stub in kept {
+          if other.precedes(stub) { other.precedes(moved[at]) } else { moved[at].precedes(other) }
         }
       }
     }
 }
 
 // Whether a substitution leaves this entry alone, or moves one of the tree's to it.
-pub spec fn Tree.turns_into(self, entry: Entry<K, P>, before: [Stub<P>], after: [Stub<P>]) -> Bool {
-  (@has(entry) and not entry.is_among(before)) or any at in 0..min(before.size, after.size) {
-    entry.is_at(after[at]) and @has(entry.moved_to(before[at]))
+pub spec fn Tree.turns_into(self, entry: Entry<K, P>, kept: [Stub<P>], moved: [Stub<P>]) -> Bool {
+  (@has(entry) and not entry.is_among(kept)) or any at in 0..min(kept.size, moved.size) {
+    entry.is_at(moved[at]) and @has(entry.moved_to(kept[at]))
   }
 }
 
-pub spec fn Entry.is_at(self, other: any Placed<P>) -> Bool {
-  @span == other.its_span() and @arrival == other.its_arrival()
+// A user's claims can name these three, with an entry in place of a stub.
+pub spec fn Entry.is_at(self, stub: any Placed<P>) -> Bool {
+  @span == stub.its_span() and @arrival == stub.its_arrival()
 }
 
-pub spec fn Entry.is_among(self, others: [any Placed<P>]) -> Bool {
-  any other in others { @is_at(other) }
+pub spec fn Entry.is_among(self, stubs: [any Placed<P>]) -> Bool {
+  any stub in stubs { @is_at(stub) }
 }
 
-pub spec fn Entry.moved_to(self, other: any Placed<P>) -> Entry<K, P> {
-  Entry { key: @key, span: other.its_span(), arrival: other.its_arrival() }
+pub spec fn Entry.moved_to(self, stub: any Placed<P>) -> Entry<K, P> {
+  Entry { key: @key, span: stub.its_span(), arrival: stub.its_arrival() }
 }
 
 spec fn Tree.lacks_arrival(self, arrival: Int) -> Bool {

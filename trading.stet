@@ -91,11 +91,11 @@ spec fn differ_in_arrival<P: Ordered + Copy + Owned>(stubs: [Stub<P>]) -> Bool {
 }
 
 // Whether each stub has kept its slot and span, and has the arrival of one with the same span.
-spec fn have_traded<P: Ordered + Copy + Owned>(stubs: [Stub<P>], before: [Stub<P>]) -> Bool {
-  stubs.size == before.size and every at, stub in stubs {
-    stub.slot == before[at].slot
-      and stub.span == before[at].span
-      and has_twin_in(stub.span, stub.arrival, before)
+spec fn have_traded<P: Ordered + Copy + Owned>(stubs: [Stub<P>], untraded: [Stub<P>]) -> Bool {
+  stubs.size == untraded.size and every at, stub in stubs {
+    stub.slot == untraded[at].slot
+      and stub.span == untraded[at].span
+      and has_twin_in(stub.span, stub.arrival, untraded)
   }
 }
 
@@ -115,21 +115,23 @@ spec fn has_twin_in<P: Ordered + Copy + Owned>(
 // `untraded` is `moved` as it was before the arrivals were traded.
 proof fn Spans.arrivals_survive(
   self,
-  was: Spans<K, P>,
+  before: Spans<K, P>,
   removed: [Entry<K, P>],
   kept: [Stub<P>],
   untraded: [Stub<P>],
   moved: [Stub<P>],
 ) {
-  require was.is_valid() and was.can_rewrite(removed, kept, moved)
-  require @is_made_from(was, removed, kept, moved) and have_traded(moved, untraded)
+  require before.is_valid() and before.can_rewrite(removed, kept, moved)
+  require @is_made_from(before, removed, kept, moved) and have_traded(moved, untraded)
   require every at, stub in kept { untraded[at].arrival == stub.arrival }
-  require @nests_like(was) and every key, entry in @by_key { entry.key == key and was.has(key) }
-  claim @has_arrivals_of(was)
-  claim @has_distinct_arrivals() and every _, entry in @by_key { entry.arrival < was.next_arrival }
+  require @nests_like(before)
+    and every key, entry in @by_key { entry.key == key and before.has(key) }
+  claim @has_arrivals_of(before)
+  claim @has_distinct_arrivals()
+    and every _, entry in @by_key { entry.arrival < before.next_arrival }
 
-  prove every at, source in was.with_keys(kept) {
-    was.holds(source)
+  prove every at, source in before.with_keys(kept) {
+    before.holds(source)
       and source.arrival == untraded[at].arrival
       and @get(source.key)?.span == untraded[at].span
   }
@@ -137,47 +139,48 @@ proof fn Spans.arrivals_survive(
   // An entry was left alone, or has a twin's arrival.
   prove every entry: Entry<K, P> {
     if @holds(entry) {
-      was.holds(entry) or has_twin_in(entry.span, entry.arrival, untraded)
+      before.holds(entry) or has_twin_in(entry.span, entry.arrival, untraded)
     }
   } by {
-    @origin_is_known(entry.key, was, removed, kept, moved)
+    @origin_is_known(entry.key, before, removed, kept, moved)
   }
 
   // With float positions, a release needs to be shown which entry had it.
   prove every entry: Entry<K, P> {
-    if @holds(entry) { @has_twins_arrival(entry, was) }
+    if @holds(entry) { @has_twins_arrival(entry, before) }
   } by {
-    @twin_is_found(was, entry, was.with_keys(kept), untraded)
+    @twin_is_found(before, entry, before.with_keys(kept), untraded)
   }
 
-  @arrivals_stay_distinct(was)
+  @arrivals_stay_distinct(before)
 }
 
 proof fn Spans.twin_is_found(
   self,
-  was: Spans<K, P>,
+  before: Spans<K, P>,
   entry: Entry<K, P>,
   kept: [Entry<K, P>],
   untraded: [Stub<P>],
 ) {
-  require @holds(entry) and (was.holds(entry) or has_twin_in(entry.span, entry.arrival, untraded))
+  require @holds(entry)
+    and (before.holds(entry) or has_twin_in(entry.span, entry.arrival, untraded))
   require kept.size == untraded.size and every at, source in kept {
-    was.holds(source)
+    before.holds(source)
       and source.arrival == untraded[at].arrival
       and @get(source.key)?.span == untraded[at].span
   }
 
-  claim @has_twins_arrival(entry, was)
+  claim @has_twins_arrival(entry, before)
 }
 
-proof fn Spans.arrivals_stay_distinct(self, was: Spans<K, P>) {
-  require was.is_valid() and @has_arrivals_of(was) and @nests_like(was)
-  require every key, entry in @by_key { entry.key == key and was.has(key) }
-  claim every _, entry in @by_key { entry.arrival < was.next_arrival }
+proof fn Spans.arrivals_stay_distinct(self, before: Spans<K, P>) {
+  require before.is_valid() and @has_arrivals_of(before) and @nests_like(before)
+  require every key, entry in @by_key { entry.key == key and before.has(key) }
+  claim every _, entry in @by_key { entry.arrival < before.next_arrival }
   claim @has_distinct_arrivals()
 
   prove every entry: Entry<K, P> {
-    if @holds(entry) { entry.arrival < was.next_arrival }
+    if @holds(entry) { entry.arrival < before.next_arrival }
   }
 
   prove every a: Entry<K, P> {
@@ -185,11 +188,11 @@ proof fn Spans.arrivals_stay_distinct(self, was: Spans<K, P>) {
       if @holds(a) and @holds(b) and a.arrival == b.arrival { a.key == b.key }
     }
   } by {
-    @arrival_names_a_span(was, a, b)
-    prove was.get(a.key) is some(old_a)
-      and was.get(b.key) is some(old_b)
-      and was.holds(old_a)
-      and was.holds(old_b)
+    @arrival_names_a_span(before, a, b)
+    prove before.get(a.key) is some(old_a)
+      and before.get(b.key) is some(old_b)
+      and before.holds(old_a)
+      and before.holds(old_b)
       and not old_a.is_above(old_b)
       and not old_b.is_above(old_a)
       and not old_a.is_left_of(old_b)
@@ -197,9 +200,9 @@ proof fn Spans.arrivals_stay_distinct(self, was: Spans<K, P>) {
   }
 }
 
-proof fn Spans.arrival_names_a_span(self, was: Spans<K, P>, a: Entry<K, P>, b: Entry<K, P>) {
-  require was.has_distinct_arrivals() and was.map_and_tree_agree()
-  require @has_twins_arrival(a, was) and @has_twins_arrival(b, was)
-  claim a.arrival < was.next_arrival
+proof fn Spans.arrival_names_a_span(self, before: Spans<K, P>, a: Entry<K, P>, b: Entry<K, P>) {
+  require before.has_distinct_arrivals() and before.map_and_tree_agree()
+  require @has_twins_arrival(a, before) and @has_twins_arrival(b, before)
+  claim a.arrival < before.next_arrival
   claim if a.arrival == b.arrival { a.span == b.span }
 }

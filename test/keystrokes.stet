@@ -35,12 +35,12 @@ fn innermost_end<K: Key + Copy + Owned>(all: Spans<K, Int>, point: Int) -> Int? 
 }
 
 // Comparing every span would take much of the limit, so this looks at one in a hundred.
-fn is_like(all: Spans<Text, Int>, was: Spans<Text, Int>) -> Bool {
+fn is_like(all: Spans<Text, Int>, before: Spans<Text, Int>) -> Bool {
   for n in 0..count by 100 {
-    if all.get(key_of(n)) != was.get(key_of(n)) { return false }
+    if all.get(key_of(n)) != before.get(key_of(n)) { return false }
   }
 
-  all.size() == was.size()
+  all.size() == before.size()
 }
 
 // Types a character and deletes it again, 1,000 times. That can't be done within the limit if each
