@@ -119,7 +119,7 @@ fn Spans.reached_by_append(self, named: Entry<K, P>) -> List<Stub<P>> {
   var above = List<read Entry<K, P>>(), later = List<read Entry<K, P>>()
   @tree.collect_matches_after(none, :above(named), edit above)
   above.push(named)
-  @tree.collect_right_of(named, edit later)
+  @tree.collect_stretch(:right_of(named.span), edit later)
   proof if is_ready {
     prove every entry in above { @holds(entry) and (entry == named or entry.is_above(named)) }
     prove every entry in later { @holds(entry) and named.is_left_of(entry) }

@@ -82,13 +82,13 @@ fn Spans.reached_from_start(self, change: Edit<P>) -> List<read Entry<K, P>> {
   replaced = change.replaced
   var found = List<read Entry<K, P>>()
   if not change.is_in_place {
-    @tree.collect_from(replaced.start, edit found)
+    @tree.collect_stretch(:starting_from(replaced.start), edit found)
     return found
   }
 
   // Only the spans that start inside the edit change. If the innermost that crosses its end is
   // trimmed, it becomes identical to any that covers just its remainder.
-  @tree.collect_matches_after(replaced, :before(replaced.end), edit found)
+  @tree.collect_stretch(:starting_in(replaced), edit found)
   crossed = @crossed_at_end(replaced) else return found
   (_, remainder) = crossed.span.split_at(replaced.end)
   var twins = List<read Entry<K, P>>()

@@ -75,7 +75,6 @@ pub type Query<K: Key + Copy + Owned, P: Ordered + Copy + Owned> =
   | at(P)               // Those that have this point.
   | across(P)           // Those that have it, and start before it.
   | up_to(P)            // Those that start before it, and have it or end there.
-  | before(P)           // Those that start before it. These alone may not all nest.
   | covering(Span<P>)   // Those that enclose this span.
   | above(Entry<K, P>)  // This entry's ancestors.
 
@@ -83,7 +82,7 @@ pub type Query<K: Key + Copy + Owned, P: Ordered + Copy + Owned> =
 fn Query.is_early_enough(self, entry: Entry<K, P>) -> Bool {
   match self {
     :at(point) => entry.span.start <= point
-    :across(point) | :up_to(point) | :before(point) => entry.span.start < point
+    :across(point) | :up_to(point) => entry.span.start < point
     :covering(inner) => entry.span.start <= inner.start
     :above(inner) => entry.precedes(inner)
   }
@@ -94,9 +93,31 @@ fn Query.is_reached_by(self, span: Span<P>) -> Bool {
   match self {
     :at(point) | :across(point) => point < span.end
     :up_to(point) => point <= span.end
-    :before(_) => true
     :covering(inner) => not inner.outlasts(span)
     :above(inner) => not inner.span.outlasts(span)
+  }
+}
+
+// A run of entries that follow each other in the outline, whether or not they nest.
+pub type Stretch<P: Ordered + Copy + Owned> =
+  | starting_from(P)      // Those that start at this position or later.
+  | right_of(Span<P>)     // Those that come wholly after this span.
+  | starting_in(Span<P>)  // Those that start at a point of this span, and don't enclose it.
+
+// If this holds for an entry's span, it holds for all that follow it.
+inline fn Stretch.is_late_enough(self, span: Span<P>) -> Bool {
+  match self {
+    :starting_from(position) => position <= span.start
+    :right_of(first) => first.end <= span.start and first.start < span.start
+    :starting_in(outer) => span.comes_after(outer)
+  }
+}
+
+// If this holds for an entry's span, it holds for all that precede it.
+inline fn Stretch.is_early_enough(self, span: Span<P>) -> Bool {
+  match self {
+    :starting_from(_) | :right_of(_) => true
+    :starting_in(outer) => span.start < outer.end
   }
 }
 
@@ -289,47 +310,29 @@ pub fn Tree.collect(self, edit found: List<Entry<K, P>>) {
   node.right.collect(edit found)
 }
 
-// Adds the entries that start at a position or after it to found, in order.
-pub fn Tree.collect_from(self, position: P, edit found: List<read Entry<K, P>>) {
+// Adds a stretch's entries to found, in order. It doesn't visit the others, however many there are.
+pub fn Tree.collect_stretch(self, stretch: Stretch<P>, edit found: List<read Entry<K, P>>) {
   from self
   spec is_ready = @is_valid() and @can_follow(old found)
 
   claim if is_ready { is_in_order(found) }
   claim if is_ready {
     every entry: Entry<K, P> {
-      found.has(entry) == ((old found).has(entry) or (@has(entry) and position <= entry.span.start))
+      found.has(entry) == ((old found).has(entry) or (@has(entry) and stretch.has(entry.span)))
     }
   }
 
   :node(node) = self else return
-  if position <= node.entry.span.start {
-    node.left.collect_from(position, edit found)
+
+  // Half of all sides are empty, and not calling those pays for asking what kind of stretch this
+  // is.
+  if stretch.is_late_enough(node.entry.span) {
+    if node.left is :node(_) { node.left.collect_stretch(stretch, edit found) }
+    if not stretch.is_early_enough(node.entry.span) { return }
     found.push(node.entry)
   }
 
-  node.right.collect_from(position, edit found)
-}
-
-// Adds the entries that come wholly after this one to found, in order. It doesn't visit those
-// inside it, however many there are.
-pub fn Tree.collect_right_of(self, first: Entry<K, P>, edit found: List<read Entry<K, P>>) {
-  from self
-  spec is_ready = @is_valid() and @can_follow(old found)
-
-  claim if is_ready { is_in_order(found) }
-  claim if is_ready {
-    every entry: Entry<K, P> {
-      found.has(entry) == ((old found).has(entry) or (@has(entry) and first.is_left_of(entry)))
-    }
-  }
-
-  :node(node) = self else return
-  if first.span.end <= node.entry.span.start and first.span.start < node.entry.span.start {
-    node.left.collect_right_of(first, edit found)
-    found.push(node.entry)
-  }
-
-  node.right.collect_right_of(first, edit found)
+  if node.right is :node(_) { node.right.collect_stretch(stretch, edit found) }
 }
 
 // Moves each entry that has the span and arrival of a stub in `kept` to those of the stub at the
@@ -645,6 +648,10 @@ spec fn Node.knows_furthest(self) -> Bool {
 
 pub spec fn Query.matches(self, entry: Entry<K, P>) -> Bool {
   @is_early_enough(entry) and @is_reached_by(entry.span)
+}
+
+pub spec fn Stretch.has(self, span: Span<P>) -> Bool {
+  @is_late_enough(span) and @is_early_enough(span)
 }
 
 pub spec fn is_in_order<K: Key + Copy + Owned, P: Ordered + Copy + Owned>(

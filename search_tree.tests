@@ -68,14 +68,18 @@ test "a search finds what a scan does" (
   expect tree.last_match(:covering(selection))
     == all.last_where(entry => entry.span.encloses(selection))
 
+  following =
+    all.filter(entry => (selection.start, -selection.end) < (entry.span.start, -entry.span.end))
+  var across = List<read Entry<Int, Int>>()
+  tree.collect_matches_after(selection, :across(b), edit across)
+  expect copies(across) == following.filter(entry => entry.span.start < b < entry.span.end)
+
   var inside = List<read Entry<Int, Int>>()
-  tree.collect_matches_after(selection, :before(b), edit inside)
-  expect copies(inside) == all.filter(entry => {
-    (selection.start, -selection.end) < (entry.span.start, -entry.span.end) and entry.span.start < b
-  })
+  tree.collect_stretch(:starting_in(selection), edit inside)
+  expect copies(inside) == following.filter(entry => entry.span.start < selection.end)
 
   var later = List<read Entry<Int, Int>>()
-  tree.collect_from(a, edit later)
+  tree.collect_stretch(:starting_from(a), edit later)
   expect copies(later) == all.filter(entry => a <= entry.span.start)
 }
 
@@ -86,7 +90,7 @@ test "the entries right of one are those that follow it, and aren't inside it" (
   all = listed(tree)
   for at, first in all {
     var later = List<read Entry<Int, Int>>()
-    tree.collect_right_of(first, edit later)
+    tree.collect_stretch(:right_of(first.span), edit later)
     expect copies(later) == all[at + 1..].filter(entry => {
       not first.span.encloses(entry.span) and not first.span.crosses(entry.span)
     })
