@@ -117,7 +117,7 @@ fn Spans.reached_by_append(self, named: Entry<K, P>) -> List<Stub<P>> {
   claim if is_ready { @are_reached_by_append(named, result) }
 
   var above = List<read Entry<K, P>>(), later = List<read Entry<K, P>>()
-  @tree.collect_matches_after(none, :above(named), edit above)
+  @tree.collect_matches(Search { query: :above(named) }, edit above)
   above.push(named)
   @tree.collect_stretch(:right_of(named.span), edit later)
   proof if is_ready {

@@ -157,7 +157,7 @@ pub fn Spans.chain_at(self, point: P) -> List<Entry<K, P>> {
   }
 
   var chain = List<Entry<K, P>>()
-  @tree.collect_matches(:at(point), edit chain)
+  @tree.collect_matches(Search { query: :at(point) }, edit chain)
   chain
 }
 

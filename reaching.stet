@@ -40,15 +40,15 @@ fn Spans.reached_before_start(self, change: Edit<P>) -> List<read Entry<K, P>> {
   var found = List<read Entry<K, P>>()
   if change.move_end(start) != start {
     // An insertion's text goes to the spans that end there, as well as those that run across it.
-    @tree.collect_matches_after(none, :up_to(start), edit found)
+    @tree.collect_matches(Search { query: :up_to(start) }, edit found)
   } else if @trimmed_at_start(change) is some(remainder) {
     // The trimmed span becomes identical to any that covers just its remainder. An edit in place
     // doesn't change the spans that enclose it, so it skips those.
     floor = if change.is_in_place { @smallest_covering(change.replaced)?.span } else { none }
-    @tree.collect_matches_after(floor, :covering(remainder), edit found)
+    @tree.collect_matches(Search { query: :covering(remainder), floor }, edit found)
   } else if not change.is_in_place {
     // The spans that run across the start all enclose the edit, so their ends move.
-    @tree.collect_matches_after(none, :across(start), edit found)
+    @tree.collect_matches(Search { query: :across(start) }, edit found)
   }
 
   found
@@ -92,7 +92,7 @@ fn Spans.reached_from_start(self, change: Edit<P>) -> List<read Entry<K, P>> {
   crossed = @crossed_at_end(replaced) else return found
   (_, remainder) = crossed.span.split_at(replaced.end)
   var twins = List<read Entry<K, P>>()
-  @tree.collect_matches_after(crossed.span, :covering(remainder), edit twins)
+  @tree.collect_matches(Search { query: :covering(remainder), floor: crossed.span }, edit twins)
   found + twins
 }
 

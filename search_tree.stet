@@ -7,6 +7,7 @@
 // A claim here begins with the condition that it needs, and no function has a `proved require`.
 // spans.stet says why.
 
+import type_parts { Read }
 import ./geometry { Span }
 
 // No tree is taller than this, if its entries can be counted by a Size. See Tree.stays_shallow.
@@ -98,6 +99,31 @@ fn Query.is_reached_by(self, span: Span<P>) -> Bool {
   }
 }
 
+// A search for all of a query's matches. With a floor, it's just for those whose spans come after
+// that. The two are one record because the walk is faster with fewer arguments.
+pub data Search<K: Key + Copy + Owned, P: Ordered + Copy + Owned> {
+  query: Query<K, P>,
+  floor: Span<P>? = none,
+}
+
+// How a list holds an entry E that was found. chain_at returns copies, while edits only borrow,
+// since keys may be large. Borrowing first and copying afterward would give chain_at up to 50% more
+// work.
+pub trait Found<E: Owned> {
+  of(take entry: read E) -> Self
+  spec as_entry(self) -> E
+}
+
+pub Entry<K: Key + Copy + Owned, P: Ordered + Copy + Owned> is Found<Entry<K, P>> {
+  inline fn of(take entry: read Entry<K, P>) -> Entry<K, P> { entry }
+  spec fn as_entry(self) -> Entry<K, P> { self }
+}
+
+pub Read<E: Owned> is Found<E> {
+  inline fn of(take entry: read E) -> read E { entry }
+  spec fn as_entry(self) -> E { self }
+}
+
 // A run of entries that follow each other in the outline, whether or not they nest.
 pub type Stretch<P: Ordered + Copy + Owned> =
   | starting_from(P)      // Those that start at this position or later.
@@ -142,54 +168,39 @@ pub fn Tree.last_match(self, query: Query<K, P>) -> read Entry<K, P>? {
   node.left.last_match(query)
 }
 
-// Adds every match to found, in order.
-pub fn Tree.collect_matches(self, query: Query<K, P>, edit found: List<Entry<K, P>>) {
-  spec is_ready = @is_valid() and @can_follow(old found)
-
-  claim if is_ready { is_in_order(found) }
-  claim if is_ready {
-    every entry: Entry<K, P> {
-      found.has(entry) == ((old found).has(entry) or (@has(entry) and query.matches(entry)))
-    }
-  }
-
-  :node(node) = self else return
-  if not query.is_reached_by(node.furthest) { return }
-  node.left.collect_matches(query, edit found)
-  if not query.is_early_enough(node.entry) { return }
-  if query.is_reached_by(node.entry.span) { found.push(node.entry) }
-  node.right.collect_matches(query, edit found)
-}
-
-// Adds the matches whose spans come after `floor` to found, in order. It doesn't visit the earlier
-// ones, however many there are.
-pub fn Tree.collect_matches_after(
+// Adds a search's matches to found, in order. It doesn't visit those before its floor, however many
+// there are.
+pub fn Tree.collect_matches<K: Key + Copy + Owned, P: Ordered + Copy + Owned, F: Found<Entry<K, P>>>(
   self,
-  floor: Span<P>?,
-  query: Query<K, P>,
-  edit found: List<read Entry<K, P>>,
+  search: Search<K, P>,
+  edit found: List<F>,
 ) {
   from self
-  spec is_ready = @is_valid() and @can_follow(old found)
+  spec had = (old found).map(item => item.as_entry())
+  spec is_ready = @is_valid() and @can_follow(had)
 
-  claim if is_ready { is_in_order(found) }
+  claim if is_ready { is_in_order(found.map(item => item.as_entry())) }
   claim if is_ready {
     every entry: Entry<K, P> {
-      found.has(entry)
-        == ((old found).has(entry)
-          or (@has(entry) and query.matches(entry) and entry.span.comes_after(floor)))
+      found.map(item => item.as_entry()).has(entry)
+        == (had.has(entry) or (@has(entry) and search.finds(entry)))
     }
   }
 
   :node(node) = self else return
-  if not query.is_reached_by(node.furthest) { return }
-  if node.entry.span.comes_after(floor) {
-    node.left.collect_matches_after(floor, query, edit found)
+  query = search.query
+  if node.entry.span.comes_after(search.floor) {
+    if node.left.may_match(query) { node.left.collect_matches(search, edit found) }
     if not query.is_early_enough(node.entry) { return }
-    if query.is_reached_by(node.entry.span) { found.push(node.entry) }
+    if query.is_reached_by(node.entry.span) { found.push(F.of(node.entry)) }
   }
 
-  node.right.collect_matches_after(floor, query, edit found)
+  if node.right.may_match(query) { node.right.collect_matches(search, edit found) }
+}
+
+// Whether any of the tree's spans ends late enough for a query.
+inline fn Tree.may_match(self, query: Query<K, P>) -> Bool {
+  self is :node(node) and query.is_reached_by(node.furthest)
 }
 
 // Adds a parent's children to found, in order, or the outermost entries if there's no parent.
@@ -648,6 +659,10 @@ spec fn Node.knows_furthest(self) -> Bool {
 
 pub spec fn Query.matches(self, entry: Entry<K, P>) -> Bool {
   @is_early_enough(entry) and @is_reached_by(entry.span)
+}
+
+pub spec fn Search.finds(self, entry: Entry<K, P>) -> Bool {
+  @query.matches(entry) and entry.span.comes_after(@floor)
 }
 
 pub spec fn Stretch.has(self, span: Span<P>) -> Bool {

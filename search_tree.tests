@@ -71,7 +71,7 @@ test "a search finds what a scan does" (
   following =
     all.filter(entry => (selection.start, -selection.end) < (entry.span.start, -entry.span.end))
   var across = List<read Entry<Int, Int>>()
-  tree.collect_matches_after(selection, :across(b), edit across)
+  tree.collect_matches(Search { query: :across(b), floor: selection }, edit across)
   expect copies(across) == following.filter(entry => entry.span.start < b < entry.span.end)
 
   var inside = List<read Entry<Int, Int>>()

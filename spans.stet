@@ -15,7 +15,7 @@ part queries, storing, cutting, following, reaching, trading, appending, rewriti
 
 import ./edits { Edit, Integer }
 import ./geometry
-import ./search_tree { Placed, Stub, Tree }
+import ./search_tree { Placed, Search, Stub, Tree }
 
 pub type Span<P: Ordered + Copy + Owned> = geometry.Span<P>
 pub type OutOfOrder = geometry.OutOfOrder
