@@ -205,94 +205,25 @@ inline fn Tree.may_match(self, query: Query<K, P>) -> Bool {
 
 // Adds a parent's children to found, in order, or the outermost entries if there's no parent.
 pub fn Tree.collect_children(self, parent: Entry<K, P>?, edit found: List<Entry<K, P>>) {
-  spec is_ready =
-    @is_valid() and @can_follow(old found) and each_ends_later(old found) and @nests_with(parent)
+  spec is_ready = @can_add_children(parent, old found)
 
-  claim if is_ready { is_in_order(found) and each_ends_later(found) }
-  claim if is_ready {
-    every entry: Entry<K, P> {
-      found.has(entry)
-        == ((old found).has(entry)
-          or (@leads(parent, entry) and not is_inside_last(entry.span, old found)))
-    }
-  }
-
-  claim if is_ready {
-    every entry: Entry<K, P> {
-      if @has(entry) and entry.is_under(parent) { is_inside_last(entry.span, found) }
-    }
-  }
+  claim if is_ready { @has_added_children(parent, old found, found) }
 
   :node(node) = self else return
   if is_inside_last(node.furthest, found) { return }
   if parent is none or (parent is some(outer) and outer.precedes(node.entry)) {
     node.left.collect_children(parent, edit found)
-
-    // Nothing outside the left side precedes an entry in it.
-    prove every entry: Entry<K, P> {
-      if is_ready and node.left.has(entry) {
-        @leads(parent, entry) == node.left.leads(parent, entry)
-      }
-    }
-
-    prove if is_ready {
-      every earlier in found { earlier.precedes(node.entry) }
-    }
-
-    // If this entry is added, it ends after all that were found.
-    prove if is_ready and not is_inside_last(node.entry.span, found) {
-      every earlier in found { node.entry.span.outlasts(earlier.span) }
-    } by {
-      last_ends_last(found, node.entry.span)
-    }
+    proof if is_ready { @left_children_come_first(node, parent, old found, found) }
 
     // An entry that outlasts the parent is past its end, and so is everything after it.
     if parent is some(around) and node.entry.span.outlasts(around.span) { return }
     if not is_inside_last(node.entry.span, found) { found.push(node.entry) }
   }
 
-  // These steps spare a user's release a long search, and text and float positions need them.
-  prove if is_ready { is_in_order(found) and each_ends_later(found) }
-  prove if is_ready {
-    node.right.can_follow(found) and node.right.nests_with(parent)
-  }
-
-  prove every entry: Entry<K, P> {
-    if is_ready {
-      found.has(entry)
-        == ((old found).has(entry)
-          or (not node.right.has(entry)
-            and @leads(parent, entry)
-            and not is_inside_last(entry.span, old found)))
-    }
-  }
-
-  prove every entry: Entry<K, P> {
-    if is_ready and @has(entry) and not node.right.has(entry) and entry.is_under(parent) {
-      is_inside_last(entry.span, found)
-    }
-  }
-
-  // The last that was found stands for all the entries before the right side.
-  prove every entry: Entry<K, P> {
-    if is_ready and node.right.has(entry) {
-      (node.right.leads(parent, entry) and not is_inside_last(entry.span, found))
-        == (@leads(parent, entry) and not is_inside_last(entry.span, old found))
-    }
-  } by {
-    last_ends_last(found, entry.span)
-    last_ends_last(old found, entry.span)
-  }
-
   spec so_far = found
   node.right.collect_children(parent, edit found)
-
-  // What was inside the last sibling still is.
-  prove every entry: Entry<K, P> {
-    if is_ready and is_inside_last(entry.span, so_far) { is_inside_last(entry.span, found) }
-  } by {
-    last_ends_last(so_far, entry.span)
-    last_ends_last(found, entry.span)
+  proof if is_ready {
+    @right_children_come_last(node, parent, old found, so_far, found)
   }
 }
 
@@ -585,6 +516,80 @@ proof fn last_ends_last<K: Key + Copy + Owned, P: Ordered + Copy + Owned>(
     == any sibling in siblings { not span.outlasts(sibling.span) }
 }
 
+// These two spare a user's release a long search, and text and float positions need their steps.
+// `node` is the tree's own, and `had` is the list as collect_children was given it.
+proof fn Tree.left_children_come_first(
+  self,
+  node: Node<K, P>,
+  parent: Entry<K, P>?,
+  had: [Entry<K, P>],
+  found: [Entry<K, P>],
+) {
+  require self is :node(top) and identical(top, node)
+  require @can_add_children(parent, had) and node.left.has_added_children(parent, had, found)
+
+  // Nothing outside the left side precedes an entry in it.
+  claim every entry: Entry<K, P> {
+    if node.left.has(entry) { @leads(parent, entry) == node.left.leads(parent, entry) }
+  }
+
+  // If the node's own entry is added, it follows all that were found, and ends after them.
+  claim every earlier in found { earlier.precedes(node.entry) }
+  claim if not is_inside_last(node.entry.span, found) {
+    every earlier in found { node.entry.span.outlasts(earlier.span) }
+  }
+
+  last_ends_last(found, node.entry.span)
+}
+
+proof fn Tree.right_children_come_last(
+  self,
+  node: Node<K, P>,
+  parent: Entry<K, P>?,
+  had: [Entry<K, P>],
+  so_far: [Entry<K, P>],
+  found: [Entry<K, P>],
+) {
+  require self is :node(top) and identical(top, node)
+  require @can_add_children(parent, had) and is_in_order(so_far) and each_ends_later(so_far)
+  require node.right.can_add_children(parent, so_far)
+  require every entry: Entry<K, P> {
+    so_far.has(entry)
+      == (had.has(entry)
+        or (not node.right.has(entry)
+          and @leads(parent, entry)
+          and not is_inside_last(entry.span, had)))
+  }
+
+  require every entry: Entry<K, P> {
+    if @has(entry) and not node.right.has(entry) and entry.is_under(parent) {
+      is_inside_last(entry.span, so_far)
+    }
+  }
+
+  require node.right.has_added_children(parent, so_far, found)
+  claim @has_added_children(parent, had, found)
+
+  // The last that was found stands for all the entries before the right side.
+  prove every entry: Entry<K, P> {
+    if node.right.has(entry) {
+      (node.right.leads(parent, entry) and not is_inside_last(entry.span, so_far))
+        == (@leads(parent, entry) and not is_inside_last(entry.span, had))
+    }
+  } by {
+    last_ends_last(so_far, entry.span)
+    last_ends_last(had, entry.span)
+  }
+
+  // What was inside the last sibling still is.
+  prove every entry: Entry<K, P> {
+    if is_inside_last(entry.span, so_far) { is_inside_last(entry.span, found) }
+  } by {
+    last_ends_last(so_far, entry.span)
+    last_ends_last(found, entry.span)
+  }
+}
+
 // The claims above are written in terms of these definitions.
 
 // Whether other nests somewhere below this entry. Of identical spans, the earlier arrival is above.
@@ -730,6 +735,29 @@ spec fn Tree.lacks_arrival(self, arrival: Int) -> Bool {
   every entry: Entry<K, P> {
     if @has(entry) { entry.arrival != arrival }
   }
+}
+
+pub spec fn Tree.can_add_children(self, parent: Entry<K, P>?, had: [Entry<K, P>]) -> Bool {
+  @is_valid() and @can_follow(had) and each_ends_later(had) and @nests_with(parent)
+}
+
+// Whether `found` is `had` and then the parent's children in this tree, so that every entry here
+// that's under the parent is one of them or inside one.
+pub spec fn Tree.has_added_children(
+  self,
+  parent: Entry<K, P>?,
+  had: [Entry<K, P>],
+  found: [Entry<K, P>],
+) -> Bool {
+  is_in_order(found)
+    and each_ends_later(found)
+    and (every entry: Entry<K, P> {
+      found.has(entry)
+        == (had.has(entry) or (@leads(parent, entry) and not is_inside_last(entry.span, had)))
+    })
+    and every entry: Entry<K, P> {
+      if @has(entry) and entry.is_under(parent) { is_inside_last(entry.span, found) }
+    }
 }
 
 spec fn Tree.nests_with(self, parent: Entry<K, P>?) -> Bool {
