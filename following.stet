@@ -1,6 +1,6 @@
-// How a collection follows an edit. It finds the entries that the edit reaches, has edits.stet work
-// out their new spans, and only then changes anything. An edit keeps the outline order, so the
-// entries are changed where they are in the tree.
+// How a collection follows an edit. reaching.stet finds the entries that the edit reaches,
+// edits.stet works out their new spans, and only then does anything change. An edit keeps the
+// outline order, so the entries are changed where they are in the tree.
 
 part of spans
 

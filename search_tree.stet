@@ -281,7 +281,7 @@ pub fn Tree.collect_stretch(self, stretch: Stretch<P>, edit found: List<read Ent
 // same index of `moved`. Both lists have to be in order, and each entry has to belong just where it
 // was. Then the tree keeps its shape, and only the paths to those entries are visited.
 internal fn Tree.substitute(edit self, kept: [Stub<P>], moved: [Stub<P>]) {
-  spec is_ready = (old self).can_be_edited() and (old self).has_places_for(kept, moved)
+  spec is_ready = (old self).can_be_changed() and (old self).has_places_for(kept, moved)
 
   require kept.size == moved.size
   claim never panics except ["deep recursion", broken]
@@ -321,7 +321,7 @@ internal fn Tree.substitute(edit self, kept: [Stub<P>], moved: [Stub<P>]) {
 }
 
 internal fn Tree.insert(edit self, take entry: Entry<K, P>) {
-  spec is_ready = (old self).can_be_edited() and (old self).lacks_arrival(old entry.arrival)
+  spec is_ready = (old self).can_be_changed() and (old self).lacks_arrival(old entry.arrival)
 
   claim never panics except ["deep recursion", broken]
   claim before broken(_) { not is_ready }
@@ -341,7 +341,7 @@ internal fn Tree.insert(edit self, take entry: Entry<K, P>) {
 
 // Removes an entry, which has to be in the tree.
 internal fn Tree.remove(edit self, entry: Entry<K, P>) {
-  spec is_ready = (old self).can_be_edited() and (old self).has(entry)
+  spec is_ready = (old self).can_be_changed() and (old self).has(entry)
 
   claim never panics except ["deep recursion", broken]
   claim before broken(_) { not is_ready }
@@ -369,14 +369,14 @@ internal fn Tree.remove(edit self, entry: Entry<K, P>) {
 
 // Removes some entries, which have to be in the tree and in order.
 internal fn Tree.remove_all(edit self, removed: [Entry<K, P>]) {
-  spec is_ready = (old self).can_be_edited()
+  spec is_ready = (old self).can_be_changed()
     and is_in_order(removed)
     and every entry in removed { (old self).has(entry) }
 
   claim never panics except ["deep recursion", broken]
   claim before broken(_) { not is_ready }
   claim if is_ready {
-    @can_be_edited() and @count() == (old self).count() - removed.size
+    @can_be_changed() and @count() == (old self).count() - removed.size
   }
 
   claim if is_ready {
@@ -386,7 +386,7 @@ internal fn Tree.remove_all(edit self, removed: [Entry<K, P>]) {
   }
 
   for at, entry in removed {
-    invariant if is_ready { @can_be_edited() and @count() == (old self).count() - at }
+    invariant if is_ready { @can_be_changed() and @count() == (old self).count() - at }
     invariant if is_ready {
       every other: Entry<K, P> {
         @has(other) == ((old self).has(other) and not removed[..at].has(other))
@@ -398,7 +398,7 @@ internal fn Tree.remove_all(edit self, removed: [Entry<K, P>]) {
 }
 
 fn Tree.remove_first(edit self) -> Entry<K, P> {
-  spec is_ready = (old self).can_be_edited() and (old self) is :node(_)
+  spec is_ready = (old self).can_be_changed() and (old self) is :node(_)
 
   claim never panics except ["deep recursion", broken]
   claim before broken(_) { not is_ready }
@@ -491,8 +491,9 @@ fn Node.refresh(edit self) {
   if @right is :node(right) and right.furthest.outlasts(@furthest) { @furthest = right.furthest }
 }
 
-// Only a tree that isn't valid gets here. `never panics` can't have a condition, so each edit
-// allows this one panic, and has a `before` claim that rules it out for a valid tree.
+// Only a tree that isn't valid gets here. `never panics` can't have a condition, so each
+// function that changes a tree allows this one panic, and has a `before` claim that rules it out
+// for a valid tree.
 internal fn broken(assumption: Str) -> never { panic("a broken tree: expected that {assumption}") }
 
 // Every two levels at least double the number of entries.
@@ -623,7 +624,7 @@ spec fn Node.has_same_entries(self, before: Node<K, P>) -> Bool {
 
 pub spec fn Tree.is_valid(self) -> Bool { @is_searchable() and @is_balanced() }
 
-pub spec fn Tree.can_be_edited(self) -> Bool { @is_valid() and @height() <= max_height }
+pub spec fn Tree.can_be_changed(self) -> Bool { @is_valid() and @height() <= max_height }
 
 spec fn Tree.is_searchable(self) -> Bool {
   if self is :node(node) { node.is_searchable() }

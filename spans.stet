@@ -91,8 +91,8 @@ pub fn Spans.get(self, key: K) -> read Entry<K, P>? {
 
 // Every part's claims are written in terms of these definitions.
 
-// This is true of every collection, since `new` makes it so and each edit keeps it. A proof that's
-// handed a collection has to ask for it.
+// This is true of every collection, since `new` makes it so and each change keeps it. A proof
+// that's handed a collection has to ask for it.
 pub spec fn Spans.is_valid(self) -> Bool {
   @nests() and @has_distinct_arrivals() and @map_and_tree_agree()
 }
