@@ -203,10 +203,6 @@ pub spec fn Spans.nests_like(self, before: Spans<K, P>) -> Bool {
   }
 }
 
-spec fn Spans.holds_in_order(self, entries: [Entry<K, P>]) -> Bool {
-  search_tree.is_in_order(entries) and every entry in entries { @holds(entry) }
-}
-
 // Whether these are the entries that an edit reaches, and what it makes of the kept ones' spans.
 spec fn Spans.can_store_edit(
   self,

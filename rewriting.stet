@@ -1,5 +1,8 @@
 // How edits and appends change many entries at once, in the tree and in the map. Keys may be large,
 // so this works on stubs, which find their entries by slot.
+//
+// Here and in the callers, `kept` is the stubs of the entries that are reached and not removed, and
+// `moved` is those stubs with their new spans and arrivals. `before` is the old collection.
 
 part of spans
 
@@ -123,6 +126,10 @@ fn Spans.remove_from_map(edit self, removed: [Entry<K, P>]) {
 }
 
 // The claims above are written in terms of these definitions.
+
+spec fn Spans.holds_in_order(self, entries: [Entry<K, P>]) -> Bool {
+  search_tree.is_in_order(entries) and every entry in entries { @holds(entry) }
+}
 
 spec fn Spans.has_slots(self, stubs: [Stub<P>]) -> Bool {
   every stub in stubs { 0 <= stub.slot < @size() }

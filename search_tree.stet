@@ -266,8 +266,7 @@ pub fn Tree.collect_stretch(self, stretch: Stretch<P>, edit found: List<read Ent
 
   :node(node) = self else return
 
-  // Half of all sides are empty, and not calling those pays for asking what kind of stretch this
-  // is.
+  // Half of all sides are empty, and not calling those makes up for the cost of the two tests.
   if stretch.is_late_enough(node.entry.span) {
     if node.left is :node(_) { node.left.collect_stretch(stretch, edit found) }
     if not stretch.is_early_enough(node.entry.span) { return }

@@ -159,12 +159,12 @@ proof fn Spans.twin_is_found(
   self,
   before: Spans<K, P>,
   entry: Entry<K, P>,
-  kept: [Entry<K, P>],
+  kept_entries: [Entry<K, P>],
   untraded: [Stub<P>],
 ) {
   require @holds(entry)
     and (before.holds(entry) or has_twin_in(entry.span, entry.arrival, untraded))
-  require kept.size == untraded.size and every at, source in kept {
+  require kept_entries.size == untraded.size and every at, source in kept_entries {
     before.holds(source)
       and source.arrival == untraded[at].arrival
       and @get(source.key)?.span == untraded[at].span
