@@ -1,51 +1,96 @@
 # spans
-A collection of keyed spans that nest or stay apart, such as code regions, document sections or
-timed phases. Insert them in any order: each goes under the smallest span that encloses it, and
-adopts those that it encloses. A span that would cross another is refused or, on request, cut into
-pieces that fit. When the text under them is edited, one call moves them all.
+This package keeps spans that have to nest or stay apart, such as the regions of a program, the
+sections of a document or the phases of a timeline. You insert each span under a key, in any order.
+It goes under the smallest span that encloses it, and adopts the spans that it encloses. You can
+then ask for a span's parent and children, or for the spans around a point.
 
-Add it to a project with `stet add DIR local/spans`, where DIR is this folder.
+A span that would partly overlap another is refused or, if you ask, cut into pieces that fit. When
+the text under the spans is edited, one call moves them all.
+
+## How to use it
+Add the package to a project with `stet add DIR local/spans`, where DIR is this folder. This program
+prints what its comments say.
 
 ```stet
 import local/spans { Span, Spans }
 
 fn main() {
+  // The keys are Text, and the positions are Ints.
   var book = Spans<Text, Int>.new()
   book.insert("paragraph", Span(2, 6))
   book.insert("chapter", Span(0, 10))  // This adopts the paragraph.
   Console.print(book.chain_at(4).map(entry => entry.key).join(" > "))  // chapter > paragraph
+  Console.print(book.innermost_at(8)?.key else "nothing")  // chapter
 
-  book.insert("bold", Span(4, 8)) catch :crosses(other) {
+  // This span runs over the paragraph's end, so it's refused, and is then stored in two pieces.
+  bold = Span(4, 8)
+  book.insert("bold", bold) catch :crosses(other) {
     Console.print("bold crosses {other.key}")  // bold crosses paragraph
-    pieces = book.insert_cut(Span(4, 8), number => "bold {number}")
+    pieces = book.insert_cut(bold, number => "bold {number}")
     Console.print("{pieces.map(entry => entry.span)}")  // [4..6, 6..8]
   }
 
+  // A span that's removed hands its children to its parent.
   _ = book.remove("paragraph")
   Console.print(book.children("chapter").map(entry => entry.key).join(", "))  // bold 0, bold 1
 
-  gone = book.follow_edit(Span(3, 6), 4)  // The text at 3..6 is replaced, and is now 3..4.
+  // The text at 3..6 is replaced, and is now 3..4. That removes one span, and moves the others.
+  gone = book.follow_edit(Span(3, 6), 4)
   Console.print(gone.map(entry => entry.key).join(", "))  // bold 0
   Console.print("{book.entries().map(entry => entry.span)}")  // [0..8, 4..6]
 
+  // Text is typed at the end of "bold 1", and the link that ends there doesn't get it.
   book.insert("link", Span(5, 6))
-  book.follow_append("bold 1", 7)  // Text is typed at its end, and the link doesn't get it.
+  book.follow_append("bold 1", 7)
   Console.print("{book.entries().map(entry => entry.span)}")  // [0..9, 4..7, 5..6]
 }
 ```
-demo/main.stet is a longer example, which draws the structure of a line of code as it's edited.
+A span includes its start but not its end, so 0..5 and 5..9 stay apart. Positions can be of any
+ordered type, such as numbers, times, text, or tuples like (line, column). The calls answer with
+entries, each of which has a `key`, a `span` and an `arrival` number that counts the insertions.
 
-## Spans
-`Span(start, end)` includes its start but not its end, so 0..5 and 5..9 stay apart. Positions can be
-of any ordered type: numbers, times, text, or tuples such as (line, column). It fails with
-`OutOfOrder` if the end is before the start, or either is a NaN.
+demo/main.stet is a longer example, which draws the structure of a line of code as it's edited. The
+[reference](#reference) lists every call, and gives the rules for close cases.
+
+## What's proved
+These rules are proved for Int positions.
+- No two stored spans ever partly overlap. A span is refused only if it would cross a stored one or
+  its key is in use, and the refusal names that span or key.
+- A span's parent is the smallest span that encloses it, in whatever order they were inserted.
+  Identical spans nest by arrival. Removing a span hands its children to its parent.
+- A query gives exactly the spans around a point, or the smallest one that covers a selection.
+- Cut pieces cover the requested span exactly, with no gap, no overlap and no needless cut.
+- An edit or an append changes each span as the reference says. Every span that remains keeps its
+  parent and its order.
+- A call that's refused or fails changes nothing.
+- Every call ends without a panic. The exceptions are running out of memory, stack or arrival
+  numbers, and a function of yours that panics or loops.
+
+For F64 positions, it's proved that no two stored spans partly overlap.
+[The proofs in detail](#the-proofs-in-detail) gives each rule in full, and says where the proofs
+stop.
+
+## What's only tested
+- Other types of position are compared with a plain model, as Ints are, on generated inserts, cuts,
+  removals, edits, appends and queries. Those types are floats, tuples, tuples that hold a float,
+  text, times, lists and records. `follow_edit` and `follow_append` on other integers have a few
+  examples.
+- Tests cover the refusal of NaNs, rebuilding from `entries`, how your functions are called, and the
+  words of a refusal.
+- Speed is measured with a million spans, and for edits and appends with 100,000.
+- A program that imports the package is released with twelve types of position, even if it has a
+  claim of its own or says `must terminate`. So are programs whose type has only one, two or three
+  values.
+- Programs whose claims rest on the package's are released with integers, text and floats.
+
+## Reference
+### Spans
+`Span(start, end)` fails with `OutOfOrder` if the end is before the start, or either is a NaN.
 
 Of identical spans, the first to arrive is outermost. An empty span such as 5..5 has no points, and
 nests where its position does: inside 5..9, and not inside 0..5.
 
-## Calls
-Answers are entries, which have a `key`, a `span` and an `arrival` number.
-
+### Calls
 | Call | What it does |
 |-|-|
 | `insert(key, span)` | Stores a span, or fails with `:key_in_use(key)` or `:crosses(entry)`. |
@@ -65,10 +110,6 @@ Answers are entries, which have a `key`, a `span` and an `arrival` number.
 
 A refusal has the collection's own types, so a function that inserts into collections of two
 different types has to catch the refusals of at least one.
-
-Inserts, removals and lookups take logarithmic time, however deep the nesting is and however many
-children change hands. A list takes at most that for each item. With a million spans in random
-order, a call took 2 to 7 microseconds, depending on the machine (test/million.stet).
 
 ### Edits
 An edit names the span that's replaced and where its new text ends. So
@@ -103,10 +144,6 @@ nothing, and nor does an `EditRefusal`:
 | `:out_of_range` | A stored position would move past the largest integer of its type. |
 | `:bad_answers` | The function's answers hold a NaN, or aren't distinct, in order and beyond the new end. |
 
-An edit takes time for the spans that it changes or makes identical, and none for the others before
-it. If `follow_edit`'s new end is the old one, as when a character is typed over, it takes none for
-the other spans at all. `follow_edit_by` always asks about every later position, and pays for that.
-
 ### Appends
 An insertion goes to all the spans that end at its position or to none, and never to an empty one.
 An append names the one span that the text belongs to, such as a sentence and not the link that ends
@@ -132,10 +169,18 @@ there's no such span, before anything else is checked. Otherwise it's refused as
 `:bad_end` if the new end is before the present one, and a function's failure is passed on. None of
 those changes anything.
 
+### How long calls take
+Inserts, removals and lookups take logarithmic time, however deep the nesting is and however many
+children change hands. A list takes at most that for each item. With a million spans in random
+order, a call took 2 to 7 microseconds, depending on the machine (test/million.stet).
+
+An edit takes time for the spans that it changes or makes identical, and none for the others before
+it. If `follow_edit`'s new end is the old one, as when a character is typed over, it takes none for
+the other spans at all. `follow_edit_by` always asks about every later position, and pays for that.
+
 An append takes time for the spans that grow or move, and none for those inside the named one or
 before it. A `follow_append` that adds nothing only looks up its key.
 
-### How long edits and appends take
 In native code, with 100,000 spans and integer positions, an edit or an append at the very start
 takes under a tenth of a second. That holds for keys as large as a path of eight short texts or a
 text of 500 bytes. Larger keys may miss it, since some keys are still looked up: all of those that
@@ -165,12 +210,12 @@ or floats as positions, that takes seconds, or up to a minute if it covers edits
 fail with other types, such as lists of text. A claim that doesn't rest on them isn't held up,
 though if its function calls the package, the first release can take a minute.
 
-## What's proved
+### The proofs in detail
 These are proved for Int positions. For F64, it's also proved that inserts, cuts, removals, edits
 and appends keep a collection valid, so that no two spans partly overlap. "Where the proofs stop",
 below, has the other limits.
 
-Storing and finding spans:
+These rules are about storing and finding spans.
 - No two stored spans ever partly overlap.
 - `insert` refuses a span exactly when its key is in use or it crosses a stored span, and then
   changes nothing. The refusal names the key if that's in use. Otherwise it names what `crossed_by`
@@ -188,7 +233,7 @@ Storing and finding spans:
   their number. `outline` gives the same entries, with roots at depth 0 and each child one level
   below its parent.
 
-Edits and appends:
+These are about edits and appends.
 - Each span stays, moves, grows or shrinks as "Edits" and "Appends" say. An edit removes just the
   spans that it should, and returns them as they were, in order. An append removes none.
 - Every span that remains keeps its key, its parent and its order among the others. It keeps its
@@ -218,16 +263,28 @@ positions, the claims rule out the rest. For any type, the panics and guards sta
 checks at run time. So a program that says `must not panic` can't use the package.
 `must only panic explicitly` is fine.
 
-### What's only tested
-- Other types of position. Floats, tuples, tuples that hold a float, text, times, lists and records
-  are compared with a plain model, as Ints are, on generated inserts, cuts, removals, edits, appends
-  and queries. `follow_edit` and `follow_append` on other integers have a few examples.
-- The refusal of NaNs, rebuilding from `entries`, how `key_for` and `new_position` are called, and a
-  refusal's words.
-- Speed, with a million spans (test/million.stet), and of edits and appends (test/keystrokes.stet).
-- That a program which imports the package can be released, with twelve types of position, even if
-  it has a claim of its own or says `must terminate` (test/importer.sh), and with types that have
-  only one, two or three values (test/few_positions.sh).
-- That one whose claims rest on the package's can be released. test/importer_claims.sh tries inserts
-  with Ints. slow/importer_claims.sh, which is run by hand, tries edits, appends and more with
-  integers, text and floats.
+## Working on the package
+Users import spans.stet, which declares the collection and says what makes one valid. Its parts hold
+the calls. In each file, the code comes first, and then the definitions and lemmas for its claims.
+
+| File | What it holds |
+|-|-|
+| queries.stet | The calls that list the nesting, or search by a point or a selection |
+| storing.stet, cutting.stet | Inserting and removing a span, and cutting one into pieces |
+| following.stet, appending.stet | The calls that follow an edit, and those that follow an append |
+| reaching.stet | Finding the spans that an edit touches |
+| trading.stet | Trading the arrivals of spans that an edit makes identical |
+| rewriting.stet | Moving many entries at once, in the tree and in the map |
+| geometry.stet, edits.stet | Private modules for how two spans lie, and what an edit does to one |
+| search_tree.stet | A private module for the balanced tree that keeps entries in order |
+| proved.stet | Laws about the public calls, worded by points |
+| tests/ | Examples, and the comparison with a plain model. A private module's tests are beside it. |
+| test/ | Scripts that time the package, and release programs that import it |
+
+Every change has to pass `stet prove --thorough` and `stet test --thorough --scripts`. Those don't
+run the two scripts in slow/, so run them by hand, from this folder.
+- Run slow/importer_claims.sh after you change a claim, a proof step or the code that they cover. It
+  takes a few minutes to release programs that prove the package's claims again for integers, text
+  and floats. `stet prove --prune` can remove steps that only those programs need.
+- Run slow/script_times.stet before and after you change how edits or appends work, and check that a
+  script is no slower. Its first lines give the command.

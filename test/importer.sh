@@ -9,11 +9,13 @@ enter_new_project
 # Every loop has to be seen to end without the claims, or it stops a user who says `must terminate`.
 if grep 'may not terminate' added; then exit 1; fi
 
-# The README's example has to print what its comments say.
+# The README's example has to print what its comments say, and give a user no warning.
 sed -n '/^```stet$/,/^```$/ { /^```/!p; }' "$package/README.md" > src/main.stet
 sed -n 's|.*Console.print.*  // ||p' src/main.stet > expected
 stet run > printed
 diff expected printed
+stet check > checked 2>&1 || { cat checked; exit 1; }
+if grep 'warning' checked; then exit 1; fi
 
 cat > src/main.stet <<'STET'
 import local/spans { Entry, Span, Spans }
