@@ -257,7 +257,7 @@ Every call listed under "Calls" ends, and none panics, with the exceptions below
 - An insert or a cut panics if the collection has run out of arrival numbers. That takes 2^63
   inserts, but the proofs don't show that it can't happen sooner.
 
-`stet add` reports 6 calls of `panic` and 14 unproved guards, since it counts them without the
+`stet add` reports 6 calls of `panic` and 12 unproved guards, since it counts them without the
 claims. One panic is for arrival numbers, and most guards are for running out of stack. For Int
 positions, the claims rule out the rest. For any type, the panics and guards stay in your program as
 checks at run time. So a program that says `must not panic` can't use the package.
@@ -265,7 +265,7 @@ checks at run time. So a program that says `must not panic` can't use the packag
 
 ## Working on the package
 Users import spans.stet, which declares the collection and says what makes one valid. Its parts hold
-the calls. In each file, the code comes first, and then the definitions and lemmas for its claims.
+most of the calls. Each file has its code first, and then the definitions and lemmas for its claims.
 
 | File | What it holds |
 |-|-|

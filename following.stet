@@ -247,6 +247,8 @@ spec fn have_places_of<P: Ordered + Copy + Owned>(
 
 // A user's release proves these lemmas again for their own types, and small ones keep its search
 // short. Run slow/importer_claims.sh after changing one, since the gate doesn't try those types.
+// `stet prove --prune` doesn't try them either, so some steps that it would remove are kept for
+// them.
 
 proof fn Spans.later_positions_are_kept(self, change: Edit<P>, kept: [Stub<P>]) {
   require @has_slots(kept) and @holds_in_order(@with_keys(kept))

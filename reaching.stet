@@ -12,6 +12,8 @@ fn Spans.reached_by(self, change: Edit<P>) -> (List<Entry<K, P>>, List<Stub<P>>)
 
   earlier = @reached_before_start(change)
   later = @reached_from_start(change)
+
+  // Each half is in order, and all of the first start before any of the second.
   proof if is_ready { @join_in_order(earlier, later) }
   reached = earlier + later
   (removed, kept) = @sort_out(change, reached)

@@ -507,15 +507,6 @@ internal proof fn Tree.stays_shallow(self) {
   }
 }
 
-proof fn last_ends_last<K: Key + Copy + Owned, P: Ordered + Copy + Owned>(
-  siblings: [Entry<K, P>],
-  span: Span<P>,
-) {
-  require each_ends_later(siblings)
-  claim is_inside_last(span, siblings)
-    == any sibling in siblings { not span.outlasts(sibling.span) }
-}
-
 // These two spare a user's release a long search, and text and float positions need their steps.
 // `node` is the tree's own, and `had` is the list as collect_children was given it.
 proof fn Tree.left_children_come_first(
@@ -538,8 +529,6 @@ proof fn Tree.left_children_come_first(
   claim if not is_inside_last(node.entry.span, found) {
     every earlier in found { node.entry.span.outlasts(earlier.span) }
   }
-
-  last_ends_last(found, node.entry.span)
 }
 
 proof fn Tree.right_children_come_last(
@@ -576,17 +565,11 @@ proof fn Tree.right_children_come_last(
       (node.right.leads(parent, entry) and not is_inside_last(entry.span, so_far))
         == (@leads(parent, entry) and not is_inside_last(entry.span, had))
     }
-  } by {
-    last_ends_last(so_far, entry.span)
-    last_ends_last(had, entry.span)
   }
 
   // What was inside the last sibling still is.
   prove every entry: Entry<K, P> {
     if is_inside_last(entry.span, so_far) { is_inside_last(entry.span, found) }
-  } by {
-    last_ends_last(so_far, entry.span)
-    last_ends_last(found, entry.span)
   }
 }
 
