@@ -81,7 +81,8 @@ stop.
 - A program that imports the package is released with twelve types of position, even if it has a
   claim of its own or says `must terminate`. So are programs whose type has only one, two or three
   values.
-- Programs whose claims rest on the package's are released with integers, text and floats.
+- Programs whose claims rest on the package's are released with integers, text and floats. So are
+  one with tuples and one with lists.
 
 ## Reference
 ### Spans
@@ -284,7 +285,7 @@ most of the calls. Each file has its code first, and then the definitions and le
 Every change has to pass `stet prove --thorough` and `stet test --thorough --scripts`. Those don't
 run the two scripts in slow/, so run them by hand, from this folder.
 - Run slow/importer_claims.sh after you change a claim, a proof step or the code that they cover. It
-  takes a few minutes to release programs that prove the package's claims again for integers, text
-  and floats. `stet prove --prune` can remove steps that only those programs need.
+  takes a few minutes to release programs that prove the package's claims again for other types of
+  position. `stet prove --prune` can remove steps that only those programs need.
 - Run slow/script_times.stet before and after you change how edits or appends work, and check that a
   script is no slower. Its first lines give the command.

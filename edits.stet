@@ -200,6 +200,10 @@ fn Edit.later_positions(self, spans: [Span<P>]) -> List<P> {
   positions.sort()
   prove every position: P { positions.has(position) == @is_later_in(spans, position) }
   positions.dedup()
+
+  // A release needs these steps if its positions are tuples that hold a float.
+  prove every at in 1..positions.size { positions[at - 1] < positions[at] }
+  proof rise_if_neighbors_do(positions)
   positions
 }
 
@@ -467,6 +471,13 @@ spec fn rise<P: Ordered + Copy + Owned>(positions: [P]) -> Bool {
   every j in 0..positions.size {
     every i in 0..j { positions[i] < positions[j] }
   }
+}
+
+proof fn rise_if_neighbors_do<P: Ordered + Copy + Owned>(positions: [P]) {
+  require every at in 1..positions.size { positions[at - 1] < positions[at] }
+  claim rise(positions)
+
+  if positions.size > 1 { rise_if_neighbors_do(positions[..positions.size - 1]) }
 }
 
 // Two spans that an edit keeps lie as they did.

@@ -80,6 +80,7 @@ fn Spans.rewrite(edit self, removed: [Entry<K, P>], kept: [Stub<P>], moved: [Stu
   // A removal changes another entry's slot, so in the map the moves come first.
   @move_in_map(moved)
   spec shifted = @by_key
+  proof if is_ready { (old self).moves_keep_removed_keys(shifted, removed, moved) }
   @remove_from_map(removed)
   proof if is_ready { @map_is_remade(old self, shifted, removed, kept, moved) }
   prove every entry: Entry<K, P> {
@@ -307,6 +308,17 @@ spec fn Spans.lie_as_in(self, before: Spans<K, P>, first: K, second: K) -> Bool 
 }
 
 // The rest are lemmas. following.stet says why they're so small.
+
+// A release needs this one if its positions are tuples that hold a float.
+proof fn Spans.moves_keep_removed_keys(
+  self,
+  shifted: Map<K, Entry<K, P>>,
+  removed: [Entry<K, P>],
+  moved: [Stub<P>],
+) {
+  require @holds_in_order(removed) and has_moved(shifted, @by_key, moved)
+  claim differ_in_key(removed) and every entry in removed { shifted.has(entry.key) }
+}
 
 // `shifted` is the map as it was after the moves.
 proof fn Spans.map_is_remade(

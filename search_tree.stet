@@ -188,6 +188,7 @@ pub fn Tree.collect_matches<K: Key + Copy + Owned, P: Ordered + Copy + Owned, F:
   }
 
   :node(node) = self else return
+  proof if is_ready { node.search_skips_no_match(search) }
   query = search.query
   if node.entry.span.comes_after(search.floor) {
     if node.left.may_match(query) { node.left.collect_matches(search, edit found) }
@@ -195,6 +196,9 @@ pub fn Tree.collect_matches<K: Key + Copy + Owned, P: Ordered + Copy + Owned, F:
     if query.is_reached_by(node.entry.span) { found.push(F.of(node.entry)) }
   }
 
+  // A release needs this step if its positions are lists.
+  spec so_far = found.map(item => item.as_entry())
+  prove if is_ready { node.right.is_valid() and node.right.can_follow(so_far) }
   if node.right.may_match(query) { node.right.collect_matches(search, edit found) }
 }
 
@@ -504,6 +508,26 @@ internal proof fn Tree.stays_shallow(self) {
   if self is :node(node) {
     node.left.stays_shallow()
     node.right.stays_shallow()
+  }
+}
+
+// A release needs this one if its positions are lists.
+proof fn Node.search_skips_no_match(self, search: Search<K, P>) {
+  require @is_searchable()
+  claim every entry: Entry<K, P> {
+    if @left.has(entry) and search.finds(entry) {
+      @entry.span.comes_after(search.floor) and @left.may_match(search.query)
+    }
+  }
+
+  claim every entry: Entry<K, P> {
+    if @right.has(entry) and search.finds(entry) {
+      search.query.is_early_enough(@entry) and @right.may_match(search.query)
+    }
+  }
+
+  claim every entry: Entry<K, P> {
+    if entry == @entry { search.finds(entry) == search.finds(@entry) }
   }
 }
 

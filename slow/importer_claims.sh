@@ -142,3 +142,25 @@ release_with F64 0.0 'position + 0.5'
 release_with F32 1.0 'position * 2.0'
 release_with Text '"a"' '"z{position}"'
 release_with u32 0 'position + 1'
+
+# No rule promises these other types, but they can be released, so a change mustn't lose them.
+release_with '(Int, F64)' '(0, 0.0)' position
+
+cat > src/main.stet <<'STET'
+import local/spans { Entry, Span, Spans }
+
+fn around(nodes: Spans<Text, List<Int>>, path: List<Int>) -> List<Entry<Text, List<Int>>> {
+  proved require nodes.is_valid()
+  claim every entry in result { nodes.holds(entry) and entry.span.has(path) }
+
+  nodes.chain_at(path)
+}
+
+fn main() -> u8 {
+  var nodes = Spans<Text, List<Int>>.new()
+  nodes.insert("first", Span<List<Int>>.new([1], [2]))
+  if around(nodes, [1, 0]).size == 1 { 0 } else { 1 }
+}
+STET
+
+release_and_run --fresh
